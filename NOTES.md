@@ -1,0 +1,21 @@
+# Notes
+
+## Open questions
+- **Whose midnight ends a license?** The spec gives only dates. A date is taken as a whole day in
+  UTC, and the last day is included. A contract that ends at a local midnight can give an exact time.
+- **What does deleting a license from the file mean?** The file is taken as the whole truth, so a
+  deleted license no longer covers anything, and its recording is withdrawn. A well-formed file with
+  no licenses withdraws everything that has been tracked.
+- **Should expiries go on while the file can't be read?** They don't, since the damaged edit may hold
+  a renewal. An expired recording then stays on sale until the person who's alerted mends the file.
+
+## Rules that must always hold
+1. A withdrawal is never sent for a country where a current license covers the recording, and a
+   reinstatement is never sent where none does.
+2. A renewal cancels a withdrawal that hasn't been sent yet.
+3. A late takedown never removes a reinstated recording: nothing new is sent for a recording in a
+   country until the distributor has settled the notice before it.
+4. A request that got no answer is treated as one that may have arrived, or may still arrive.
+5. Stopping, crashing or losing power loses no pending work.
+6. Once the distributors answer, each recording ends up on sale just where it's licensed.
+7. A distributor that stops answering doesn't hold up the other, and a person is told about it.
