@@ -2,7 +2,7 @@
 
 ## Open questions
 - **Whose midnight ends a license?** The spec gives only dates. A date is taken as a whole day in
-  UTC, and the last day is included. A contract that ends at a local midnight can give an exact time.
+  UTC, in every country, and a license includes its last day.
 - **What does deleting a license from the file mean?** The file is taken as the whole truth, so a
   deleted license no longer covers anything, and its recording is withdrawn. A well-formed file with
   no licenses withdraws everything that has been tracked.

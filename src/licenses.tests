@@ -1,0 +1,58 @@
+import ./samples { date, file_of, license, other_song, song, song_in }
+
+fn problem(contents: Str) -> Text {
+  _ = parse(contents) catch e { return "{e}" }
+  "none"
+}
+
+test "a license covers its own countries, from its first day through its last" {
+  licenses = parse(file_of([license(song, "DE FR", "2027-01-01", "2027-03-31")]))
+  expect not licenses.covers(song_in("DE"), date("2026-12-31"))
+  expect licenses.covers(song_in("DE"), date("2027-01-01"))
+  expect licenses.covers(song_in("FR"), date("2027-03-31"))
+  expect not licenses.covers(song_in("FR"), date("2027-04-01"))
+  expect not licenses.covers(song_in("US"), date("2027-02-01"))
+  expect not licenses.covers(Listing { recording: other_song, country: "DE" }, date("2027-02-01"))
+}
+
+test "renewals may overlap, leave a gap, run for ever and come in any order" {
+  licenses = parse(file_of([
+    license(song, "DE", "2027-04-02", "9999-12-31"),
+    license(song, "FR", "2027-02-01", "2027-02-01"),
+    license(song, "DE FR", "2027-01-01", "2027-03-31"),
+  ]))
+  expect licenses.covers(song_in("FR"), date("2027-03-01"))
+  expect not licenses.covers(song_in("DE"), date("2027-04-01"))
+  expect licenses.covers(song_in("DE"), date("9999-12-31"))
+}
+
+test "a listing has begun once any of its licenses has" {
+  licenses = parse(file_of([
+    license(song, "DE", "2020-01-01", "2020-12-31"),
+    license(song, "FR", "2027-03-01", "2027-12-31"),
+    license(song, "US", "2027-03-02", "2027-12-31"),
+  ]))
+  var begun = List<Listing>()
+  licenses.each_begun(date("2027-03-01"), listing => begun.push(listing))
+  expect begun == [song_in("DE"), song_in("FR")]
+}
+
+test "a mistake that could hide a renewal is refused" {
+  good = file_of([license(song, "GB", "2027-01-01", "2027-12-31")])
+  expect problem(good) == "none"
+  expect problem(good.replace(`"GB"`, `"UK"`)).contains("ISO 3166")
+  expect problem(good.replace(`"GB"`, `"gb"`)).contains("ISO 3166")
+  expect problem(good.replace(song, "GB-AYE-27-00001")).contains("ISRC")
+  expect problem(good.replace(song, "gbaye2700001")).contains("ISRC")
+  expect problem(good.replace("2027-12-31", "2026-12-31")).contains("last_day is before first_day")
+  expect problem(good.replace("2027-12-31", "2027-02-30")).contains("last_day")
+  expect problem(good.replace(`"last_day"`, `"renewed":true,"last_day"`)).contains("isn't allowed")
+}
+
+test "a file that's cut off anywhere is refused" {
+  whole = file_of([
+    license(song, "DE", "2020-01-01", "2020-12-31"),
+    license(song, "DE", "2021-01-01", "2030-12-31"),
+  ])
+  for size in 0..whole.size { expect problem(whole[..size]) != "none" }
+}
