@@ -1,0 +1,111 @@
+// What's known of one listing at one distributor, and the rules for what to do about it next.
+//
+// A listing has at most one open notice. Once that may have been sent, only the distributor's word
+// that it's settled can close it. No timeout does, since a request can arrive however late.
+import uuid { Uuid }
+
+pub type Action = withdraw | reinstate
+
+// What a distributor says of a notice. All but `pending` and `unknown` are final.
+pub type Status = unknown | pending | done | canceled | rejected
+
+pub type Progress =
+  | unsaved  // It can't be sent yet, since a restart would forget it.
+  | unsent
+  | in_doubt  // It may have arrived, or may still arrive.
+  | accepted  // The distributor has it, and is working on it.
+
+pub data Notice { id: Uuid, opened: Moment, progress: Progress = :in_doubt }
+
+// A listing starts out on sale, since the label delivers its recordings by other means.
+pub type Entry { pub readonly is_on_sale: Bool = true, pub readonly notice: Notice? = none }
+
+pub type Coverage = covered | uncovered | unknown  // It's unknown while the file can't be read.
+pub type Call = send | poll | cancel
+
+// How a call ended. With `no_answer`, the request may have arrived, or may still arrive.
+pub type Outcome = answered(Status) | not_sent | no_answer
+
+pub fn Entry.new() -> Entry { Entry {} }
+
+// Returns what a notice for this listing asks for.
+pub fn Entry.action(self) -> Action {
+  if @is_on_sale { :withdraw } else { :reinstate }
+}
+
+// Opens the notice that the licenses call for, or drops one that they no longer call for and that
+// was never sent. Returns whether anything changed.
+pub fn Entry.review(edit self, is_covered: Bool, now: Moment, new_id: fn() -> Uuid) -> Bool {
+  claim @is_on_sale == old @is_on_sale
+  claim result == (self != old self)
+  claim if old @notice is some(notice) {
+    if notice.progress is :in_doubt | :accepted { @notice == notice }
+  }
+
+  claim if old @notice is some(notice) {
+    if notice.progress is :unsaved | :unsent and is_covered == @is_on_sale { @notice is none }
+  }
+
+  claim if is_covered != @is_on_sale { @notice is not none }
+
+  is_needed = is_covered != @is_on_sale
+  match @notice {
+    none if is_needed => @notice = Notice { id: new_id(), opened: now, progress: :unsaved }
+    some(notice) if not is_needed and notice.progress is :unsaved | :unsent => @notice = none
+    else => return false
+  }
+
+  true
+}
+
+pub fn Entry.mark_saved(edit self) {
+  if edit @notice is some(notice) and notice.progress is :unsaved { notice.progress = :unsent }
+}
+
+pub fn Entry.next_call(self, coverage: Coverage) -> Call? {
+  claim if result is some(:send) and @action() is :withdraw { coverage is :uncovered }
+  claim if result is some(:send) and @action() is :reinstate { coverage is :covered }
+  claim if @notice is some(notice) and notice.progress is :unsaved { result is none }
+
+  // A notice that may be on its way is always followed up.
+  claim if @notice is some(notice) and notice.progress is :in_doubt | :accepted {
+    result is not none
+  }
+
+  notice = try @notice
+  call_for(notice.progress, @action(), coverage)
+}
+
+// A notice that's in doubt and no longer wanted is canceled, and never sent again to find out,
+// since that could deliver a withdrawal for a renewed recording. If it's too late to cancel, asking
+// again does the work of a poll.
+table call_for(progress: Progress, action: Action, coverage: Coverage) -> Call? {
+  :unsaved             | _          | _          => none
+  :unsent or :in_doubt | :withdraw  | :uncovered => :send
+  :unsent or :in_doubt | :reinstate | :covered   => :send
+  :unsent              | _          | _          => none
+  _                    | :withdraw  | :covered   => :cancel
+  _                    | :reinstate | :uncovered => :cancel
+  _                    | _          | _          => :poll
+}
+
+// Takes in the outcome of a call about the open notice.
+pub fn Entry.record(edit self, outcome: Outcome) {
+  require @notice is not none
+  claim (@notice is none) == (outcome is :answered(:done | :canceled | :rejected))
+  claim (@is_on_sale != old @is_on_sale) == (outcome is :answered(:done))
+  claim if outcome is :no_answer {
+    @notice is some(notice) and notice.progress is :in_doubt | :accepted
+  }
+
+  edit notice = @notice else panic("a notice is open")
+  match outcome {
+    :not_sent => {}
+    :no_answer => if notice.progress is not :accepted { notice.progress = :in_doubt }
+    // An earlier request may still be on its way, so this settles nothing.
+    :answered(:unknown) => notice.progress = :in_doubt
+    :answered(:pending) => notice.progress = :accepted
+    :answered(:canceled | :rejected) => @notice = none
+    :answered(:done) => self = Entry { is_on_sale: not @is_on_sale }
+  }
+}
