@@ -15,7 +15,7 @@ pub type Progress =
   | in_doubt  // It may have arrived, or may still arrive.
   | accepted  // The distributor has it, and is working on it.
 
-pub data Notice { id: Uuid, opened: Moment, progress: Progress = :in_doubt }
+pub data Notice { id: Uuid, opened: Moment, progress: Progress }
 
 // A listing starts out on sale, since the label delivers its recordings by other means.
 pub type Entry { pub readonly is_on_sale: Bool = true, pub readonly notice: Notice? = none }
@@ -60,6 +60,13 @@ pub fn Entry.review(edit self, is_covered: Bool, now: Moment, new_id: fn() -> Uu
 
 pub fn Entry.mark_saved(edit self) {
   if edit @notice is some(notice) and notice.progress is :unsaved { notice.progress = :unsent }
+}
+
+// Call this on an entry that was read back from the disk. Its notice may have been sent since.
+pub fn Entry.recover(edit self) {
+  if edit @notice is some(notice) and notice.progress is :unsaved | :unsent {
+    notice.progress = :in_doubt
+  }
 }
 
 pub fn Entry.next_call(self, coverage: Coverage) -> Call? {

@@ -62,3 +62,10 @@ test "while the licenses are unknown, a notice is only polled" {
   entry.record(:no_answer)
   expect entry.next_call(:unknown) == :poll
 }
+
+test "after a restart, a withdrawal that was saved as unsent has to be canceled" {
+  var entry = unsent_withdrawal()
+  entry.recover()
+  entry.review_as(is_covered: true)
+  expect entry.next_call(:covered) == :cancel
+}
