@@ -1,0 +1,63 @@
+// The distributors' web service, which API.md describes.
+import json { Json }
+import uuid { Uuid }
+import web
+import ./entries { Action, Outcome, Status }
+import ./listings { Listing }
+
+const call_timeout = 10s
+const longest_retry_after = 1h
+
+pub type Distributor { pub readonly name: Text, api: web.Client }
+
+// The client has no `retry`, because the licenses have to be checked again before each attempt.
+pub fn Distributor.new(name: Str, api: web.Client) -> Distributor {
+  Distributor { name, api: web.Client { ..api, timeout: call_timeout, retry: none } }
+}
+
+pub data Reply {
+  outcome: Outcome,
+  detail: Text = "",           // why the call failed, or the notice was rejected
+  retry_after: Duration = 0s,  // how long the distributor asked to be left alone
+}
+
+data NewNotice is Json { action: Action, recording: Text, country: Text }
+data Answer is Json { id: Uuid, status: Status, reason: Text = "" }
+
+pub fn Distributor.send(self, id: Uuid, action: Action, listing: Listing) -> Reply {
+  body = json.encode(NewNotice { action, recording: listing.recording, country: listing.country })
+  read_reply(id, @api.send("/notices/{id}", web.Request { method: "PUT", body: :json(body) }))
+}
+
+pub fn Distributor.poll(self, id: Uuid) -> Reply {
+  read_reply(id, @api.send("/notices/{id}", web.Request {}))
+}
+
+pub fn Distributor.cancel(self, id: Uuid) -> Reply {
+  read_reply(id, @api.send("/notices/{id}/cancel", web.Request { method: "POST" }))
+}
+
+// Only a well-formed answer about this very notice counts. An error status may come from a proxy
+// that has passed the request on, so it shows nothing.
+fn read_reply(id: Uuid, sent: web.SendResult) -> Reply {
+  claim (result.outcome is :not_sent) == (sent is :not_sent(_))
+  claim if result.outcome is :answered(_) { sent is :response(response) and response.ok() }
+
+  :response(response) = sent else {
+    outcome: Outcome = if sent is :not_sent(_) { :not_sent } else { :no_answer }
+    return Reply { outcome, detail: sent.describe() }
+  }
+
+  if not response.ok() {
+    retry_after = response.retry_after(Clock.now(), longest_retry_after) else 0s
+    return Reply { outcome: :no_answer, detail: "status {response.status}", retry_after }
+  }
+
+  if response.body.utf8() is some(text)
+      and json.try_decode<Answer>(text) is some(answer)
+      and answer.id == id {
+    Reply { outcome: :answered(answer.status), detail: answer.reason }
+  } else {
+    Reply { outcome: :no_answer, detail: "a reply that isn't this notice's status" }
+  }
+}

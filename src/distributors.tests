@@ -1,0 +1,43 @@
+import ./samples { song_in }
+
+const id = Uuid { high: 0, low: 1 }
+const pending = `{"id":"00000000-0000-0000-0000-000000000001","status":"pending"}`
+
+fn distributor() -> Distributor {
+  Distributor.new("a", web.Client { site: web.site("https://distributor.example") })
+}
+
+fn outcome_of_send(response: web.SendResult) -> Outcome {
+  var http = web.FakeHttp { replies: [response] }
+  with Http = edit http { distributor().send(id, :withdraw, song_in("DE")).outcome }
+}
+
+test "each call goes to its own route" {
+  var http = web.FakeHttp { replies: List.filled(3, web.reply(200, pending)) }
+  with Http = edit http {
+    expect distributor().send(id, :withdraw, song_in("DE")).outcome == :answered(:pending)
+    expect distributor().poll(id).outcome == :answered(:pending)
+    expect distributor().cancel(id).outcome == :answered(:pending)
+  }
+
+  expect http.sent.map(request => "{request.method} {request.url}") == [
+    "PUT https://distributor.example/notices/{id}",
+    "GET https://distributor.example/notices/{id}",
+    "POST https://distributor.example/notices/{id}/cancel",
+  ]
+  expect http.sent[0].body == `{"action":"withdraw","recording":"GBAYE2700001","country":"DE"}`
+}
+
+test "a timeout, an error or a strange reply leaves the request in doubt" {
+  done = pending.replace("pending", "done")
+  expect outcome_of_send(web.reply(200, done)) == :answered(:done)
+
+  expect outcome_of_send(:timed_out) == :no_answer
+  for status in [302, 400, 404, 429, 500, 503] {
+    expect outcome_of_send(web.reply(u16(status), done)) == :no_answer
+  }
+
+  expect outcome_of_send(web.reply(200, "<html>")) == :no_answer
+  expect outcome_of_send(web.reply(200, done.replace("done", "finished"))) == :no_answer
+  expect outcome_of_send(web.reply(200, done.replace("0001", "0002"))) == :no_answer
+}
