@@ -2,6 +2,7 @@
 //
 // A listing has at most one open notice. Once that may have been sent, only the distributor's word
 // that it's settled can close it. No timeout does, since a request can arrive however late.
+import bytes { Bytes }
 import uuid { Uuid }
 
 pub type Action = withdraw | reinstate
@@ -19,6 +20,7 @@ pub data Notice { id: Uuid, opened: Moment, progress: Progress }
 
 // A listing starts out on sale, since the label delivers its recordings by other means.
 pub type Entry { pub readonly is_on_sale: Bool = true, pub readonly notice: Notice? = none }
+pub Entry is Bytes
 
 pub type Coverage = covered | uncovered | unknown  // It's unknown while the file can't be read.
 pub type Call = send | poll | cancel

@@ -1,5 +1,6 @@
 // The names of recordings and countries. Each has just one accepted spelling, since a renewal that
 // was spelled differently from its license wouldn't stop the withdrawal.
+import bytes { Bytes }
 
 // A recording's ISRC.
 pub type Recording = Text where is_isrc(it), "must be an ISRC with no hyphens, as in GBAYE2700001"
@@ -8,6 +9,7 @@ pub type Country = Text where countries.has(it), "must be an ISO 3166 country co
 
 // One recording in one country, which is the unit that's withdrawn and reinstated.
 pub data Listing { recording: Recording, country: Country }
+pub Listing is Bytes
 
 pub Listing is Shown {
   fn text(self) -> LogLine { "{@recording} in {@country}" }

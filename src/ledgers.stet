@@ -1,0 +1,71 @@
+// Every listing that's tracked at one distributor, and the file that keeps them.
+import bytes { Bytes }
+import error
+import io
+import time
+import uuid
+import ./entries { Entry, Outcome }
+import ./licenses { Licenses }
+import ./listings { Listing }
+
+pub type Ledger { pub readonly by_listing: Map<Listing, Entry>, has_changes: Bool }
+
+data Saved { by_listing: Map<Listing, Entry> }
+Saved is Bytes { is_saved = true }
+
+// Returns an empty ledger if there's no file yet. A damaged one is a failure, since starting afresh
+// would forget the notices that are on their way.
+pub fn load(path: Path) -> Ledger {
+  claim if succeeds {
+    every _, entry in result.by_listing {
+      if entry.notice is some(notice) { notice.progress is :in_doubt | :accepted }
+    }
+  }
+
+  contents = io.read(path) catch io.Error { reason: :missing, .. } {
+    return Ledger { by_listing: Map(), has_changes: true }
+  }
+
+  var saved = bytes.try_decode<Saved>(contents) else fail error.other("{path.display()} is damaged")
+  for _, edit entry in saved.by_listing { entry.recover() }
+
+  // The last run may have died before this file was synced, so it has to be saved again.
+  Ledger { by_listing: take saved.by_listing, has_changes: true }
+}
+
+// Saves any changes, which frees the new notices to be sent.
+pub fn Ledger.save(edit self, path: Path) {
+  claim before Entry.mark_saved(_) { io.save returned _ }
+
+  if not @has_changes { return }
+  io.save(path, bytes.encode(Saved { by_listing: @by_listing }))
+  for _, edit entry in @by_listing { entry.mark_saved() }
+  @has_changes = false
+}
+
+// Starts to track the listings whose licenses have begun, and opens or drops notices to match
+// what's covered now. A listing stays tracked even if its licenses are deleted.
+pub fn Ledger.review(edit self, licenses: Licenses, now: Moment) {
+  // No tracked listing is overlooked.
+  claim every listing, entry in @by_listing {
+    entry.is_on_sale == licenses.covers(listing, time.date(now)) or entry.notice is not none
+  }
+
+  today = time.date(now)
+  licenses.each_begun(today, listing => if not @by_listing.has(listing) {
+    @by_listing[listing] = Entry.new()
+    @has_changes = true
+  })
+
+  for listing, edit entry in @by_listing {
+    is_covered = licenses.covers(listing, today)
+    if entry.review(is_covered, now, () => uuid.v4(Random.bytes(16))) { @has_changes = true }
+  }
+}
+
+pub fn Ledger.record(edit self, listing: Listing, outcome: Outcome) {
+  edit entry = @by_listing.get(listing) else panic("calls are only made about tracked listings")
+  before = copy entry
+  entry.record(outcome)
+  if entry != before { @has_changes = true }
+}

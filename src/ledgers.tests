@@ -1,0 +1,59 @@
+import clock { FakeRandom }
+import system { FakeDisk }
+import ./samples { date, file_of, license, song, song_in }
+
+with Fs, Disk, FileInfo, FileControl = FakeDisk.new(), Random = FakeRandom.new()
+
+fn Ledger.review_on(edit self, day: Str, listed: [Text]) {
+  @review(licenses.parse(file_of(listed)), date(day).start_of_day())
+}
+
+fn Ledger.progress(self, country: Str) -> entries.Progress? {
+  @by_listing[song_in(country)].notice?.progress
+}
+
+test "a withdrawal is opened where a license has expired, and not where none has begun" {
+  var ledger = load("ledger")
+  ledger.review_on("2027-03-01", [
+    license(song, "DE", "2020-01-01", "2027-02-28"),
+    license(song, "FR", "2020-01-01", "2027-03-01"),
+    license(song, "US", "2027-03-02", "2027-12-31"),
+  ])
+  expect ledger.by_listing.keys() == [song_in("DE"), song_in("FR")]
+  expect ledger.progress("DE") == :unsaved and ledger.progress("FR") is none
+}
+
+test "a license that was deleted while the worker was stopped is withdrawn" {
+  var ledger = load("ledger")
+  ledger.review_on("2027-03-01", [license(song, "DE", "2020-01-01", "2030-12-31")])
+  ledger.save("ledger")
+
+  ledger = load("ledger")
+  ledger.review_on("2027-03-01", [])
+  expect ledger.progress("DE") == :unsaved
+}
+
+test "a notice can be sent once it's saved, and comes back in doubt with the same id" {
+  var ledger = load("ledger")
+  ledger.review_on("2027-03-01", [license(song, "DE", "2020-01-01", "2020-12-31")])
+  expect ledger.save("no/such/folder") fails _
+  expect ledger.progress("DE") == :unsaved
+  ledger.save("ledger")
+  expect ledger.progress("DE") == :unsent
+
+  loaded = load("ledger")
+  expect loaded.progress("DE") == :in_doubt
+  expect loaded.by_listing[song_in("DE")].notice?.id == ledger.by_listing[song_in("DE")].notice?.id
+}
+
+test "a ledger that's cut off anywhere isn't taken for a smaller one" {
+  var ledger = load("ledger")
+  ledger.review_on("2027-03-01", [license(song, "DE FR", "2020-01-01", "2020-12-31")])
+  ledger.save("ledger")
+
+  whole = io.read("ledger")
+  for size in 0..whole.size {
+    io.save("ledger", whole[..size])
+    expect load("ledger") fails _
+  }
+}
