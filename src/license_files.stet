@@ -1,0 +1,52 @@
+// Watches the license file.
+import io
+import time
+import ./entries { Coverage }
+import ./licenses { Licenses }
+import ./listings { Listing }
+
+// An older version never stands in for one that can't be read, which may hold a renewal.
+pub type Reading = valid(Licenses) | unreadable(LogLine)
+
+pub type LicenseFile {
+  path: Path,
+  stat: io.Stat? = none,
+  contents: List<u8>? = none,
+  pub readonly reading: Reading = :unreadable("it hasn't been read yet"),
+}
+
+pub fn LicenseFile.new(path: Path) -> LicenseFile { LicenseFile { path } }
+
+// This compares the bytes, since an edit can leave a file's size and time as they were.
+pub fn LicenseFile.refresh(edit self) {
+  // The stat comes first, so that an edit during the read makes it out of date.
+  (stat, contents) = (io.stat(@path), io.read(@path)) catch e {
+    self = LicenseFile { path: @path, reading: :unreadable("{e}") }
+    return
+  }
+
+  @stat = stat
+  if @contents == contents { return }
+  @reading = Reading.valid(licenses.parse(contents)) catch e { Reading.unreadable("{e}") }
+  @contents = contents
+}
+
+// Says whether the listing is covered as of the last refresh.
+pub fn LicenseFile.coverage(self, listing: Listing, now: Moment) -> Coverage {
+  :valid(current) = @reading else return :unknown
+  if current.covers(listing, time.date(now)) { :covered } else { :uncovered }
+}
+
+// Says whether it's covered at this very moment, which is unknown if the file has changed since the
+// last refresh.
+pub fn LicenseFile.coverage_now(self, listing: Listing) -> Coverage {
+  claim if result is not :unknown { last io.stat returned stat and stat == @stat }
+  claim if result is not :unknown {
+    last Clock.now returned now
+      and @reading is :valid(current)
+      and (result is :covered) == current.covers(listing, time.date(now))
+  }
+
+  stat = io.stat(@path) catch _ { return :unknown }
+  if stat == @stat { @coverage(listing, Clock.now()) } else { :unknown }
+}
