@@ -1,6 +1,7 @@
 // The names of recordings and countries. Each has just one accepted spelling, since a renewal that
 // was spelled differently from its license wouldn't stop the withdrawal.
 import bytes { Bytes }
+import system
 
 // A recording's ISRC.
 pub type Recording = Text where is_isrc(it), "must be an ISRC with no hyphens, as in GBAYE2700001"
@@ -12,7 +13,7 @@ pub data Listing { recording: Recording, country: Country }
 pub Listing is Bytes
 
 pub Listing is Shown {
-  fn text(self) -> LogLine { "{@recording} in {@country}" }
+  fn text(self) -> LogLine { system.unquoted_line("{@recording} in {@country}") }
 }
 
 fn is_isrc(text: Str) -> Bool {

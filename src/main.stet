@@ -1,1 +1,71 @@
-fn main() {}
+// takedown run --licenses FILE --state FOLDER
+//
+// Has two distributors withdraw recordings as their licenses expire, and reinstate them when
+// they're renewed.
+import cli
+import client
+import error
+import io
+import sockets
+import tasks
+import web
+import ./distributors { Distributor }
+import ./worker
+
+// Every notice goes through the function that checks the licenses first.
+claim never uses Distributor.send except [worker.make_call]
+
+// Withdraws recordings from stores as their licenses expire, and reinstates them after a renewal.
+type Command =
+  | run(Run)  // watch the licenses and call the distributors, until stopped
+
+data Run {
+  licenses: cli.File,  // the JSON file of licenses and renewals
+  state: cli.File,     // where pending work is kept
+}
+
+Command is cli.Cli
+Run is cli.Cli { licenses as "--licenses FILE", state as "--state FOLDER" }
+
+fn connect() -> List<Distributor> {
+  [
+    Distributor.new("a", web.from_env(url: "DISTRIBUTOR_A_URL", bearer: "DISTRIBUTOR_A_TOKEN")),
+    Distributor.new("b", web.from_env(url: "DISTRIBUTOR_B_URL", bearer: "DISTRIBUTOR_B_TOKEN")),
+  ]
+}
+
+fn run_workers(both: [Distributor], license_path: Path, state: Path) {
+  io.make_folders(state)
+  _lock = io.lock("{state}/lock", 0s) catch io.Error { reason: :busy, .. } {
+    fail error.other("another worker is using {state.display()}")
+  }
+
+  // The workers report failed calls themselves, and not once for each.
+  with Http = client.new_pool(quiet: true) {
+    tasks.each_index(
+      both.size,
+      i => worker.run(both[i], license_path, "{state}/{both[i].name}.ledger"),
+    )
+  }
+}
+
+fn run(options: Run) -> u8 {
+  both = connect() catch e { return io.report(2, "takedown: {e}") }
+  (exit_code, _) = sockets.until_signal([:int, :term, :hup], 10s, () => {
+    run_workers(both, options.licenses.path(), options.state.path()) catch e {
+      // A signal also makes the file calls fail, which loses nothing.
+      if not tasks.is_canceled() { return io.report(1, "takedown: {e}") }
+    }
+
+    0
+  })
+
+  exit_code
+}
+
+fn main() -> u8 {
+  command = cli.read<Command>("takedown") catch e { return cli.report(e) }
+  match command {
+    :run(options) => run(options)
+  }
+}

@@ -1,0 +1,94 @@
+// The loop that looks after one distributor. The two loops share nothing, so one distributor's
+// trouble can't hold up the other.
+import tasks
+import ./distributors { Distributor, Reply }
+import ./entries { Call, Entry }
+import ./ledgers { Ledger }
+import ./license_files { LicenseFile }
+import ./listings { Listing }
+
+const pause_between_rounds = 2s
+const max_calls_at_once = 16
+
+// No call starts later than this into a round, so that the licenses are soon read again.
+const round_length = 5s
+
+type Worker { distributor: Distributor, file: LicenseFile, ledger: Ledger, ledger_path: Path }
+
+data Attempt { listing: Listing, call: Call, reply: Reply }
+
+// Works until the task is canceled.
+pub fn run(distributor: Distributor, license_path: Path, ledger_path: Path) {
+  var ledger = ledgers.load(ledger_path)
+
+  // What was loaded has to be durable before any call relies on it.
+  ledger.save(ledger_path)
+
+  var worker = Worker { distributor, file: LicenseFile.new(license_path), ledger, ledger_path }
+  loop {
+    worker.plan()
+    worker.make_due_calls()
+    if tasks.sleep(pause_between_rounds) is not :woke { return }
+  }
+}
+
+fn Worker.plan(edit self) {
+  @file.refresh()
+  if @file.reading is :valid(current) { @ledger.review(current, Clock.now()) }
+  @ledger.save(@ledger_path)
+}
+
+fn Worker.make_due_calls(edit self) {
+  due = @ledger.by_listing.filter_map((listing, entry) => if entry.notice is none {
+    none
+  } else {
+    copy listing
+  })
+
+  deadline = Clock.monotonic() + round_length
+  attempts = tasks.map(due, max_tasks: max_calls_at_once, listing => {
+    if Clock.monotonic() >= deadline { return none }
+    make_call(@distributor, @file, listing, @ledger.by_listing[listing])
+  })
+
+  for attempt in attempts {
+    if attempt is some(made) { @record(made) }
+  }
+}
+
+// The call is chosen only now, since a renewal may have come while it waited for its turn.
+pub fn make_call(
+  distributor: Distributor,
+  file: LicenseFile,
+  listing: Listing,
+  entry: Entry,
+) -> Attempt? {
+  claim before Distributor.send(_, _, action, sent) {
+    last LicenseFile.coverage_now(_, checked) returned coverage
+      and checked == sent
+      and if action is :withdraw { coverage is :uncovered } else { coverage is :covered }
+  }
+
+  claim before Distributor.send(_, id, _, _) {
+    entry.notice is some(notice) and notice.id == id and notice.progress is not :unsaved
+  }
+
+  notice = try entry.notice
+  call = try entry.next_call(file.coverage_now(listing))
+  reply = match call {
+    :send => distributor.send(notice.id, entry.action(), listing)
+    :poll => distributor.poll(notice.id)
+    :cancel => distributor.cancel(notice.id)
+  }
+
+  Attempt { listing, call, reply }
+}
+
+fn Worker.record(edit self, attempt: Attempt) {
+  Attempt { listing, reply, .. } = attempt
+  action = @ledger.by_listing[listing].action()
+  @ledger.record(listing, reply.outcome)
+  if reply.outcome is :answered(status) and status is :done | :canceled | :rejected {
+    Console.print("{Clock.now()} {@distributor.name}: {action} {listing}: {status}")
+  }
+}
