@@ -1,8 +1,8 @@
 // These tests run the real main against the fake distributors, on a simulated disk, network and
 // clock. Each begins on 2027-03-01 at 09:00 UTC.
 import server/scenarios {
-  Peers, becomes_true, checkpoint, main_host, move_clock, peer_address, read_file, run_command,
-  wait, write_file,
+  Behavior, Peers, becomes_true, checkpoint, main_host, move_clock, peer_address, read_file,
+  run_command, set_peer, set_peer_behavior, wait, write_file,
 }
 import ./fakes { FakeDistributors }
 import ./samples { file_of, license, song }
@@ -67,6 +67,37 @@ test "a renewal reinstates a withdrawn recording on its first day" {
     move_clock(24h)
     wait(1m)
     expect withdrawn() == "a US, b US"
+  })
+}
+
+test "many recordings are handled at once, and a distributor that hangs doesn't hold up the other" {
+  catalog =
+    List.filled_by(20, i => license("GBAYE27{i.zero_pad(5)}", "DE FR", "2020-01-01", "2027-02-28"))
+  with_licenses(catalog, () => {
+    set_peer("a", :stall)
+    set_peer("b", :slow(3s))
+    start_worker()
+
+    // One at a time, the notices alone would take two minutes.
+    wait(90s)
+    expect Peers.withdrawn.size == 40
+
+    set_peer("a", :ok)
+    expect becomes_true(5m, () => Peers.withdrawn.size == 80)
+  })
+}
+
+test "a distributor that asks for a pause gets one" {
+  with_licenses([expired("DE")], () => {
+    set_peer_behavior("a", Behavior { response: :status(429), headers: [("retry-after", "120")] })
+    since = checkpoint()
+    start_worker()
+    wait(115s)
+    expect since.outgoing_calls("PUT").count(call => call.peer == "a") == 1
+
+    set_peer_behavior("a", Behavior {})
+    wait(1m)
+    expect withdrawn() == "a DE, b DE"
   })
 }
 

@@ -1,11 +1,12 @@
 // The loop that looks after one distributor. The two loops share nothing, so one distributor's
 // trouble can't hold up the other.
 import tasks
-import ./distributors { Distributor, Reply }
+import ./distributors { Distributor }
 import ./entries { Call, Entry }
 import ./ledgers { Ledger }
 import ./license_files { LicenseFile }
 import ./listings { Listing }
+import ./pacing { Attempt, Pacer }
 
 const pause_between_rounds = 2s
 const max_calls_at_once = 16
@@ -13,9 +14,13 @@ const max_calls_at_once = 16
 // No call starts later than this into a round, so that the licenses are soon read again.
 const round_length = 5s
 
-type Worker { distributor: Distributor, file: LicenseFile, ledger: Ledger, ledger_path: Path }
-
-data Attempt { listing: Listing, call: Call, reply: Reply }
+type Worker {
+  distributor: Distributor,
+  file: LicenseFile,
+  ledger: Ledger,
+  ledger_path: Path,
+  pacer: Pacer = Pacer.new(),
+}
 
 // Works until the task is canceled.
 pub fn run(distributor: Distributor, license_path: Path, ledger_path: Path) {
@@ -35,25 +40,29 @@ pub fn run(distributor: Distributor, license_path: Path, ledger_path: Path) {
 fn Worker.plan(edit self) {
   @file.refresh()
   if @file.reading is :valid(current) { @ledger.review(current, Clock.now()) }
+  @pacer.retain(listing => @ledger.by_listing[listing].notice is not none)
   @ledger.save(@ledger_path)
 }
 
-fn Worker.make_due_calls(edit self) {
-  due = @ledger.by_listing.filter_map((listing, entry) => if entry.notice is none {
-    none
-  } else {
-    copy listing
+fn Worker.waiting_calls(self) -> List<(Listing, Call)> {
+  now = Clock.now()
+  @ledger.by_listing.filter_map((listing, entry) => {
+    if entry.notice is none { return none }
+    (copy listing, try entry.next_call(@file.coverage(listing, now)))
   })
+}
 
+fn Worker.make_due_calls(edit self) {
+  due = @pacer.choose(@waiting_calls(), Clock.monotonic())
   deadline = Clock.monotonic() + round_length
-  attempts = tasks.map(due, max_tasks: max_calls_at_once, listing => {
-    if Clock.monotonic() >= deadline { return none }
+  results = tasks.map(due, max_tasks: max_calls_at_once, listing => {
+    if Clock.monotonic() >= deadline or tasks.is_canceled() { return none }
     make_call(@distributor, @file, listing, @ledger.by_listing[listing])
   })
 
-  for attempt in attempts {
-    if attempt is some(made) { @record(made) }
-  }
+  attempts = results.filter_map(attempt => copy attempt)
+  for attempt in attempts { @record(attempt) }
+  @pacer.record_round(attempts, Clock.monotonic())
 }
 
 // The call is chosen only now, since a renewal may have come while it waited for its turn.
