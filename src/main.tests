@@ -1,8 +1,8 @@
 // These tests run the real main against the fake distributors, on a simulated disk, network and
 // clock. Each begins on 2027-03-01 at 09:00 UTC.
 import server/scenarios {
-  Behavior, Peers, becomes_true, checkpoint, main_host, move_clock, peer_address, read_file,
-  run_command, set_peer, set_peer_behavior, wait, write_file,
+  Behavior, Peers, becomes_true, checkpoint, consistently, main_host, move_clock, peer_address,
+  read_file, run_command, set_peer, set_peer_behavior, wait, write_file,
 }
 import ./fakes { FakeDistributors }
 import ./samples { file_of, license, song }
@@ -13,6 +13,12 @@ const run_arguments = "run --licenses licenses.json --state state"
 
 fn expired(countries: Str) -> Text { license(song, countries, "2020-01-01", "2027-02-28") }
 fn renewal(countries: Str) -> Text { license(song, countries, "2027-03-01", "2030-12-31") }
+
+// Licenses for this many recordings, each in two countries.
+fn catalog(size: Size, last_day: Str) -> List<Text> {
+  List.filled_by(size, i => license("GBAYE27{i.zero_pad(5)}", "DE FR", "2020-01-01", last_day))
+}
+
 fn write_licenses(listed: [Text]) { write_file("licenses.json", file_of(listed)) }
 fn start_worker() { main_host().start_service(run_arguments) }
 
@@ -71,9 +77,7 @@ test "a renewal reinstates a withdrawn recording on its first day" {
 }
 
 test "many recordings are handled at once, and a distributor that hangs doesn't hold up the other" {
-  catalog =
-    List.filled_by(20, i => license("GBAYE27{i.zero_pad(5)}", "DE FR", "2020-01-01", "2027-02-28"))
-  with_licenses(catalog, () => {
+  with_licenses(catalog(20, "2027-02-28"), () => {
     set_peer("a", :stall)
     set_peer("b", :slow(3s))
     start_worker()
@@ -115,5 +119,170 @@ test "a damaged ledger stops the worker, and is left as it is" {
     result = run_command(run_arguments)
     expect result.exit_code == 1 and result.stderr.contains(`"state/b.ledger" is damaged`)
     expect read_file("state/b.ledger") == "rubbish"
+  })
+}
+
+// ## Renewals that race a withdrawal
+
+fn renew_germany() { write_licenses([expired("DE"), renewal("DE")]) }
+
+fn changes_at(distributor: Str) -> List<Text> {
+  Peers.history
+    .filter(change => change.contains(" {distributor} "))
+    .map(change => copy change.cut(' ').0)
+}
+
+fn is_all_settled() -> Bool { Peers.notices.all((_, notice) => notice.status != "pending") }
+
+test "a renewal cancels a withdrawal that couldn't be sent" {
+  with_licenses([expired("DE")], () => {
+    for name in ["a", "b"] { set_peer(name, :down) }
+    start_worker()
+    wait(30s)
+
+    renew_germany()
+    since = checkpoint()
+    for name in ["a", "b"] { set_peer(name, :ok) }
+    wait(6m)
+    expect since.outgoing_calls("").is_empty() and Peers.notices.is_empty()
+  })
+}
+
+test "a renewal in the middle of a round stops the withdrawals that are waiting their turn" {
+  with_licenses(catalog(30, "2027-02-28"), () => {
+    // The first round has 16 calls. The second has 32, and half of them wait for the others.
+    for name in ["a", "b"] { set_peer(name, :slow(3s)) }
+    since = checkpoint()
+    start_worker()
+    wait(6s)
+    expect since.outgoing_calls("PUT").size == 2 * 32
+
+    write_licenses(catalog(30, "2030-12-31"))
+    wait(15s)
+    expect since.outgoing_calls("PUT").size == 2 * 32
+  })
+}
+
+test "a withdrawal on its way is canceled if it can be, and otherwise settles before the reinstatement" {
+  with_licenses([expired("DE")], () => {
+    start_worker()
+    wait(3s)
+    renew_germany()
+    wait(2m)
+    expect changes_at("a") == []
+    expect changes_at("b") == ["withdraw", "reinstate"]
+  })
+}
+
+test "a withdrawal that timed out after it arrived is undone" {
+  with_licenses([expired("DE")], () => {
+    set_peer("b", :slow(11s))
+    start_worker()
+    wait(12s)
+    expect Peers.notices.any((_, notice) => notice.place == "b {song} DE")
+
+    renew_germany()
+    set_peer("b", :ok)
+    wait(2m)
+    expect changes_at("b") == ["withdraw", "reinstate"]
+  })
+}
+
+test "a withdrawal that arrives long after the renewal, and a restart, does nothing" {
+  with_licenses([expired("DE")], () => {
+    set_peer("b", :late(8m))
+    start_worker()
+    wait(1s)
+    main_host().power_loss()
+
+    renew_germany()
+    set_peer("b", :ok)
+    main_host().start()
+    wait(9m)
+    expect Peers.notices.size == 2 and is_all_settled() and Peers.history == []
+  })
+}
+
+test "a reinstatement on its way settles before the next withdrawal" {
+  with_licenses([expired("DE")], () => {
+    start_worker()
+    wait(1m)
+    renew_germany()
+    expect becomes_true(5s, () => Peers.notices.size == 4)
+
+    write_licenses([expired("DE")])
+    wait(2m)
+    expect changes_at("b") == ["withdraw", "reinstate", "withdraw"]
+    expect withdrawn() == "a DE, b DE"
+  })
+}
+
+// ## Stops and failures
+
+test "work goes on after a stop at any stage, and no notice is filed twice" {
+  with_licenses([expired("DE")], () => {
+    start_worker()
+    wait(each(0s, 1s, 10s, 1m))
+    match each(0..3) {
+      0 => main_host().send_sigterm()
+      1 => main_host().kill()
+      else => main_host().power_loss()
+    }
+
+    main_host().start()
+    wait(1m)
+    expect withdrawn() == "a DE, b DE" and Peers.notices.size == 2
+  })
+}
+
+// Waits until the late requests have come and the worker has had time to act on them.
+fn expect_to_end_with(expected: Str) {
+  wait(40s)
+  expect becomes_true(10m, () => withdrawn() == expected and is_all_settled())
+  expect consistently(10s, () => withdrawn() == expected and is_all_settled())
+}
+
+test "whatever fails as a renewal races a withdrawal, the stores end up matching the licenses" {
+  with_licenses([], () => {
+    start_worker()
+    simulate(() => {
+      write_licenses([expired("DE FR")])
+      wait(3s)
+      write_licenses([expired("DE FR"), renewal("DE")])
+      wait(3s)
+    })
+
+    write_licenses([expired("DE FR"), renewal("DE")])
+    expect_to_end_with("a FR, b FR")
+  })
+}
+
+test "whatever fails as a renewal is made and taken back, the recording ends up withdrawn" {
+  with_licenses([expired("DE")], () => {
+    start_worker()
+    expect becomes_true(1m, () => Peers.withdrawn.size == 2)
+    simulate(() => {
+      renew_germany()
+      wait(5s)
+      write_licenses([expired("DE")])
+      wait(3s)
+    })
+
+    write_licenses([expired("DE")])
+    expect_to_end_with("a DE, b DE")
+  })
+}
+
+test "with flaky distributors, the stores follow the licenses through every change" {
+  with_licenses([], () => {
+    for name in ["a", "b"] { set_peer(name, :flaky(40)) }
+    start_worker()
+    for renewed in ["", "DE FR", "FR US", "", "DE US", "JP", "DE JP"] {
+      write_licenses([expired("DE FR US JP"), renewal(renewed)])
+      wait(25s)
+    }
+
+    for name in ["a", "b"] { set_peer(name, :ok) }
+    expect_to_end_with("a FR, a US, b FR, b US")
   })
 }
