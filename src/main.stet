@@ -6,7 +6,7 @@ import cli
 import client
 import error
 import io
-import sockets
+import net
 import tasks
 import web
 import ./distributors { Distributor }
@@ -51,16 +51,19 @@ fn run_workers(both: [Distributor], license_path: Path, state: Path) {
 
 fn run(options: Run) -> u8 {
   both = connect() catch e { return io.report(2, "takedown: {e}") }
-  (exit_code, _) = sockets.until_signal([:int, :term, :hup], 10s, () => {
-    run_workers(both, options.licenses.path(), options.state.path()) catch e {
-      // A signal also makes the file calls fail, which loses nothing.
-      if not tasks.is_canceled() { return io.report(1, "takedown: {e}") }
-    }
+  run_until_stopped(both, options) catch e { return io.report(1, "takedown: {e}") }
+  0
+}
 
-    0
-  })
-
-  exit_code
+// A stop needs no cleaning up, since each notice was saved before it was sent.
+fn run_until_stopped(both: [Distributor], options: Run) {
+  tasks.cancel_when(
+    () => run_workers(both, options.licenses.path(), options.state.path()) catch e {
+      // A stop also makes the file calls fail.
+      if not tasks.is_canceled() { fail e }
+    },
+    () => { _ = Signal.wait_for_term() },
+  )
 }
 
 fn main() -> u8 {

@@ -1,8 +1,9 @@
 // These tests run the real main against the fake distributors, on a simulated disk, network and
 // clock. Each begins on 2027-03-01 at 09:00 UTC.
 import server/scenarios {
-  Behavior, Peers, becomes_true, checkpoint, consistently, main_host, move_clock, peer_address,
-  read_file, run_command, set_peer, set_peer_behavior, wait, write_file,
+  Behavior, Checkpoint, PeerResponse, Peers, becomes_true, checkpoint, consistently, main_host,
+  move_clock, peer_address, read_file, run_command, set_disk_fault, set_peer, set_peer_behavior,
+  wait, write_file,
 }
 import ./fakes { FakeDistributors }
 import ./samples { file_of, license, song }
@@ -284,5 +285,96 @@ test "with flaky distributors, the stores follow the licenses through every chan
 
     for name in ["a", "b"] { set_peer(name, :ok) }
     expect_to_end_with("a FR, a US, b FR, b US")
+  })
+}
+
+// ## Alerts
+
+fn count_logged(since: Checkpoint, text: Str) -> Int {
+  since.log_lines().count(line => line.contains(text))
+}
+
+test "a person is told when a distributor hasn't answered for 15 minutes, and when it's back" {
+  with_licenses([expired("DE")], () => {
+    set_peer("a", each(PeerResponse.down, PeerResponse.stall, PeerResponse.status(401)))
+    since = checkpoint()
+    start_worker()
+    wait(14m)
+    expect since.log_lines() == [] and withdrawn() == "b DE"
+    wait(2m)
+    expect since.log_lines().size == 1
+      and since.was_logged("ALERT a: the distributor isn't answering")
+
+    set_peer("a", :ok)
+    wait(7m)
+    expect since.was_logged("RESOLVED a") and withdrawn() == "a DE, b DE"
+    expect since.places_reached("token-a") == [:peer("a")]
+  })
+}
+
+test "a person is told of a notice that's still open after a day" {
+  with_licenses([expired("DE")], () => {
+    set_peer("a", :down)
+    since = checkpoint()
+    start_worker()
+    wait(1m)
+    move_clock(23h)
+    wait(5s)
+    expect since.log_lines() == []
+    move_clock(1h)
+    wait(1m)
+    expect count_logged(since, "ALERT a: notices still open after a day: 1") == 1
+    expect count_logged(since, "ALERT b") == 0
+  })
+}
+
+test "a rejected withdrawal is reported, and tried again an hour later" {
+  with_licenses([expired("DE")], () => {
+    Peers.rejects = true
+    since = checkpoint()
+    start_worker()
+    wait(58m)
+    expect since.was_logged(
+      "ALERT a: the notice to withdraw {song} in DE was rejected: \"legal hold\""
+    )
+    expect Peers.notices.size == 2
+
+    Peers.rejects = false
+    wait(5m)
+    expect withdrawn() == "a DE, b DE"
+  })
+}
+
+test "while the license file is damaged, nothing new is sent, but polling goes on" {
+  with_licenses([expired("DE"), license(song, "FR", "2020-01-01", "2027-03-01")], () => {
+    since = checkpoint()
+    start_worker()
+    wait(3s)
+    write_file("licenses.json", `{"licenses":[`)
+    move_clock(15h)
+    wait(2m)
+    expect withdrawn() == "a DE, b DE" and Peers.notices.size == 2
+    expect count_logged(since, "ALERT a: no notices are being sent") == 1
+
+    write_licenses([expired("DE FR")])
+    wait(1m)
+    expect Peers.withdrawn.size == 4 and since.was_logged("RESOLVED a: the license file")
+  })
+}
+
+test "a notice that can't be saved isn't sent" {
+  with_licenses([renewal("DE")], () => {
+    since = checkpoint()
+    start_worker()
+    wait(3s)
+    write_licenses([expired("DE")])
+    set_disk_fault(:full)
+    wait(1m)
+    expect Peers.notices.is_empty() and since.was_logged("ALERT a: new notices are on hold")
+
+    set_disk_fault(:ok)
+    wait(1m)
+    expect withdrawn() == "a DE, b DE"
+      and since.was_logged("RESOLVED a: notices can be saved again")
   })
 }

@@ -1,6 +1,7 @@
 // The loop that looks after one distributor. The two loops share nothing, so one distributor's
 // trouble can't hold up the other.
 import tasks
+import ./alerts { Alerts }
 import ./distributors { Distributor }
 import ./entries { Call, Entry }
 import ./ledgers { Ledger }
@@ -19,6 +20,7 @@ type Worker {
   file: LicenseFile,
   ledger: Ledger,
   ledger_path: Path,
+  alerts: Alerts,
   pacer: Pacer = Pacer.new(),
 }
 
@@ -29,7 +31,14 @@ pub fn run(distributor: Distributor, license_path: Path, ledger_path: Path) {
   // What was loaded has to be durable before any call relies on it.
   ledger.save(ledger_path)
 
-  var worker = Worker { distributor, file: LicenseFile.new(license_path), ledger, ledger_path }
+  var worker = Worker {
+    distributor,
+    file: LicenseFile.new(license_path),
+    ledger,
+    ledger_path,
+    alerts: Alerts.new(distributor.name),
+  }
+
   loop {
     worker.plan()
     worker.make_due_calls()
@@ -41,7 +50,18 @@ fn Worker.plan(edit self) {
   @file.refresh()
   if @file.reading is :valid(current) { @ledger.review(current, Clock.now()) }
   @pacer.retain(listing => @ledger.by_listing[listing].notice is not none)
-  @ledger.save(@ledger_path)
+  save_failure = @try_save()
+  if tasks.is_canceled() { return }  // That fails the file calls, through no fault of the files.
+
+  @alerts.check_licenses(@file.reading)
+  @alerts.check_save(save_failure)
+  @alerts.check_overdue(@ledger)
+}
+
+// After a failure, the notices that were saved earlier can still be followed up.
+fn Worker.try_save(edit self) -> LogLine? {
+  @ledger.save(@ledger_path) catch e { return "{e}" }
+  none
 }
 
 fn Worker.waiting_calls(self) -> List<(Listing, Call)> {
@@ -63,6 +83,7 @@ fn Worker.make_due_calls(edit self) {
   attempts = results.filter_map(attempt => copy attempt)
   for attempt in attempts { @record(attempt) }
   @pacer.record_round(attempts, Clock.monotonic())
+  @alerts.check_round(attempts, @ledger)
 }
 
 // The call is chosen only now, since a renewal may have come while it waited for its turn.
@@ -100,4 +121,6 @@ fn Worker.record(edit self, attempt: Attempt) {
   if reply.outcome is :answered(status) and status is :done | :canceled | :rejected {
     Console.print("{Clock.now()} {@distributor.name}: {action} {listing}: {status}")
   }
+
+  if reply.outcome is :answered(:rejected) { @alerts.rejected(action, listing, reply.detail) }
 }

@@ -1,0 +1,87 @@
+// The problems at one distributor that a person should hear of. Each is a line on standard error.
+import system
+import ./alarms { Alarm }
+import ./entries { Action }
+import ./ledgers { Ledger }
+import ./license_files { Reading }
+import ./listings { Listing }
+import ./pacing { Attempt }
+
+const overdue_after = 24h
+
+pub type Alerts {
+  distributor: Text,
+  last_failure: Text? = none,  // why the latest calls failed, if none of them was answered
+  silence: Alarm = Alarm.new(15m),
+  overdue: Alarm = Alarm.new(0s),
+  licenses: Alarm = Alarm.new(10s),  // An editor may take a moment to write the file.
+  disk: Alarm = Alarm.new(10s),
+}
+
+pub fn Alerts.new(distributor: Str) -> Alerts { Alerts { distributor } }
+
+pub fn Alerts.check_licenses(edit self, reading: Reading) {
+  problem: LogLine? = match reading {
+    :valid(_) => none
+    :unreadable(why) => "no notices are being sent, since the license file can't be read: {why}"
+  }
+
+  report(@distributor, edit @licenses, problem, "the license file can be read again")
+}
+
+pub fn Alerts.check_save(edit self, failure: LogLine?) {
+  problem: LogLine? = if failure is some(why) {
+    "new notices are on hold, since they can't be saved: {why}"
+  } else {
+    none
+  }
+
+  report(@distributor, edit @disk, problem, "notices can be saved again")
+}
+
+pub fn Alerts.check_round(edit self, attempts: [Attempt], ledger: Ledger) {
+  has_open_notice = ledger.by_listing.any((_, entry) => entry.notice is not none)
+  if not has_open_notice or attempts.any(attempt => attempt.reply.outcome is :answered(_)) {
+    @last_failure = none
+  } else if attempts.last() is some(attempt) {
+    @last_failure = attempt.reply.detail
+  }
+
+  problem: LogLine? = if @last_failure is some(why) {
+    "the distributor isn't answering. The last call ended with {why}"
+  } else {
+    none
+  }
+
+  report(
+    @distributor,
+    edit @silence,
+    problem,
+    "no call is waiting for the distributor to come back",
+  )
+}
+
+pub fn Alerts.check_overdue(edit self, ledger: Ledger) {
+  now = Clock.now()
+  late = ledger.by_listing.count(
+    (_, entry) => entry.notice is some(notice) and now - notice.opened >= overdue_after
+  )
+  problem: LogLine? = if late > 0 { "notices still open after a day: {late}" } else { none }
+  report(@distributor, edit @overdue, problem, "no notice is overdue")
+}
+
+pub fn Alerts.rejected(self, action: Action, listing: Listing, reason: Str) {
+  write(@distributor, "ALERT", "the notice to {action} {listing} was rejected: {reason}")
+}
+
+fn report(distributor: Str, edit alarm: Alarm, problem: LogLine?, all_clear: LogLine) {
+  match alarm.update(problem is not none, Clock.monotonic()) {
+    some(:alert) => write(distributor, "ALERT", problem else panic("an alert has a problem"))
+    some(:all_clear) => write(distributor, "RESOLVED", all_clear)
+    none => {}
+  }
+}
+
+fn write(distributor: Str, label: LogLine, message: LogLine) {
+  Log.line("{Clock.now()} {label} {system.unquoted_line(distributor)}: {message}")
+}
