@@ -1,4 +1,5 @@
 // takedown run --licenses FILE --state FOLDER
+// takedown status --state FOLDER
 //
 // Has two distributors withdraw recordings as their licenses expire, and reinstate them when
 // they're renewed.
@@ -10,6 +11,8 @@ import net
 import tasks
 import web
 import ./distributors { Distributor }
+import ./ledgers
+import ./status
 import ./worker
 
 // Every notice goes through the function that checks the licenses first.
@@ -17,15 +20,23 @@ claim never uses Distributor.send except [worker.make_call]
 
 // Withdraws recordings from stores as their licenses expire, and reinstates them after a renewal.
 type Command =
-  | run(Run)  // watch the licenses and call the distributors, until stopped
+  | run(Run)        // watch the licenses and call the distributors, until stopped
+  | status(Status)  // count the listings, and list the open notices
 
 data Run {
   licenses: cli.File,  // the JSON file of licenses and renewals
   state: cli.File,     // where pending work is kept
 }
 
+data Status {
+  state: cli.File,  // the folder that `run` was given
+}
+
 Command is cli.Cli
 Run is cli.Cli { licenses as "--licenses FILE", state as "--state FOLDER" }
+Status is cli.Cli { state as "--state FOLDER" }
+
+fn ledger_path(state: Path, distributor: Str) -> Path { "{state}/{distributor}.ledger" }
 
 fn connect() -> List<Distributor> {
   [
@@ -44,7 +55,7 @@ fn run_workers(both: [Distributor], license_path: Path, state: Path) {
   with Http = client.new_pool(quiet: true) {
     tasks.each_index(
       both.size,
-      i => worker.run(both[i], license_path, "{state}/{both[i].name}.ledger"),
+      i => worker.run(both[i], license_path, ledger_path(state, both[i].name)),
     )
   }
 }
@@ -66,9 +77,22 @@ fn run_until_stopped(both: [Distributor], options: Run) {
   )
 }
 
+// This takes no lock, so it works while a worker is running.
+fn print_status(state: Path) {
+  for distributor in ["a", "b"] {
+    path = ledger_path(state, distributor)
+    if not io.exists(path) { fail error.other("no worker has run in {state.display()}") }
+    io.write_stdout(status.describe(distributor, ledgers.load(path)))
+  }
+}
+
 fn main() -> u8 {
   command = cli.read<Command>("takedown") catch e { return cli.report(e) }
   match command {
     :run(options) => run(options)
+    :status(options) => {
+      print_status(options.state.path()) catch e { return io.report(1, "takedown: {e}") }
+      0
+    }
   }
 }

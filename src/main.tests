@@ -106,6 +106,21 @@ test "a distributor that asks for a pause gets one" {
   })
 }
 
+test "status shows where each distributor stands" {
+  with_licenses([expired("DE FR"), renewal("FR")], () => {
+    expect run_command("status --state state").exit_code == 1
+    set_peer("b", :down)
+    start_worker()
+    wait(1m)
+
+    lines = run_command("status --state state").stdout.lines().map(line => copy line)
+    expect lines.size == 3
+    expect lines[0] == "a: 1 on sale, 1 withdrawn, 0 open"
+    expect lines[1] == "b: 1 on sale, 0 withdrawn, 1 open"
+    expect lines[2].starts_with("  withdraw {song} in DE: notice ")
+  })
+}
+
 test "a second worker refuses to share the state" {
   with_licenses([], () => {
     start_worker()
