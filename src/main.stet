@@ -19,22 +19,21 @@ import ./worker
 claim never uses Distributor.send except [worker.make_call]
 
 // Withdraws recordings from stores as their licenses expire, and reinstates them after a renewal.
+data Options {
+  state: cli.File,  // where pending work is kept
+  command: Command,
+}
+
 type Command =
-  | run(Run)        // watch the licenses and call the distributors, until stopped
-  | status(Status)  // count the listings, and list the open notices
+  | run(Run)  // watch the licenses and call the distributors, until stopped
+  | status    // count the listings, and list the open notices
 
 data Run {
   licenses: cli.File,  // the JSON file of licenses and renewals
-  state: cli.File,     // where pending work is kept
 }
 
-data Status {
-  state: cli.File,  // the folder that `run` was given
-}
-
-Command is cli.Cli
-Run is cli.Cli { licenses as "--licenses FILE", state as "--state FOLDER" }
-Status is cli.Cli { state as "--state FOLDER" }
+Options is cli.Cli { state as "--state FOLDER", command as "COMMAND" }
+Run is cli.Cli { licenses as "--licenses FILE" }
 
 fn ledger_path(state: Path, distributor: Str) -> Path { "{state}/{distributor}.ledger" }
 
@@ -60,16 +59,16 @@ fn run_workers(both: [Distributor], license_path: Path, state: Path) {
   }
 }
 
-fn run(options: Run) -> u8 {
+fn run(license_path: Path, state: Path) -> u8 {
   both = connect() catch e { return io.report(2, "takedown: {e}") }
-  run_until_stopped(both, options) catch e { return io.report(1, "takedown: {e}") }
+  run_until_stopped(both, license_path, state) catch e { return io.report(1, "takedown: {e}") }
   0
 }
 
 // A stop needs no cleaning up, since each notice was saved before it was sent.
-fn run_until_stopped(both: [Distributor], options: Run) {
+fn run_until_stopped(both: [Distributor], license_path: Path, state: Path) {
   tasks.cancel_when(
-    () => run_workers(both, options.licenses.path(), options.state.path()) catch e {
+    () => run_workers(both, license_path, state) catch e {
       // A stop also makes the file calls fail.
       if not tasks.is_canceled() { fail e }
     },
@@ -87,11 +86,12 @@ fn print_status(state: Path) {
 }
 
 fn main() -> u8 {
-  command = cli.read<Command>("takedown") catch e { return cli.report(e) }
-  match command {
-    :run(options) => run(options)
-    :status(options) => {
-      print_status(options.state.path()) catch e { return io.report(1, "takedown: {e}") }
+  options = cli.read<Options>("takedown") catch e { return cli.report(e) }
+  state = options.state.path()
+  match options.command {
+    :run(Run { licenses }) => run(licenses.path(), state)
+    :status => {
+      print_status(state) catch e { return io.report(1, "takedown: {e}") }
       0
     }
   }
