@@ -19,3 +19,18 @@
 5. Stopping, crashing or losing power loses no pending work.
 6. Once the distributors answer, each recording ends up on sale just where it's licensed.
 7. A distributor that stops answering doesn't hold up the other, and a person is told about it.
+
+## Other rules
+- A listing is tracked from the first day of its first license, and is taken to be on sale then. So
+  nothing is sent for a recording whose licenses are all in the future.
+- Every listing is taken to be carried by both distributors.
+- In a gap between two licenses the recording is withdrawn, and it's reinstated when the next begins.
+- A renewal asks the distributor to cancel a withdrawal that may have been sent. If that's too late,
+  the recording is off sale until the withdrawal has settled and the reinstatement is done.
+- One mistake makes the whole license file unreadable, including an unknown field, a country such as
+  `UK`, or an ISRC with hyphens or small letters. Notices that were already sent are still polled.
+- `run` exits with 1 if the state is damaged, can't be saved at the start, or is in use by another
+  worker, and with 2 for a bad option or setting. It doesn't exit for an unreadable license file.
+- A restart begins the waits for retries and alerts again, apart from a notice's day. It may also
+  print a settled notice's line a second time.
+- The machine's clock is trusted.
