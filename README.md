@@ -51,7 +51,7 @@ The first three are repeated hourly, and end with a `RESOLVED` line.
   for every tracked listing that doesn't match its licenses. Finding the listings to track is only
   tested.
 - A notice that may have been sent is only closed when the distributor says that it's settled.
-  Timeouts and error statuses close nothing.
+  Timeouts and error statuses close nothing. Reading the body of its answer is only tested.
 - No reinstatement is opened while a withdrawal could still take effect, or the other way round. And
   when a listing has no open notice, the worker is right about whether it's on sale. This holds for
   any order of renewals, restarts and lost or late requests. It's proved of the real rules for one

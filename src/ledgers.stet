@@ -51,6 +51,13 @@ pub fn Ledger.review(edit self, licenses: Licenses, now: Moment) {
     entry.is_on_sale == licenses.covers(listing, time.date(now)) or entry.notice is not none
   }
 
+  // No unsent notice outlives its reason.
+  claim every listing, entry in @by_listing {
+    if entry.notice is some(notice) and notice.progress is :unsaved | :unsent {
+      entry.is_on_sale != licenses.covers(listing, time.date(now))
+    }
+  }
+
   today = time.date(now)
   licenses.each_begun(today, listing => if not @by_listing.has(listing) {
     @by_listing[listing] = Entry.new()
