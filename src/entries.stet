@@ -49,6 +49,9 @@ pub fn Entry.review(edit self, is_covered: Bool, now: Moment, new_id: fn() -> Uu
   }
 
   claim if is_covered != @is_on_sale { @notice is not none }
+  claim if @notice is some(notice) and notice.progress is :unsaved | :unsent {
+    is_covered != @is_on_sale
+  }
 
   is_needed = is_covered != @is_on_sale
   match @notice {
