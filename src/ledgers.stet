@@ -46,6 +46,11 @@ pub fn Ledger.save(edit self, path: Path) {
 // Starts to track the listings whose licenses have begun, and opens or drops notices to match
 // what's covered now. A listing stays tracked even if its licenses are deleted.
 pub fn Ledger.review(edit self, licenses: Licenses, now: Moment) {
+  claim every listing: Listing {
+    @by_listing.has(listing)
+      == ((old @by_listing).has(listing) or licenses.has_begun(listing, time.date(now)))
+  }
+
   // No tracked listing is overlooked.
   claim every listing, entry in @by_listing {
     entry.is_on_sale == licenses.covers(listing, time.date(now)) or entry.notice is not none
@@ -59,10 +64,9 @@ pub fn Ledger.review(edit self, licenses: Licenses, now: Moment) {
   }
 
   today = time.date(now)
-  licenses.each_begun(today, listing => if not @by_listing.has(listing) {
-    @by_listing[listing] = Entry.new()
-    @has_changes = true
-  })
+  tracked_before = @by_listing.size
+  licenses.add_begun(today, edit @by_listing, Entry.new())
+  if @by_listing.size != tracked_before { @has_changes = true }
 
   for listing, edit entry in @by_listing {
     is_covered = licenses.covers(listing, today)

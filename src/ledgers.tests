@@ -23,6 +23,15 @@ test "a withdrawal is opened where a license has expired, and not where none has
   expect ledger.progress("DE") == :unsaved and ledger.progress("FR") is none
 }
 
+test "an expired license that's listed after a future one is withdrawn" {
+  var ledger = load("ledger")
+  ledger.review_on("2027-03-01", [
+    license(song, "US", "2030-01-01", "2030-12-31"),
+    license(song, "DE", "2020-01-01", "2020-12-31"),
+  ])
+  expect ledger.by_listing.keys() == [song_in("DE")] and ledger.progress("DE") == :unsaved
+}
+
 test "a license that was deleted while the worker was stopped is withdrawn" {
   var ledger = load("ledger")
   ledger.review_on("2027-03-01", [license(song, "DE", "2020-01-01", "2030-12-31")])

@@ -19,6 +19,10 @@ pub fn Licenses.new(all: [License]) -> Licenses {
     result.covers(listing, day) == any license in all { grants(license, listing, day) }
   }
 
+  claim every listing: Listing, day: Date {
+    result.has_begun(listing, day) == any license in all { starts_by(license, listing, day) }
+  }
+
   Licenses { by_recording: all.group_by(license => license.recording) }
 }
 
@@ -26,6 +30,19 @@ spec fn grants(license: License, listing: Listing, day: Date) -> Bool {
   license.recording == listing.recording
     and license.countries.has(listing.country)
     and license.first_day <= day <= license.last_day
+}
+
+spec fn starts_by(license: License, listing: Listing, day: Date) -> Bool {
+  license.recording == listing.recording
+    and license.countries.has(listing.country)
+    and license.first_day <= day
+}
+
+// Says whether the listing is licensed on this day, or was before it.
+pub spec fn Licenses.has_begun(self, listing: Listing, day: Date) -> Bool {
+  @by_recording.get(listing.recording) is some(licenses) and any license in licenses {
+    license.first_day <= day and license.countries.has(listing.country)
+  }
 }
 
 pub fn parse(contents: [u8]) -> Licenses {
@@ -40,12 +57,46 @@ pub fn Licenses.covers(self, listing: Listing, day: Date) -> Bool {
   )
 }
 
-// Visits each listing that's licensed on this day, or was before it. It may visit one twice.
-pub fn Licenses.each_begun(self, day: Date, visit: fn(take Listing)) {
+// Adds each listing that's licensed on this day, or was before it, unless it's there already.
+pub fn Licenses.add_begun<V: Owned + Copy>(self, day: Date, edit tracked: Map<Listing, V>, new: V) {
+  claim every listing: Listing {
+    tracked.has(listing) == ((old tracked).has(listing) or @has_begun(listing, day))
+  }
+
+  claim every listing, value in tracked { identical(value, (old tracked).get(listing) else new) }
+  claim if tracked.size == (old tracked).size { identical(tracked, old tracked) }
+
   for recording, licenses in @by_recording {
-    for license in licenses {
+    invariant every listing: Listing {
+      tracked.has(listing)
+        == ((old tracked).has(listing)
+          or (@has_begun(listing, day) and not _rest.has(listing.recording)))
+    }
+
+    spec before_recording = tracked
+    for at, license in licenses {
+      invariant every listing: Listing {
+        tracked.has(listing)
+          == (before_recording.has(listing)
+            or (listing.recording == recording and any earlier in licenses[..at] {
+              earlier.first_day <= day and earlier.countries.has(listing.country)
+            }))
+      }
+
       if license.first_day > day { continue }
-      for country in license.countries { visit(Listing { recording, country }) }
+      spec before_license = tracked
+      for country in license.countries {
+        invariant every listing: Listing {
+          tracked.has(listing)
+            == (before_license.has(listing)
+              or (listing.recording == recording
+                and license.countries.has(listing.country)
+                and not _rest.has(listing.country)))
+        }
+
+        listing = Listing { recording, country }
+        if not tracked.has(listing) { tracked[listing] = new }
+      }
     }
   }
 }

@@ -32,9 +32,9 @@ test "a listing has begun once any of its licenses has" {
     license(song, "FR", "2027-03-01", "2027-12-31"),
     license(song, "US", "2027-03-02", "2027-12-31"),
   ]))
-  var begun = List<Listing>()
-  licenses.each_begun(date("2027-03-01"), listing => begun.push(listing))
-  expect begun == [song_in("DE"), song_in("FR")]
+  var begun = Map<Listing, Bool>()
+  licenses.add_begun(date("2027-03-01"), edit begun, true)
+  expect begun.keys() == [song_in("DE"), song_in("FR")]
 }
 
 test "a mistake that could hide a renewal is refused" {
