@@ -14,11 +14,31 @@ pub type LicenseFile {
   contents: List<u8>? = none,
   pub readonly reading: Reading = :unreadable("it hasn't been read yet"),
 }
+  claim if @contents is some(contents) {
+    is_read_from(@reading, contents)
+  } else {
+    @reading is :unreadable(_)
+  }
+
+spec fn is_read_from(reading: Reading, contents: [u8]) -> Bool {
+  if licenses.parse(contents) returns parsed {
+    reading is :valid(current) and identical(current, parsed)
+  } else {
+    reading is :unreadable(_)
+  }
+}
 
 pub fn LicenseFile.new(path: Path) -> LicenseFile { LicenseFile { path } }
 
 // This compares the bytes, since an edit can leave a file's size and time as they were.
 pub fn LicenseFile.refresh(edit self) {
+  // The reading is of the bytes that the file holds now, and never of older ones.
+  claim @path == old @path
+  claim io.read(@path) called or io.stat failed _
+  claim if @reading is :valid(_) { io.read(@path) returned _ }
+  claim every io.read(_, _) returned contents { is_read_from(@reading, contents) }
+  claim before io.stat(_) { io.read never called }
+
   // The stat comes first, so that an edit during the read makes it out of date.
   (stat, contents) = (io.stat(@path), io.read(@path)) catch e {
     self = LicenseFile { path: @path, reading: :unreadable("{e}") }
