@@ -9,6 +9,13 @@ import ./licenses { Licenses }
 import ./listings { Listing }
 
 pub type Ledger { pub readonly by_listing: Map<Listing, Entry>, has_changes: Bool }
+  // No change goes unmarked, and only a save clears the mark.
+  claim every method except [save] {
+    @has_changes or (not old @has_changes and @by_listing == old @by_listing)
+  }
+
+  // No new notice is left waiting for a save that would be skipped.
+  claim @has_changes or every _, entry in @by_listing { entry.notice?.progress != :unsaved }
 
 data Saved { by_listing: Map<Listing, Entry> }
 Saved is Bytes { is_saved = true }
@@ -21,6 +28,13 @@ pub fn load(path: Path) -> Ledger {
       if entry.notice is some(notice) { notice.progress is :in_doubt | :accepted }
     }
   }
+
+  // Only a missing file counts as an empty ledger.
+  claim if succeeds {
+    io.read(path) returned _ or io.read(path) failed io.Error { reason: :missing, .. }
+  }
+
+  claim if succeeds { result.has_changes }
 
   contents = io.read(path) catch io.Error { reason: :missing, .. } {
     return Ledger { by_listing: Map(), has_changes: true }
@@ -36,6 +50,12 @@ pub fn load(path: Path) -> Ledger {
 // Saves any changes, which frees the new notices to be sent.
 pub fn Ledger.save(edit self, path: Path) {
   claim before Entry.mark_saved(_) { io.save returned _ }
+  claim before io.save(to, contents, durable) {
+    to == path and durable and contents == bytes.encode(Saved { by_listing: old @by_listing })
+  }
+
+  claim if succeeds and old @has_changes { io.save returned _ }
+  claim if fails { identical(self, old self) }
 
   if not @has_changes { return }
   io.save(path, bytes.encode(Saved { by_listing: @by_listing }))

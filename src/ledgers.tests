@@ -42,6 +42,14 @@ test "a license that was deleted while the worker was stopped is withdrawn" {
   expect ledger.progress("DE") == :unsaved
 }
 
+test "a listing that's newly tracked is saved, though no notice has changed" {
+  var ledger = load("ledger")
+  ledger.save("ledger")
+  ledger.review_on("2027-03-01", [license(song, "DE", "2020-01-01", "2030-12-31")])
+  ledger.save("ledger")
+  expect load("ledger").by_listing.keys() == [song_in("DE")]
+}
+
 test "a notice can be sent once it's saved, and comes back in doubt with the same id" {
   var ledger = load("ledger")
   ledger.review_on("2027-03-01", [license(song, "DE", "2020-01-01", "2020-12-31")])
@@ -65,4 +73,14 @@ test "a ledger that's cut off anywhere isn't taken for a smaller one" {
     io.save("ledger", whole[..size])
     expect load("ledger") fails _
   }
+}
+
+test "a ledger that's there but can't be read isn't taken for an empty one" {
+  var ledger = load("ledger")
+  ledger.save("ledger")
+  Fs.denied = ["ledger"]
+  expect load("ledger") fails io.Error { reason: :denied, .. }
+
+  io.make_folders("folder")
+  expect load("folder") fails io.Error { reason: :is_folder, .. }
 }
