@@ -2,8 +2,8 @@
 // clock. Each begins on 2027-03-01 at 09:00 UTC.
 import server/scenarios {
   Behavior, Checkpoint, PeerResponse, Peers, becomes_true, checkpoint, consistently, main_host,
-  move_clock, peer_address, read_file, run_command, set_disk_fault, set_peer, set_peer_behavior,
-  wait, write_file,
+  move_clock, peer_address, read_file, read_file_bytes, run_command, start_command, set_disk_fault,
+  set_peer, set_peer_behavior, wait, write_file,
 }
 import ./fakes { FakeDistributors }
 import ./samples { file_of, license, song }
@@ -135,6 +135,42 @@ test "a damaged ledger stops the worker, and is left as it is" {
     result = run_command(run_arguments)
     expect result.exit_code == 1 and result.stderr.contains(`"state/b.ledger" is damaged`)
     expect read_file("state/b.ledger") == "rubbish"
+  })
+}
+
+test "a worker that can't save at the start exits with 1, and makes no call" {
+  with_licenses([expired("DE")], () => {
+    start_worker()
+    wait(3s)
+    main_host().kill()
+
+    since = checkpoint()
+    set_disk_fault(:full)
+    worker = start_command(run_arguments)
+    expect worker.wait_for_exit(1m) == 1 and worker.stderr().contains(".ledger")
+    expect since.outgoing_calls("").is_empty()
+  })
+}
+
+test "a ledger that can't be read stops the worker, and is left as it is" {
+  with_licenses([expired("DE")], () => {
+    start_worker()
+    wait(3s)
+    main_host().kill()
+
+    saved = read_file_bytes("state/b.ledger")
+    main_host().edit_disk(disk => { disk.denied = ["state/b.ledger"] })
+    expect start_command(run_arguments).wait_for_exit(1m) == 1
+    main_host().edit_disk(disk => { disk.denied = [] })
+    expect saved is not none and read_file_bytes("state/b.ledger") == saved
+  })
+}
+
+test "a bad option or setting is exit code 2" {
+  with_licenses([], () => {
+    expect run_command("run --state state").exit_code == 2
+    setting = each("DISTRIBUTOR_A_URL=nonsense", "DISTRIBUTOR_B_TOKEN=")
+    expect start_command("{setting} {run_arguments}").wait_for_exit(1m) == 2
   })
 }
 

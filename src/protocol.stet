@@ -8,7 +8,9 @@ import ./entries { Action, Coverage, Entry, Outcome, Status }
 
 pub type World {
   entry: Entry,
-  on_disk: Entry,
+  // What a restart may find: the last save that succeeded, or one that has been tried since.
+  on_disk: List<Entry>,
+  has_saved: Bool = false,  // whether a save has succeeded since the last restart
   used_ids: Set<Uuid> = Set(),
   sent: Map<Uuid, Action> = Map(),     // every notice that has ever left
   settled: Map<Uuid, Status> = Map(),  // the distributor's final word on each
@@ -19,26 +21,35 @@ pub type World {
     @is_in_stores == @entry.is_on_sale and every id, _ in @sent { @settled.has(id) }
   }
 
+  // Whatever a restart finds, it hasn't lost a notice that could still take effect.
+  claim every version in @on_disk {
+    every id, _ in @sent { @settled.has(id) or is_open(version, id) }
+  }
+
   // Once a reinstatement has even been opened, every withdrawal is settled, and the other way
   // round.
   claim if @entry.notice is not none {
     every id, action in @sent { action == @entry.action() or @settled.has(id) }
   }
 
-  // The rest are what those two rest on.
+  // The rest are what those three rest on.
   claim accounts_for(@entry, @sent, @settled, @is_in_stores)
-  claim accounts_for(@on_disk, @sent, @settled, @is_in_stores)
+  claim every version in @on_disk { accounts_for(version, @sent, @settled, @is_in_stores) }
   claim every id, _ in @sent { @used_ids.has(id) }
   claim every id, status in @settled {
     @used_ids.has(id) and status is :done | :canceled | :rejected
   }
-  claim if @on_disk.notice is some(notice) { @used_ids.has(notice.id) }
+  claim every version in @on_disk {
+    if version.notice is some(notice) { @used_ids.has(notice.id) }
+  }
   claim if @entry.notice is some(notice) { @used_ids.has(notice.id) }
   claim if @entry.notice is some(notice) and notice.progress is :unsaved | :unsent {
     not @sent.has(notice.id) and not @settled.has(notice.id)
   }
-  claim if @entry.notice is some(notice) and notice.progress is not :unsaved {
-    @on_disk.is_on_sale == @entry.is_on_sale and is_open(@on_disk, notice.id)
+  claim if @has_saved and @entry.notice is some(notice) and notice.progress is not :unsaved {
+    every version in @on_disk {
+      version.is_on_sale == @entry.is_on_sale and is_open(version, notice.id)
+    }
   }
 
 spec fn is_open(entry: Entry, id: Uuid) -> Bool { entry.notice is some(notice) and notice.id == id }
@@ -56,7 +67,7 @@ spec fn accounts_for(
   }
 }
 
-pub fn World.new() -> World { World { entry: Entry.new(), on_disk: Entry.new() } }
+pub fn World.new() -> World { World { entry: Entry.new(), on_disk: [Entry.new()] } }
 
 // ## The worker
 
@@ -66,19 +77,26 @@ pub fn World.review(edit self, is_covered: Bool, now: Moment, id: Uuid) {
   _ = @entry.review(is_covered, now, () => id)
 }
 
-// A save may reach the disk and still fail.
+// A save that fails may still be read after a restart, and be gone after the next power cut.
 pub fn World.save(edit self, is_confirmed: Bool) {
-  @on_disk = @entry
-  if is_confirmed { @entry.mark_saved() }
+  if is_confirmed {
+    @on_disk = [@entry]
+    @has_saved = true
+    @entry.mark_saved()
+  } else {
+    @on_disk.push(@entry)
+  }
 }
 
-pub fn World.restart(edit self) {
-  @entry = @on_disk
+pub fn World.restart(edit self, version: Size) {
+  @entry = @on_disk.get(version) else return
+  @has_saved = false
   @entry.recover()
 }
 
 // A request leaves. Its answer, if it gets one, is a later `hear`.
 pub fn World.call(edit self, coverage: Coverage) {
+  if not @has_saved { return }
   call = @entry.next_call(coverage) else return
   notice = @entry.notice else panic("a call is about a notice")
   if call is :send { @sent[notice.id] = @entry.action() }

@@ -1,5 +1,6 @@
 // The loop that looks after one distributor. The two loops share nothing, so one distributor's
 // trouble can't hold up the other.
+import io
 import tasks
 import ./alerts { Alerts }
 import ./distributors { Distributor }
@@ -26,9 +27,11 @@ type Worker {
 
 // Works until the task is canceled.
 pub fn run(distributor: Distributor, license_path: Path, ledger_path: Path) {
-  var ledger = ledgers.load(ledger_path)
-
   // What was loaded has to be durable before any call relies on it.
+  claim before Worker.plan(_) { io.save returned _ }
+  claim before Worker.make_due_calls(_) { io.save returned _ }
+
+  var ledger = ledgers.load(ledger_path)
   ledger.save(ledger_path)
 
   var worker = Worker {
