@@ -9,6 +9,7 @@ const call_timeout = 10s
 const longest_retry_after = 1h
 
 pub type Distributor { pub readonly name: Text, api: web.Client }
+  claim @api.retry is none
 
 // The client has no `retry`, because the licenses have to be checked again before each attempt.
 pub fn Distributor.new(name: Str, api: web.Client) -> Distributor {
@@ -24,17 +25,66 @@ pub data Reply {
 data NewNotice is Json { action: Action, recording: Text, country: Text }
 data Answer is Json { id: Uuid, status: Status, reason: Text = "" }
 
+fn notice_path(id: Uuid) -> Url { "/notices/{id}" }
+fn cancel_path(id: Uuid) -> Url { "/notices/{id}/cancel" }
+
 pub fn Distributor.send(self, id: Uuid, action: Action, listing: Listing) -> Reply {
+  claim before web.Client.send(_, path, request) {
+    path == notice_path(id)
+      and request.method == "PUT"
+      and request.body is :json(body)
+      and json.spells(body, NewNotice {
+        action,
+        recording: listing.recording,
+        country: listing.country,
+      })
+  }
+
+  claim is_reply_about(id, result)
+
   body = json.encode(NewNotice { action, recording: listing.recording, country: listing.country })
-  read_reply(id, @api.send("/notices/{id}", web.Request { method: "PUT", body: :json(body) }))
+  read_reply(id, @api.send(notice_path(id), web.Request { method: "PUT", body: :json(body) }))
 }
 
 pub fn Distributor.poll(self, id: Uuid) -> Reply {
-  read_reply(id, @api.send("/notices/{id}", web.Request {}))
+  claim before web.Client.send(_, path, request) {
+    path == notice_path(id) and request.method == "GET"
+  }
+
+  claim is_reply_about(id, result)
+
+  read_reply(id, @api.send(notice_path(id), web.Request {}))
 }
 
 pub fn Distributor.cancel(self, id: Uuid) -> Reply {
-  read_reply(id, @api.send("/notices/{id}/cancel", web.Request { method: "POST" }))
+  claim before web.Client.send(_, path, request) {
+    path == cancel_path(id) and request.method == "POST"
+  }
+
+  claim is_reply_about(id, result)
+
+  read_reply(id, @api.send(cancel_path(id), web.Request { method: "POST" }))
+}
+
+// One request was made, and the reply says no more than came of it.
+spec fn is_reply_about(id: Uuid, reply: Reply) -> Bool {
+  web.Client.send.calls.size == 1
+    and every web.Client.send(_, _, _) returned sent { shows(sent, id, reply.outcome) }
+}
+
+spec fn shows(sent: web.SendResult, id: Uuid, outcome: Outcome) -> Bool {
+  match outcome {
+    :not_sent => sent is :not_sent(_)
+    :answered(status) => status_in(sent, id) == status
+    :no_answer => sent is not :not_sent(_) and status_in(sent, id) is none
+  }
+}
+
+// Returns the status that a 2xx response gives for this notice.
+spec fn status_in(sent: web.SendResult, id: Uuid) -> Status? {
+  :response(response) = sent else return none
+  answer = try json.try_decode<Answer>(try response.body.utf8())
+  if 200 <= response.status <= 299 and answer.id == id { answer.status } else { none }
 }
 
 // Only a well-formed answer about this very notice counts. An error status may come from a proxy
@@ -42,6 +92,7 @@ pub fn Distributor.cancel(self, id: Uuid) -> Reply {
 fn read_reply(id: Uuid, sent: web.SendResult) -> Reply {
   claim (result.outcome is :not_sent) == (sent is :not_sent(_))
   claim if result.outcome is :answered(_) { sent is :response(response) and response.ok() }
+  claim shows(sent, id, result.outcome)
 
   :response(response) = sent else {
     outcome: Outcome = if sent is :not_sent(_) { :not_sent } else { :no_answer }
