@@ -53,6 +53,10 @@ pub fn Entry.review(edit self, is_covered: Bool, now: Moment, new_id: fn() -> Uu
     is_covered != @is_on_sale
   }
 
+  claim if @notice is some(notice) and @notice != old @notice {
+    old @notice is none and notice.opened == now and notice.progress is :unsaved
+  }
+
   is_needed = is_covered != @is_on_sale
   match @notice {
     none if is_needed => @notice = Notice { id: new_id(), opened: now, progress: :unsaved }

@@ -3,10 +3,11 @@ import bytes { Bytes }
 import error
 import io
 import time
-import uuid
+import uuid { Uuid }
 import ./entries { Entry, Outcome }
 import ./licenses { Licenses }
 import ./listings { Listing }
+import ./protocol
 
 pub type Ledger { pub readonly by_listing: Map<Listing, Entry>, has_changes: Bool }
   // No change goes unmarked, and only a save clears the mark.
@@ -16,6 +17,11 @@ pub type Ledger { pub readonly by_listing: Map<Listing, Entry>, has_changes: Boo
 
   // No new notice is left waiting for a save that would be skipped.
   claim @has_changes or every _, entry in @by_listing { entry.notice?.progress != :unsaved }
+
+// A listing that isn't tracked yet is in the state that the model starts in.
+pub spec fn Ledger.entry(self, listing: Listing) -> Entry {
+  @by_listing.get(listing) else Entry.new()
+}
 
 data Saved { by_listing: Map<Listing, Entry> }
 Saved is Bytes { is_saved = true }
@@ -36,12 +42,33 @@ pub fn load(path: Path) -> Ledger {
 
   claim if succeeds { result.has_changes }
 
+  // What was saved comes back, as after the model's restart.
+  claim if succeeds and io.read failed _ { result.by_listing.is_empty() }
+  claim every io.read(_, _) returned contents {
+    every by_listing: Map<Listing, Entry> {
+      if contents == bytes.encode(Saved { by_listing }) {
+        succeeds and every listing: Listing {
+          result.by_listing.get(listing)
+            == by_listing.get(listing).map(entry => protocol.recovered(entry))
+        }
+      }
+    }
+  }
+
   contents = io.read(path) catch io.Error { reason: :missing, .. } {
     return Ledger { by_listing: Map(), has_changes: true }
   }
 
   var saved = bytes.try_decode<Saved>(contents) else fail error.other("{path.display()} is damaged")
+  spec decoded = saved.by_listing
+  prove every by_listing: Map<Listing, Entry> {
+    if contents == bytes.encode(Saved { by_listing }) { decoded == by_listing }
+  }
+
   for _, edit entry in saved.by_listing { entry.recover() }
+  prove every listing: Listing {
+    saved.by_listing.get(listing) == decoded.get(listing).map(entry => protocol.recovered(entry))
+  }
 
   // The last run may have died before this file was synced, so it has to be saved again.
   Ledger { by_listing: take saved.by_listing, has_changes: true }
@@ -56,6 +83,11 @@ pub fn Ledger.save(edit self, path: Path) {
 
   claim if succeeds and old @has_changes { io.save returned _ }
   claim if fails { identical(self, old self) }
+  claim if succeeds {
+    every listing: Listing {
+      @by_listing.get(listing) == (old @by_listing).get(listing).map(entry => protocol.saved(entry))
+    }
+  }
 
   if not @has_changes { return }
   io.save(path, bytes.encode(Saved { by_listing: @by_listing }))
@@ -69,6 +101,11 @@ pub fn Ledger.review(edit self, licenses: Licenses, now: Moment) {
   claim every listing: Listing {
     @by_listing.has(listing)
       == ((old @by_listing).has(listing) or licenses.has_begun(listing, time.date(now)))
+  }
+
+  // Each of them takes the model's step.
+  claim every listing, entry in @by_listing {
+    is_review((old self).entry(listing), entry, licenses.covers(listing, time.date(now)), now)
   }
 
   // No tracked listing is overlooked.
@@ -88,13 +125,36 @@ pub fn Ledger.review(edit self, licenses: Licenses, now: Moment) {
   licenses.add_begun(today, edit @by_listing, Entry.new())
   if @by_listing.size != tracked_before { @has_changes = true }
 
+  spec tracked = @by_listing
+  prove every listing, entry in tracked { entry == (old self).entry(listing) }
   for listing, edit entry in @by_listing {
+    invariant every other, value in @by_listing {
+      if _rest.has(other) {
+        value == (old self).entry(other)
+      } else {
+        is_review((old self).entry(other), value, licenses.covers(other, today), now)
+      }
+    }
+
     is_covered = licenses.covers(listing, today)
+    spec before = entry
     if entry.review(is_covered, now, () => uuid.v4(Random.bytes(16))) { @has_changes = true }
+    prove is_review(before, entry, is_covered, now)
   }
 }
 
+spec fn is_review(before: Entry, after: Entry, is_covered: Bool, now: Moment) -> Bool {
+  opaque
+  id = after.notice?.id else Uuid { high: 0, low: 0 }  // Any id will do if none was needed.
+  after == protocol.reviewed(before, is_covered, now, id)
+}
+
 pub fn Ledger.record(edit self, listing: Listing, outcome: Outcome) {
+  claim @entry(listing) == protocol.recorded((old self).entry(listing), outcome)
+  claim every other: Listing {
+    other == listing or @by_listing.get(other) == (old @by_listing).get(other)
+  }
+
   edit entry = @by_listing.get(listing) else panic("calls are only made about tracked listings")
   before = copy entry
   entry.record(outcome)

@@ -69,12 +69,42 @@ spec fn accounts_for(
 
 pub fn World.new() -> World { World { entry: Entry.new(), on_disk: [Entry.new()] } }
 
+// ## What each step does to an entry
+// The model takes its steps by these, and the real Ledger is proved to do the same to each listing.
+
+pub fn reviewed(take entry: Entry, is_covered: Bool, now: Moment, id: Uuid) -> Entry {
+  _ = entry.review(is_covered, now, () => id)
+  entry
+}
+
+pub fn saved(take entry: Entry) -> Entry {
+  entry.mark_saved()
+  entry
+}
+
+pub fn recovered(take entry: Entry) -> Entry {
+  entry.recover()
+  entry
+}
+
+pub fn recorded(take entry: Entry, outcome: Outcome) -> Entry {
+  if entry.notice is not none { entry.record(outcome) }
+  entry
+}
+
+// The worker records a call once, when it has ended. That comes to the same as a `call` and then a
+// `hear`, or as no step at all if the request never left.
+pub proof fn one_record_does_for_two(entry: Entry, outcome: Outcome) {
+  claim recorded(entry, outcome)
+    == if outcome is :not_sent { entry } else { recorded(recorded(entry, :no_answer), outcome) }
+}
+
 // ## The worker
 
 pub fn World.review(edit self, is_covered: Bool, now: Moment, id: Uuid) {
   if @used_ids.has(id) { return }  // Random ids never repeat.
   @used_ids.add(id)
-  _ = @entry.review(is_covered, now, () => id)
+  @entry = reviewed(@entry, is_covered, now, id)
 }
 
 // A save that fails may still be read after a restart, and be gone after the next power cut.
@@ -82,16 +112,16 @@ pub fn World.save(edit self, is_confirmed: Bool) {
   if is_confirmed {
     @on_disk = [@entry]
     @has_saved = true
-    @entry.mark_saved()
+    @entry = saved(@entry)
   } else {
     @on_disk.push(@entry)
   }
 }
 
 pub fn World.restart(edit self, version: Size) {
-  @entry = @on_disk.get(version) else return
+  found = @on_disk.get(version) else return
+  @entry = recovered(found)
   @has_saved = false
-  @entry.recover()
 }
 
 // A request leaves. Its answer, if it gets one, is a later `hear`.
@@ -100,7 +130,7 @@ pub fn World.call(edit self, coverage: Coverage) {
   call = @entry.next_call(coverage) else return
   notice = @entry.notice else panic("a call is about a notice")
   if call is :send { @sent[notice.id] = @entry.action() }
-  @entry.record(:no_answer)
+  @entry = recorded(@entry, :no_answer)
 }
 
 // An answer may be out of date, but the distributor never lies about having settled a notice.
@@ -111,7 +141,7 @@ pub fn World.hear(edit self, outcome: Outcome) {
     if @settled.get(notice.id) != status { return }
   }
 
-  @entry.record(outcome)
+  @entry = recorded(@entry, outcome)
 }
 
 // ## The distributor, which never acts on an id that it has settled
