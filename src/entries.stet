@@ -35,6 +35,15 @@ pub fn Entry.action(self) -> Action {
   if @is_on_sale { :withdraw } else { :reinstate }
 }
 
+// Returns the id of the open notice, if that may have been sent.
+pub spec fn Entry.awaited_id(self) -> Uuid? {
+  if @notice is some(notice) and notice.progress is :in_doubt | :accepted {
+    notice.id
+  } else {
+    none
+  }
+}
+
 // Opens the notice that the licenses call for, or drops one that they no longer call for and that
 // was never sent. Returns whether anything changed.
 pub fn Entry.review(edit self, is_covered: Bool, now: Moment, new_id: fn() -> Uuid) -> Bool {

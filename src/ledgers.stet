@@ -9,10 +9,22 @@ import ./licenses { Licenses }
 import ./listings { Listing }
 import ./protocol
 
-pub type Ledger { pub readonly by_listing: Map<Listing, Entry>, has_changes: Bool }
+// It can't be copied, so nothing can go back to an earlier one that lacks a notice.
+pub unique type Ledger { pub readonly by_listing: Map<Listing, Entry>, has_changes: Bool }
   // No change goes unmarked, and only a save clears the mark.
   claim every method except [save] {
     @has_changes or (not old @has_changes and @by_listing == old @by_listing)
+  }
+
+  // No listing is forgotten, and only a call's outcome can close a notice that may be on its way.
+  claim every method {
+    every listing, _ in old @by_listing { @by_listing.has(listing) }
+  }
+  claim every method except [record] {
+    every listing, entry in old @by_listing {
+      @entry(listing).is_on_sale == entry.is_on_sale
+        and if entry.awaited_id() is not none { @entry(listing) == entry }
+    }
   }
 
   // No new notice is left waiting for a save that would be skipped.

@@ -18,6 +18,15 @@ import ./worker
 // Every notice goes through the function that checks the licenses first.
 claim never uses Distributor.send except [worker.make_call]
 
+// Nothing else reaches a distributor or changes the state, except by the steps that are proved.
+claim never uses network except [Distributor.send, Distributor.poll, Distributor.cancel]
+claim never uses Distributor.poll except [worker.make_call]
+claim never uses Distributor.cancel except [worker.make_call]
+claim never uses worker.make_call except [worker.Worker.make_due_calls]
+claim never uses ledgers.Ledger.record except [worker.Worker.make_due_calls]
+claim never uses files except [files.read, ledgers.Ledger.save, io.make_folders, io.lock]
+claim before worker.run(_, _, _) { io.lock returned _ }
+
 // Withdraws recordings from stores as their licenses expire, and reinstates them after a renewal.
 data Options {
   state: cli.File,  // where pending work is kept

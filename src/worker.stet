@@ -2,6 +2,7 @@
 // trouble can't hold up the other.
 import io
 import tasks
+import uuid { Uuid }
 import ./alerts { Alerts }
 import ./distributors { Distributor }
 import ./entries { Call, Entry }
@@ -31,6 +32,11 @@ pub fn run(distributor: Distributor, license_path: Path, ledger_path: Path) {
   claim before Worker.plan(_) { io.save returned _ }
   claim before Worker.make_due_calls(_) { io.save returned _ }
 
+  // There's one ledger, and it's saved where a restart will look for it.
+  claim ledgers.load.calls.size <= 1
+  claim before ledgers.load(path) { path == ledger_path }
+  claim before Ledger.save(_, path) { path == ledger_path }
+
   var ledger = ledgers.load(ledger_path)
   ledger.save(ledger_path)
 
@@ -50,6 +56,18 @@ pub fn run(distributor: Distributor, license_path: Path, ledger_path: Path) {
 }
 
 fn Worker.plan(edit self) {
+  // Each round reads the licenses, reviews the ledger if they're valid, and then saves it.
+  claim LicenseFile.refresh called and Ledger.save called
+  claim Ledger.review called == (@file.reading is :valid(_))
+  claim before Ledger.review(_, current, now) {
+    last Clock.now returned now
+      and any LicenseFile.refresh(file) returned _ {
+        file.reading is :valid(read) and identical(read, current)
+      }
+  }
+
+  claim after Ledger.review(_, _, _) returned _ { Ledger.save called }
+
   @file.refresh()
   if @file.reading is :valid(current) { @ledger.review(current, Clock.now()) }
   @pacer.retain(listing => @ledger.by_listing[listing].notice is not none)
@@ -76,6 +94,26 @@ fn Worker.waiting_calls(self) -> List<(Listing, Call)> {
 }
 
 fn Worker.make_due_calls(edit self) {
+  // Each call is chosen from its listing's entry, which nothing changes until the call is recorded.
+  claim before make_call(_, file, listing, entry) {
+    identical(file, old @file) and (old @ledger.by_listing).get(listing) == entry
+  }
+
+  claim before make_call(_, _, _, _) { Ledger.record never called }
+  claim never uses Ledger.review
+  claim never uses Ledger.save
+
+  // Only what came of a call is recorded, and no call is left out.
+  claim before Ledger.record(_, listing, outcome) {
+    any make_call(_, _, _, _) returned some(attempt) {
+      attempt.listing == listing and attempt.reply.outcome == outcome
+    }
+  }
+
+  claim every attempt: Attempt {
+    make_call never returned some(attempt) or was_recorded(attempt)
+  }
+
   due = @pacer.choose(@waiting_calls(), Clock.monotonic())
   deadline = Clock.monotonic() + round_length
   results = tasks.map(due, max_tasks: max_calls_at_once, listing => {
@@ -83,10 +121,24 @@ fn Worker.make_due_calls(edit self) {
     make_call(@distributor, @file, listing, @ledger.by_listing[listing])
   })
 
+  prove every make_call(_, _, _, _) returned made { results.has(made) }
   attempts = results.filter_map(attempt => copy attempt)
-  for attempt in attempts { @record(attempt) }
+  prove every make_call(_, _, _, _) returned made {
+    if made is some(attempt) { attempts.has(attempt) }
+  }
+
+  for at, attempt in attempts {
+    invariant every earlier in attempts[..at] { was_recorded(earlier) }
+
+    @record(attempt)
+  }
+
   @pacer.record_round(attempts, Clock.monotonic())
   @alerts.check_round(attempts, @ledger)
+}
+
+spec fn was_recorded(attempt: Attempt) -> Bool {
+  Ledger.record(_, attempt.listing, attempt.reply.outcome) called
 }
 
 // The call is chosen only now, since a renewal may have come while it waited for its turn.
@@ -106,6 +158,24 @@ pub fn make_call(
     entry.notice is some(notice) and notice.id == id and notice.progress is not :unsaved
   }
 
+  // The call is the one that the model would make.
+  claim before Distributor.send(_, id, action, _) {
+    is_next(entry, :send, id) and action == entry.action()
+  }
+
+  claim before Distributor.poll(_, id) { is_next(entry, :poll, id) }
+  claim before Distributor.cancel(_, id) { is_next(entry, :cancel, id) }
+
+  // There's at most one, and its reply is returned as it came.
+  claim Distributor.send.calls.size + Distributor.poll.calls.size + Distributor.cancel.calls.size
+    == if result is none { 0 } else { 1 }
+  claim if result is some(attempt) {
+    attempt.listing == listing
+      and (Distributor.send returned attempt.reply
+        or Distributor.poll returned attempt.reply
+        or Distributor.cancel returned attempt.reply)
+  }
+
   notice = try entry.notice
   call = try entry.next_call(file.coverage_now(listing))
   reply = match call {
@@ -117,7 +187,15 @@ pub fn make_call(
   Attempt { listing, call, reply }
 }
 
+spec fn is_next(entry: Entry, call: Call, id: Uuid) -> Bool {
+  entry.notice?.id == id
+    and last LicenseFile.coverage_now(_, _) returned coverage
+    and entry.next_call(coverage) == call
+}
+
 fn Worker.record(edit self, attempt: Attempt) {
+  claim was_recorded(attempt)
+
   Attempt { listing, reply, .. } = attempt
   action = @ledger.by_listing[listing].action()
   @ledger.record(listing, reply.outcome)
