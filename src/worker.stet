@@ -10,6 +10,7 @@ import ./ledgers { Ledger }
 import ./license_files { LicenseFile }
 import ./listings { Listing }
 import ./pacing { Attempt, Pacer }
+import ./protocol
 
 const pause_between_rounds = 2s
 const max_calls_at_once = 16
@@ -37,6 +38,11 @@ pub fn run(distributor: Distributor, license_path: Path, ledger_path: Path) {
   claim before ledgers.load(path) { path == ledger_path }
   claim before Ledger.save(_, path) { path == ledger_path }
 
+  // A notice that may have left is in every later save until it's settled. It's also its listing's
+  // one open notice in every later round, so no other can overtake it.
+  claim before Ledger.save(ledger, _) { has_all_unsettled(ledger) }
+  claim before Worker.make_due_calls(worker) { has_all_unsettled(worker.ledger) }
+
   var ledger = ledgers.load(ledger_path)
   ledger.save(ledger_path)
 
@@ -49,6 +55,8 @@ pub fn run(distributor: Distributor, license_path: Path, ledger_path: Path) {
   }
 
   loop {
+    invariant has_all_unsettled(worker.ledger)
+
     worker.plan()
     worker.make_due_calls()
     if tasks.sleep(pause_between_rounds) is not :woke { return }
@@ -67,6 +75,9 @@ fn Worker.plan(edit self) {
   }
 
   claim after Ledger.review(_, _, _) returned _ { Ledger.save called }
+
+  claim carries_over(old @ledger.by_listing, @ledger.by_listing)
+  claim before Ledger.save(ledger, _) { carries_over(old @ledger.by_listing, ledger.by_listing) }
 
   @file.refresh()
   if @file.reading is :valid(current) { @ledger.review(current, Clock.now()) }
@@ -114,6 +125,9 @@ fn Worker.make_due_calls(edit self) {
     make_call never returned some(attempt) or was_recorded(attempt)
   }
 
+  claim has_all_unsettled(@ledger)
+  claim carries_over(old @ledger.by_listing, @ledger.by_listing)
+
   due = @pacer.choose(@waiting_calls(), Clock.monotonic())
   deadline = Clock.monotonic() + round_length
   results = tasks.map(due, max_tasks: max_calls_at_once, listing => {
@@ -127,18 +141,40 @@ fn Worker.make_due_calls(edit self) {
     if made is some(attempt) { attempts.has(attempt) }
   }
 
+  prove every make_call(_, _, listing, entry) returned made {
+    (old @ledger.by_listing).get(listing) == entry
+      and if made is some(attempt) { attempt.listing == listing and entry.notice is not none }
+  }
+
+  prove every attempt in attempts { make_call returned some(attempt) }
+  prove every attempt in attempts {
+    (old @ledger.by_listing).get(attempt.listing)?.notice is some(notice)
+      and if attempt.reply.outcome is :answered(:done | :canceled | :rejected) {
+        was_settled(notice.id)
+      }
+  }
+
   for at, attempt in attempts {
     invariant every earlier in attempts[..at] { was_recorded(earlier) }
+    invariant every listing, entry in old @ledger.by_listing {
+      if entry.notice is some(notice) {
+        @ledger.entry(listing).notice?.id == notice.id or was_settled(notice.id)
+      }
+    }
+
+    invariant carries_over(old @ledger.by_listing, @ledger.by_listing)
+    invariant every earlier in attempts[..at] {
+      if earlier.reply.outcome is not :not_sent
+          and (old @ledger.by_listing).get(earlier.listing)?.notice is some(notice) {
+        is_accounted_for(@ledger, earlier.listing, notice.id)
+      }
+    }
 
     @record(attempt)
   }
 
   @pacer.record_round(attempts, Clock.monotonic())
   @alerts.check_round(attempts, @ledger)
-}
-
-spec fn was_recorded(attempt: Attempt) -> Bool {
-  Ledger.record(_, attempt.listing, attempt.reply.outcome) called
 }
 
 // The call is chosen only now, since a renewal may have come while it waited for its turn.
@@ -187,14 +223,16 @@ pub fn make_call(
   Attempt { listing, call, reply }
 }
 
-spec fn is_next(entry: Entry, call: Call, id: Uuid) -> Bool {
-  entry.notice?.id == id
-    and last LicenseFile.coverage_now(_, _) returned coverage
-    and entry.next_call(coverage) == call
-}
-
 fn Worker.record(edit self, attempt: Attempt) {
   claim was_recorded(attempt)
+  claim every other: Listing {
+    @ledger.entry(other)
+      == if other == attempt.listing {
+        protocol.recorded((old @ledger).entry(other), attempt.reply.outcome)
+      } else {
+        (old @ledger).entry(other)
+      }
+  }
 
   Attempt { listing, reply, .. } = attempt
   action = @ledger.by_listing[listing].action()
@@ -204,4 +242,44 @@ fn Worker.record(edit self, attempt: Attempt) {
   }
 
   if reply.outcome is :answered(:rejected) { @alerts.rejected(action, listing, reply.detail) }
+}
+
+// ## Terms for the claims, about the calls that have been made so far
+
+// Says that the entry asks for this call, by the latest check of the licenses.
+spec fn is_next(entry: Entry, call: Call, id: Uuid) -> Bool {
+  entry.notice?.id == id
+    and last LicenseFile.coverage_now(_, _) returned coverage
+    and entry.next_call(coverage) == call
+}
+
+spec fn was_recorded(attempt: Attempt) -> Bool {
+  Ledger.record(_, attempt.listing, attempt.reply.outcome) called
+}
+
+// Says that the distributor has answered a call about this notice with a final status.
+spec fn was_settled(id: Uuid) -> Bool {
+  any make_call(_, _, _, entry) returned some(attempt) {
+    entry.notice?.id == id and attempt.reply.outcome is :answered(:done | :canceled | :rejected)
+  }
+}
+
+spec fn is_accounted_for(ledger: Ledger, listing: Listing, id: Uuid) -> Bool {
+  ledger.entry(listing).awaited_id() == id or was_settled(id)
+}
+
+// Says that each notice that a call may have delivered is still awaited, or has been settled.
+spec fn has_all_unsettled(ledger: Ledger) -> Bool {
+  every make_call(_, _, listing, entry) returned made {
+    if made is some(attempt) and attempt.reply.outcome is not :not_sent {
+      entry.notice is some(notice) and is_accounted_for(ledger, listing, notice.id)
+    }
+  }
+}
+
+// Says that each notice that was awaited still is, or has been settled.
+spec fn carries_over(was: Map<Listing, Entry>, now: Map<Listing, Entry>) -> Bool {
+  every listing, entry in was {
+    if entry.awaited_id() is some(id) { now.get(listing)?.awaited_id() == id or was_settled(id) }
+  }
 }
