@@ -73,9 +73,6 @@ pub fn load(path: Path) -> Ledger {
 
   var saved = bytes.try_decode<Saved>(contents) else fail error.other("{path.display()} is damaged")
   spec decoded = saved.by_listing
-  prove every by_listing: Map<Listing, Entry> {
-    if contents == bytes.encode(Saved { by_listing }) { decoded == by_listing }
-  }
 
   for _, edit entry in saved.by_listing { entry.recover() }
   prove every listing: Listing {

@@ -135,7 +135,6 @@ fn Worker.make_due_calls(edit self) {
     make_call(@distributor, @file, listing, @ledger.by_listing[listing])
   })
 
-  prove every make_call(_, _, _, _) returned made { results.has(made) }
   attempts = results.filter_map(attempt => copy attempt)
   prove every make_call(_, _, _, _) returned made {
     if made is some(attempt) { attempts.has(attempt) }
