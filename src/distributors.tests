@@ -41,3 +41,17 @@ test "a timeout, an error or a strange reply leaves the request in doubt" {
   expect outcome_of_send(web.reply(200, done.replace("done", "finished"))) == :no_answer
   expect outcome_of_send(web.reply(200, done.replace("0001", "0002"))) == :no_answer
 }
+
+fn pause_after(retry_after: Str) -> Duration {
+  var http = web.FakeHttp { replies: [web.reply(429, "", headers: [("retry-after", retry_after)])] }
+  with Http = edit http { distributor().poll(id).retry_after }
+}
+
+test pause_after {
+  "120"                           => 2m
+  "3600"                          => 1h
+  "3601"                          => 1h
+  "Fri, 31 Dec 9999 23:59:59 GMT" => 1h
+  "Thu, 01 Jan 1970 00:00:00 GMT" => 0s
+  "soon"                          => 0s
+}

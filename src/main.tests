@@ -106,6 +106,34 @@ test "a distributor that asks for a pause gets one" {
   })
 }
 
+test "a distributor that asks for a week's pause is called again after an hour" {
+  with_licenses([expired("DE")], () => {
+    week = "{7 * 24 * 3600}"
+    set_peer_behavior("a", Behavior { response: :status(503), headers: [("retry-after", week)] })
+    since = checkpoint()
+    start_worker()
+    wait(1m)
+    set_peer_behavior("a", Behavior {})
+    wait(58m)
+    expect withdrawn() == "b DE" and since.was_logged("ALERT a: the distributor isn't answering")
+
+    wait(3m)
+    expect withdrawn() == "a DE, b DE"
+  })
+}
+
+test "a call is given 10 seconds" {
+  with_licenses([expired("DE")], () => {
+    set_peer("a", :slow(9500ms))
+    set_peer("b", :slow(10500ms))
+    since = checkpoint()
+    start_worker()
+    wait(3m)
+    expect since.output().lines().size == 1
+    expect since.output().contains("a: withdraw {song} in DE: done")
+  })
+}
+
 test "status shows where each distributor stands" {
   with_licenses([expired("DE FR"), renewal("FR")], () => {
     expect run_command("status --state state").exit_code == 1
@@ -213,6 +241,27 @@ test "a renewal in the middle of a round stops the withdrawals that are waiting 
     wait(15s)
     expect since.outgoing_calls("PUT").size == 2 * 32
   })
+}
+
+test "a round starts no call after 5 seconds, so a backlog can't hold up a cancellation" {
+  with_licenses(
+    catalog(120, "2027-02-28") + [license(song, "DE", "2027-03-02", "2030-12-31")],
+    () => {
+      since = checkpoint()
+      start_worker()
+      wait(5s)
+      expect since.outgoing_calls("PUT").size == 2 * (16 + 32 + 64)
+
+      // The next round has 128 calls and begins at 6 s. Two batches start in time, and end at 14 s.
+      for name in ["a", "b"] { set_peer(name, :slow(4s)) }
+      wait(6s)
+      move_clock(24h)  // The renewal begins, with no edit to the file.
+      wait(4500ms)
+      expect since.outgoing_calls("").size == 2 * (16 + 32 + 64 + 32)
+      wait(1s)
+      expect since.outgoing_calls("POST").size == 2
+    },
+  )
 }
 
 test "a withdrawal on its way is canceled if it can be, and otherwise settles before the reinstatement" {
