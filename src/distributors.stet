@@ -23,7 +23,7 @@ pub data Reply {
 }
 
 data NewNotice is Json { action: Action, recording: Text, country: Text }
-data Answer is Json { id: Uuid, status: Status, reason: Text = "" }
+data Answer is Json { id: Uuid, status: Status, reason: Text? = none }
 
 fn notice_path(id: Uuid) -> Url { "/notices/{id}" }
 fn cancel_path(id: Uuid) -> Url { "/notices/{id}/cancel" }
@@ -107,7 +107,7 @@ fn read_reply(id: Uuid, sent: web.SendResult) -> Reply {
   if response.body.utf8() is some(text)
       and json.try_decode<Answer>(text) is some(answer)
       and answer.id == id {
-    Reply { outcome: :answered(answer.status), detail: answer.reason }
+    Reply { outcome: :answered(answer.status), detail: answer.reason else "" }
   } else {
     Reply { outcome: :no_answer, detail: "a reply that isn't this notice's status" }
   }

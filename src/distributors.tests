@@ -42,6 +42,11 @@ test "a timeout, an error or a strange reply leaves the request in doubt" {
   expect outcome_of_send(web.reply(200, done.replace("0001", "0002"))) == :no_answer
 }
 
+test "an answer counts even if its reason is null, or it has other fields" {
+  answer = pending.replace(`"status"`, each(`"reason":null,"status"`, `"stores":[1],"status"`))
+  expect outcome_of_send(web.reply(200, answer)) == :answered(:pending)
+}
+
 fn pause_after(retry_after: Str) -> Duration {
   var http = web.FakeHttp { replies: [web.reply(429, "", headers: [("retry-after", retry_after)])] }
   with Http = edit http { distributor().poll(id).retry_after }
