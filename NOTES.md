@@ -29,8 +29,12 @@
   the recording is off sale until the withdrawal has settled and the reinstatement is done.
 - One mistake makes the whole license file unreadable, including an unknown field, a country such as
   `UK`, or an ISRC with hyphens or small letters. Notices that were already sent are still polled.
-- `run` exits with 1 if the state is damaged, can't be saved at the start, or is in use by another
-  worker, and with 2 for a bad option or setting. It doesn't exit for an unreadable license file.
+- `run` exits with 1 if the state is damaged, can't be read or saved at the start, or is in use by
+  another worker, and with 2 for a bad option or setting. It doesn't exit for an unreadable license
+  file.
+- A ledger has a checksum, so one changed byte counts as damage. One from the first release has none,
+  and gets it at the next start, after which that release can't read it. A ledger that's missing
+  isn't damage: that distributor starts afresh.
 - A restart begins the waits for retries and alerts again, apart from a notice's day. It may also
   print a settled notice's line a second time.
 - The machine's clock is trusted.

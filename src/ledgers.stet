@@ -4,6 +4,7 @@ import error
 import io
 import time
 import uuid { Uuid }
+import ./checksums
 import ./entries { Entry, Outcome }
 import ./licenses { Licenses }
 import ./listings { Listing }
@@ -38,6 +39,14 @@ pub spec fn Ledger.entry(self, listing: Listing) -> Entry {
 data Saved { by_listing: Map<Listing, Entry> }
 Saved is Bytes { is_saved = true }
 
+fn encode(by_listing: Map<Listing, Entry>) -> List<u8> {
+  claim decode(result) is some(saved) and saved.by_listing == by_listing
+
+  checksums.seal(bytes.encode(Saved { by_listing }))
+}
+
+fn decode(contents: [u8]) -> Saved? { bytes.try_decode<Saved>(try checksums.unseal(contents)) }
+
 // Returns an empty ledger if there's no file yet. A damaged one is a failure, since starting afresh
 // would forget the notices that are on their way.
 pub fn load(path: Path) -> Ledger {
@@ -58,7 +67,7 @@ pub fn load(path: Path) -> Ledger {
   claim if succeeds and io.read failed _ { result.by_listing.is_empty() }
   claim every io.read(_, _) returned contents {
     every by_listing: Map<Listing, Entry> {
-      if contents == bytes.encode(Saved { by_listing }) {
+      if contents == encode(by_listing) {
         succeeds and every listing: Listing {
           result.by_listing.get(listing)
             == by_listing.get(listing).map(entry => protocol.recovered(entry))
@@ -71,7 +80,7 @@ pub fn load(path: Path) -> Ledger {
     return Ledger { by_listing: Map(), has_changes: true }
   }
 
-  var saved = bytes.try_decode<Saved>(contents) else fail error.other("{path.display()} is damaged")
+  var saved = decode(contents) else fail error.other("{path.display()} is damaged")
   spec decoded = saved.by_listing
 
   for _, edit entry in saved.by_listing { entry.recover() }
@@ -87,7 +96,7 @@ pub fn load(path: Path) -> Ledger {
 pub fn Ledger.save(edit self, path: Path) {
   claim before Entry.mark_saved(_) { io.save returned _ }
   claim before io.save(to, contents, durable) {
-    to == path and durable and contents == bytes.encode(Saved { by_listing: old @by_listing })
+    to == path and durable and contents == encode(old @by_listing)
   }
 
   claim if succeeds and old @has_changes { io.save returned _ }
@@ -99,7 +108,7 @@ pub fn Ledger.save(edit self, path: Path) {
   }
 
   if not @has_changes { return }
-  io.save(path, bytes.encode(Saved { by_listing: @by_listing }))
+  io.save(path, encode(@by_listing))
   for _, edit entry in @by_listing { entry.mark_saved() }
   @has_changes = false
 }

@@ -1,4 +1,5 @@
 import clock { FakeRandom }
+import codec
 import system { FakeDisk }
 import ./samples { date, file_of, license, song, song_in }
 
@@ -73,6 +74,35 @@ test "a ledger that's cut off anywhere isn't taken for a smaller one" {
     io.save("ledger", whole[..size])
     expect load("ledger") fails _
   }
+}
+
+test "a ledger with any one bit changed is refused" {
+  var ledger = load("ledger")
+  ledger.review_on("2027-03-01", [license(song, "DE", "2020-01-01", "2020-12-31")])
+  ledger.save("ledger")
+
+  whole = io.read("ledger")
+  for at in 0..whole.size {
+    for bit in 0..8 {
+      var damaged = copy whole
+      damaged[at] ^= u8(1 << bit)
+      Fs.files["ledger"] = damaged
+      expect load("ledger") fails _
+    }
+  }
+}
+
+test "a ledger from the first release, which has no checksum, is still read" {
+  hex = "815dae6482fc1d40b04c47424159453237303030303142444582a231d13d0183d85d4e8510a1621f79428a8ee2"
+    + "88fb031f6b4690e111fbef86c08c1c1e0040d7b299680682fc1d40b04c47424159453237303030303142465282"
+    + "a231d13d01e0"
+  io.save("ledger", codec.from_hex(hex) else panic("not hex"))
+
+  ledger = load("ledger")
+  expect ledger.by_listing.keys() == [song_in("DE"), song_in("FR")]
+  notice = ledger.by_listing[song_in("DE")].notice else panic("no notice")
+  expect "{notice.id}" == "03fb88e2-8e8a-4279-86ef-fb11e190466b" and notice.progress == :in_doubt
+  expect ledger.by_listing[song_in("FR")] == Entry.new()
 }
 
 test "a ledger that's there but can't be read isn't taken for an empty one" {
