@@ -1,9 +1,9 @@
 // These tests run the real main against the fake distributors, on a simulated disk, network and
 // clock. Each begins on 2027-03-01 at 09:00 UTC.
 import server/scenarios {
-  Behavior, Checkpoint, PeerResponse, Peers, becomes_true, checkpoint, consistently, main_host,
-  move_clock, peer_address, read_file, read_file_bytes, run_command, start_command, set_disk_fault,
-  set_peer, set_peer_behavior, wait, write_file,
+  Behavior, Checkpoint, OutgoingCall, PeerResponse, Peers, becomes_true, checkpoint, consistently,
+  main_host, move_clock, peer_address, read_file, read_file_bytes, run_command, start_command,
+  set_disk_fault, set_peer, set_peer_behavior, wait, write_file,
 }
 import ./fakes { FakeDistributors }
 import ./samples { file_of, license, song }
@@ -385,6 +385,128 @@ test "with flaky distributors, the stores follow the licenses through every chan
 
     for name in ["a", "b"] { set_peer(name, :ok) }
     expect_to_end_with("a FR, a US, b FR, b US")
+  })
+}
+
+// ## Generated stories, against a plain list of licenses
+
+type Market = de | fr
+type Day = Int where 0 <= it <= 2  // from 2027-03-01
+data Term { market: Market, first: Day, extra_days: Day }
+type Terms = List<Term> where it.size <= 3
+
+type Trouble = healthy | down | stalls | slow | acts_late | flaky
+type Stop = sigterm | kill | power_loss
+
+type Step =
+  | renew(Terms)  // These replace the earlier renewals.
+  | damage_file
+  | next_day
+  | restart(Stop)
+  | set_trouble(Trouble)
+  | fill_disk(Bool)
+
+// Each step is followed by a wait of so many seconds.
+type Seconds = Int where 0 <= it <= 30
+type Story = List<(Step, Seconds)> where it.size <= 10
+
+data Model { terms: Terms = [], today: Int = 0, is_readable: Bool = true }
+
+fn Model.covers(self, country: Str) -> Bool {
+  @terms.any(
+    term => term.market.name.upper_ascii() == country
+      and term.first <= @today <= term.first + term.extra_days
+  )
+}
+
+fn Model.write(self) {
+  renewals = @terms.map(
+    term => license(
+      song,
+      term.market.name.upper_ascii(),
+      "2027-03-0{1 + term.first}",
+      "2027-03-0{1 + term.first + term.extra_days}",
+    )
+  )
+  write_licenses(renewals + [expired("DE FR")])
+}
+
+fn set_both(trouble: Trouble) {
+  response: PeerResponse = match trouble {
+    :healthy => :ok
+    :down => :down
+    :stalls => :stall
+    :slow => :slow(11s)
+    :acts_late => :late(35s)
+    :flaky => :flaky(50)
+  }
+
+  for name in ["a", "b"] { set_peer(name, response, optional: true) }
+}
+
+fn Model.play(edit self, step: Step) {
+  match step {
+    :renew(terms) => {
+      (@terms, @is_readable) = (terms, true)
+      @write()
+    }
+    :damage_file => {
+      @is_readable = false
+      write_file("licenses.json", `{"licenses":[`)
+    }
+    :next_day => {
+      @today += 1
+      move_clock(24h)
+    }
+    :restart(stop) => {
+      match stop {
+        :sigterm => main_host().send_sigterm()
+        :kill => main_host().kill()
+        :power_loss => main_host().power_loss()
+      }
+
+      set_disk_fault(:ok)  // The worker refuses to start on a full disk.
+      main_host().start()
+    }
+    :set_trouble(trouble) => set_both(trouble)
+    :fill_disk(is_full) => {
+      wait(100ms)  // One that has only just started would exit, which has a test of its own.
+      set_disk_fault(if is_full { :full } else { :ok }, optional: true)
+    }
+  }
+}
+
+fn Model.allows(self, notice: OutgoingCall) -> Bool {
+  country = if notice.contains(`"DE"`) { "DE" } else { "FR" }
+  @is_readable and notice.contains("reinstate") == @covers(country)
+}
+
+test "whatever happens, each notice fits the licenses, and the stores end up matching them" (
+  story: Story,
+) {
+  with_licenses([expired("DE FR")], () => {
+    var model = Model {}
+    start_worker()
+    for (step, seconds) in story {
+      // A request may be on the wire at the very moment of a step.
+      earlier = copy model
+      during = checkpoint()
+      model.play(step)
+      wait(2ms)
+      expect during.outgoing_calls("PUT").all(put => earlier.allows(put) or model.allows(put))
+
+      since = checkpoint()
+      wait(Duration.from_seconds(seconds))
+      expect since.outgoing_calls("PUT").all(put => model.allows(put))
+    }
+
+    for step in [Step.fill_disk(false), :set_trouble(:healthy), :renew(model.terms)] {
+      model.play(step)
+    }
+
+    uncovered = ["DE", "FR"].filter(country => not model.covers(country))
+    places = ["a", "b"].flat_map(name => uncovered.map(country => "{name} {country}"))
+    expect_to_end_with(places.join(", "))
   })
 }
 
