@@ -14,12 +14,18 @@ pub shared data FakeDistributors {
   withdrawn: Set<Text> = Set(),
   history: List<Text> = [],  // each change in the stores
   rejects: Bool = false,
+  is_stuck: Bool = false,         // Notices stay pending.
+  failing_country: Text? = none,  // Its notices get a 500.
 }
 
 pub FakeDistributors is Peers {
   fn respond(edit self, request: PeerRequest) -> FakeResponse {
     expect request.header("authorization") == "Bearer token-{request.peer}"
     @finish_notices(request.at)
+
+    if @failing_country is some(country) and request.body.contains(`"country":"` + country) {
+      return FakeResponse { status: 500 }
+    }
 
     id = request.route.get(2) else return FakeResponse { status: 404 }
     key = "{request.peer} {id}"
@@ -61,6 +67,7 @@ fn FakeDistributors.cancel(edit self, key: Str, request: PeerRequest) {
 }
 
 fn FakeDistributors.finish_notices(edit self, now: Moment) {
+  if @is_stuck { return }
   for _, edit notice in @notices {
     if notice.status != "pending" or notice.ready > now { continue }
     notice.status = "done"

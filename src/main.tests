@@ -266,12 +266,27 @@ test "a round starts no call after 5 seconds, so a backlog can't hold up a cance
 
 test "a withdrawal on its way is canceled if it can be, and otherwise settles before the reinstatement" {
   with_licenses([expired("DE")], () => {
+    since = checkpoint()
     start_worker()
     wait(3s)
     renew_germany()
     wait(2m)
-    expect changes_at("a") == []
+    expect changes_at("a") == [] and since.was_logged("a: withdraw {song} in DE: canceled")
     expect changes_at("b") == ["withdraw", "reinstate"]
+  })
+}
+
+test "a cancellation that came too late is repeated at the pace of a poll" {
+  with_licenses([expired("DE")], () => {
+    Peers.is_stuck = true
+    start_worker()
+    wait(3s)
+    since = checkpoint()
+    renew_germany()
+
+    // The waits are from half to all of 5, 10, 20, 40 and 80 seconds.
+    wait(1m)
+    expect 4 <= since.outgoing_calls("POST").count(call => call.peer == "b") <= 5
   })
 }
 
@@ -534,6 +549,78 @@ test "a person is told when a distributor hasn't answered for 15 minutes, and wh
   })
 }
 
+test "a distributor that's silent about a reinstatement is reported too" {
+  with_licenses([expired("DE")], () => {
+    since = checkpoint()
+    start_worker()
+    wait(1m)
+    set_peer("a", :stall)
+    renew_germany()
+    wait(16m)
+    expect count_logged(since, "ALERT a: the distributor isn't answering") == 1
+  })
+}
+
+test "the alert about a silent distributor ends when a renewal leaves nothing to send" {
+  with_licenses([expired("DE")], () => {
+    set_peer("a", :down)
+    since = checkpoint()
+    start_worker()
+    wait(16m)
+    renew_germany()
+    wait(5s)
+    expect count_logged(since, "ALERT a") == 1 and count_logged(since, "RESOLVED a") == 1
+  })
+}
+
+test "a distributor that answers some calls isn't silent, even if nothing gets done" {
+  with_licenses([expired("DE FR")], () => {
+    Peers.is_stuck = true
+    Peers.failing_country = "FR"
+    since = checkpoint()
+    start_worker()
+    wait(40m)
+    expect since.log_lines() == [] and Peers.notices.size == 2
+  })
+}
+
+test "a notice that the distributor has left pending is reported after just a day" {
+  with_licenses([expired("DE")], () => {
+    Peers.is_stuck = true
+    since = checkpoint()
+    start_worker()
+    wait(1s)
+    move_clock(23h + 59m)
+    wait(55s)
+    expect since.log_lines() == []
+    wait(10s)
+    expect count_logged(since, "notices still open after a day: 1") == 2
+
+    Peers.is_stuck = false
+    wait(6m)
+    expect count_logged(since, "no notice is overdue") == 2
+  })
+}
+
+test "trouble with either file is reported once it has lasted 10 seconds" {
+  with_licenses([renewal("DE")], () => {
+    since = checkpoint()
+    start_worker()
+    wait(1s)
+    if each(true, false) {
+      write_file("licenses.json", "")
+    } else {
+      write_licenses([expired("DE")])
+      set_disk_fault(:full)
+    }
+
+    wait(10s)
+    expect since.log_lines() == []
+    wait(4s)
+    expect count_logged(since, "ALERT") == 2
+  })
+}
+
 test "a person is told of a notice that's still open after a day" {
   with_licenses([expired("DE")], () => {
     set_peer("a", :down)
@@ -563,6 +650,23 @@ test "a rejected withdrawal is reported, and tried again an hour later" {
 
     Peers.rejects = false
     wait(5m)
+    expect withdrawn() == "a DE, b DE"
+  })
+}
+
+test "a rejection doesn't hold back a withdrawal that's needed anew after a renewal" {
+  with_licenses([expired("DE")], () => {
+    Peers.rejects = true
+    since = checkpoint()
+    start_worker()
+    wait(5s)
+    expect since.output().contains("a: withdraw {song} in DE: rejected\n")
+
+    Peers.rejects = false
+    renew_germany()
+    wait(5s)
+    write_licenses([expired("DE")])
+    wait(1m)
     expect withdrawn() == "a DE, b DE"
   })
 }

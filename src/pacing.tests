@@ -48,6 +48,28 @@ test "Retry-After holds every call" {
   expect not pacer.is_due(:send, 119s) and pacer.is_due(:send, 2m)
 }
 
+test "a Retry-After isn't cut short by a later reply, or by a cancellation" {
+  var pacer = Pacer.new()
+  reply = Reply { outcome: :no_answer, retry_after: 2m }
+  pacer.record_round([Attempt { listing: song_in("FR"), call: :send, reply }], start)
+  pacer.record_one(:poll, :answered(:pending))
+  expect not pacer.is_due(each(Call.poll, Call.cancel), 119s)
+}
+
+test "the waits start short again when the kind of call changes" {
+  var pacer = Pacer.new()
+  for _ in 0..8 { pacer.record_one(:send, :no_answer) }
+  pacer.record_one(:poll, :answered(:pending))
+  expect pacer.is_due(:poll, 5s)
+}
+
+test "those that have waited longest go first, so no listing is starved" {
+  var pacer = Pacer.new()
+  pacer.record_one(:send, :no_answer)
+  expect pacer.choose([(song_in("DE"), :send), (song_in("FR"), :send)], start + 1h)
+    == [song_in("FR"), song_in("DE")]
+}
+
 test "rounds grow while calls are answered, and shrink when they aren't" {
   waiting = List.filled_by(
     500,
@@ -59,6 +81,7 @@ test "rounds grow while calls are answered, and shrink when they aren't" {
     round = pacer.choose(waiting, start)
     sizes.push(round.size)
     pacer.record_round(round.map(listing => Attempt { listing, call: :send, reply }), start)
+    pacer.record_round([], start)  // A round with nothing due changes nothing.
   }
 
   expect sizes == [16, 32, 64, 16, 16, 32]
