@@ -49,6 +49,20 @@ test "a mistake that could hide a renewal is refused" {
   expect problem(good.replace(`"last_day"`, `"renewed":true,"last_day"`)).contains("isn't allowed")
 }
 
+test "an ISRC with a slip in it is refused" {
+  recording = each("GBAYE270001", "GBAYE27000001", "GBAYE27O0001", "GBAYE2700001 ", "")
+  expect problem(file_of([license(recording, "GB", "2027-01-01", "2027-12-31")])).contains("ISRC")
+}
+
+// Each of these would otherwise withdraw recordings that are licensed.
+test "a list that's missing, null or given twice isn't taken for an empty one" {
+  good = file_of([license(song, "GB", "2027-01-01", "2027-12-31")])
+  expect problem("\{\}").contains("licenses")
+  expect problem(`{"licenses":null}`).contains("licenses")
+  expect problem(good.replace(`}]}`, `}],"licenses":[]}`)).contains("twice")
+  expect problem(good.replace(`"countries":["GB"],`, "")).contains("countries")
+}
+
 test "a file that's cut off anywhere is refused" {
   whole = file_of([
     license(song, "DE", "2020-01-01", "2020-12-31"),
