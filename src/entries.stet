@@ -97,6 +97,15 @@ pub fn Entry.next_call(self, coverage: Coverage) -> Call? {
     result is not none
   }
 
+  // One that's wanted is sent until the distributor has it, and one that isn't is canceled.
+  claim if @notice is some(notice) and coverage is not :unknown {
+    if (coverage is :covered) != @is_on_sale {
+      (result == :send) == (notice.progress is :unsent | :in_doubt) and result != :cancel
+    } else {
+      (result == :cancel) == (notice.progress is :in_doubt | :accepted)
+    }
+  }
+
   notice = try @notice
   call_for(notice.progress, @action(), coverage)
 }

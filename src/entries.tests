@@ -69,3 +69,10 @@ test "after a restart, a withdrawal that was saved as unsent has to be canceled"
   entry.review_as(is_covered: true)
   expect entry.next_call(:covered) == :cancel
 }
+
+test "a notice that the distributor accepted, and then doesn't know, is sent again" {
+  var entry = unsent_withdrawal()
+  entry.record(:answered(:pending))
+  entry.record(:answered(:unknown))
+  expect entry.next_call(:uncovered) == :send
+}

@@ -162,3 +162,31 @@ pub fn World.turn_down(edit self, id: Uuid, is_rejected: Bool) {
 
   @settled[id] = if is_rejected { :rejected } else { :canceled }
 }
+
+// ## No dead ends
+
+// From any state, two rounds make a listing match its licenses, if they stay as they are and the
+// distributor settles what it's asked about. `can_cancel` says whether a cancellation is in time.
+pub proof fn two_rounds_suffice(
+  entry: Entry,
+  is_covered: Bool,
+  can_cancel: Bool,
+  now: Moment,
+  ids: [Uuid; 2],
+) {
+  spec first = after_good_round(entry, is_covered, can_cancel, now, ids[0])
+  spec second = after_good_round(first, is_covered, can_cancel, now, ids[1])
+  claim second.is_on_sale == is_covered and second.notice is none
+}
+
+fn after_good_round(
+  entry: Entry,
+  is_covered: Bool,
+  can_cancel: Bool,
+  now: Moment,
+  id: Uuid,
+) -> Entry {
+  planned = saved(reviewed(entry, is_covered, now, id))
+  call = planned.next_call(if is_covered { :covered } else { :uncovered }) else return planned
+  recorded(planned, :answered(if call is :cancel and can_cancel { :canceled } else { :done }))
+}
