@@ -43,22 +43,56 @@ Have your monitoring watch standard error for lines with `ALERT`. One is written
 The first three are repeated hourly, and end with a `RESOLVED` line.
 
 ## What's proved
+**The licenses**
 - A withdrawal is only sent if no license covers that recording in that country, and a reinstatement
   only if one does. That's by the licenses as last read, the clock just before the call, and a check
-  that the file's size and time haven't changed. Reading the file and writing the request are only
+  that the file's size and time haven't changed. An edit that changes neither is seen at the next
+  round, since each round reads the file's bytes, and never falls back on older ones. How the JSON
+  is parsed into licenses is only tested.
+- Each round that can read the licenses tracks every listing whose license has begun, and adds no
+  other. It drops an unsent withdrawal that has been renewed, and leaves a notice open for every
+  tracked listing that doesn't match its licenses. No listing is ever dropped.
+
+**The calls**
+- A request has its own notice's id, and a PUT has that notice's action, recording and country. The
+  spelling of the paths and the JSON fields, the address and the token are only tested.
+- A notice that may have been sent is only closed by a 2xx answer that has its id and says that it's
+  settled. Timeouts and error statuses close nothing. Until then it's in every ledger that the
+  worker saves, and no other notice is sent for its listing.
+
+**The saved state**
+- Each round saves whatever has changed, or tries again in the next. No notice is sent before it's
+  saved, and no call is made before the run's first save has succeeded.
+- A saved ledger is read back as it was, with its unsent notices taken as possibly sent. Only a
+  missing file counts as an empty ledger. Noticing damage, and reading a ledger from the first
+  release, are only tested.
+
+**Late takedowns**
+- No reinstatement is opened while a withdrawal could still take effect, or the other way round. No
+  restart loses a notice that could. And when a listing has no open notice, the worker is right
+  about whether it's on sale. This holds for any order of renewals, restarts, failed saves and lost
+  or late requests. It's proved of the real rules for one listing, against a model of the disk, the
+  network and a distributor (src/protocol.stet).
+- The real loop is proved to take that model's steps for every listing: loading, reviewing, saving,
+  making the call that the entry asks for, and recording each call's outcome before the next review
+  or save. Those are separate claims, in src/ledgers.stet and src/worker.stet, and no single claim
+  joins them to the model's.
+- From any state, two rounds make a listing match its licenses, if its saves succeed and the
+  distributor carries out or cancels each notice when it's called. That the calls come due is only
   tested.
-- A review of the licenses drops an unsent withdrawal that has been renewed, and leaves a notice open
-  for every tracked listing that doesn't match its licenses. Finding the listings to track is only
-  tested.
-- A notice that may have been sent is only closed when the distributor says that it's settled.
-  Timeouts and error statuses close nothing. Reading the body of its answer is only tested.
-- No reinstatement is opened while a withdrawal could still take effect, or the other way round. And
-  when a listing has no open notice, the worker is right about whether it's on sale. This holds for
-  any order of renewals, restarts and lost or late requests. It's proved of the real rules for one
-  listing, against a model of the disk, the network and a distributor that keeps API.md's promise
-  (src/protocol.stet). That the worker's loop takes those steps as the model does is only tested.
+
+The proofs take for granted that a distributor keeps API.md's promise, that random ids never repeat,
+that a save is atomic and lasts once it has succeeded, that a request which the HTTP client reports
+as not sent never left, and that nothing else writes to the state folder. They don't rule out a
+panic, which stops the worker as a crash would.
 
 ## What's only tested
-That the work gets done in the end, the pacing, the alerts and `status`. The tests run the whole
-program against fake distributors, with kills, power cuts, disk errors and lost or late calls, and
-test/run.py runs the built program over real sockets with 100,000 listings.
+That the work gets done in the end, the pacing and the time limits, that one distributor can't hold
+up the other, the alerts, the lock, the exit codes and `status`. The tests run the whole program
+against fake distributors, with kills, power cuts, disk errors and lost or late calls. One generates
+stories of those and of renewals, and checks each notice and the end result against a plain list of
+licenses. test/run.py runs the built program over real sockets with 100,000 listings.
+
+## What's checked as it runs
+Each license's ISRC, countries and days as the file is read, a ledger's checksum as it's loaded, and
+that an outcome is only recorded for an open notice.

@@ -3,6 +3,9 @@
 // It sets the real Entry against a model of a distributor, a network and a disk, for one listing.
 // Each method is something that can happen, and they can happen in any order. So the licenses may
 // change at any time, and a request may be lost, repeated, or carried out years after it was sent.
+//
+// The claims on Ledger and in worker.stet say that the real loop takes these steps. If you add a
+// step to one side, add it to the other.
 import uuid { Uuid }
 import ./entries { Action, Coverage, Entry, Outcome, Status }
 

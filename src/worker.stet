@@ -136,6 +136,8 @@ fn Worker.make_due_calls(edit self) {
   })
 
   attempts = results.filter_map(attempt => copy attempt)
+
+  // The attempts are just the calls that were made, each about a notice that was open at the start.
   prove every make_call(_, _, _, _) returned made {
     if made is some(attempt) { attempts.has(attempt) }
   }
