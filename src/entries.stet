@@ -77,6 +77,8 @@ pub fn Entry.review(edit self, is_covered: Bool, now: Moment, new_id: fn() -> Uu
 }
 
 pub fn Entry.mark_saved(edit self) {
+  claim @notice?.progress != :unsaved
+
   if edit @notice is some(notice) and notice.progress is :unsaved { notice.progress = :unsent }
 }
 

@@ -110,6 +110,9 @@ pub fn Ledger.save(edit self, path: Path) {
   if not @has_changes { return }
   io.save(path, encode(@by_listing))
   for _, edit entry in @by_listing { entry.mark_saved() }
+
+  // Without this step, the type's last claim takes a long search.
+  prove every _, entry in @by_listing { entry.notice?.progress != :unsaved }
   @has_changes = false
 }
 

@@ -58,6 +58,7 @@ pub fn run(distributor: Distributor, license_path: Path, ledger_path: Path) {
     invariant has_all_unsettled(worker.ledger)
 
     worker.plan()
+    prove has_all_unsettled(worker.ledger)  // Half a round at a time is a much shorter search.
     worker.make_due_calls()
     if tasks.sleep(pause_between_rounds) is not :woke { return }
   }
