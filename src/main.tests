@@ -106,6 +106,23 @@ test "a distributor that asks for a pause gets one" {
   })
 }
 
+test "a pause that's asked for during a round holds the calls that are waiting their turn" {
+  with_licenses(catalog(60, "2027-02-28"), () => {
+    start_worker()
+    wait(3s)
+
+    // The next round has 64 calls, and 16 of them leave before the first response comes.
+    busy = Behavior { response: :status(429), headers: [("retry-after", "120")], delay: 1s }
+    set_peer_behavior("a", busy)
+    since = checkpoint()
+    wait(115s)
+    expect since.outgoing_calls("").count(call => call.peer == "a") == 16
+
+    set_peer_behavior("a", Behavior {})
+    expect becomes_true(2m, () => Peers.withdrawn.size == 240)
+  })
+}
+
 test "a distributor that asks for a week's pause is called again after an hour" {
   with_licenses([expired("DE")], () => {
     week = "{7 * 24 * 3600}"
