@@ -9,6 +9,9 @@ const time_to_reinstate = 2s
 // `place` is a distributor, a recording and a country, as in "a GBAYE2700001 DE".
 pub data FakeNotice { place: Text, action: Text, status: Text, ready: Moment }
 
+// Distributor a answers so many calls, and gives `refusal` to the rest. Both take `delay_ms`.
+pub data Quota { answers: Size, refusal: FakeResponse, delay_ms: Int }
+
 pub shared data FakeDistributors {
   notices: Map<Text, FakeNotice> = Map(),  // by distributor and id
   withdrawn: Set<Text> = Set(),
@@ -16,12 +19,25 @@ pub shared data FakeDistributors {
   rejects: Bool = false,
   is_stuck: Bool = false,         // Notices stay pending.
   failing_country: Text? = none,  // Its notices get a 500.
+  quota: Quota? = none,
+  refused_at: List<Moment> = [],  // when each call that was over the quota came
 }
 
 pub FakeDistributors is Peers {
   fn respond(edit self, request: PeerRequest) -> FakeResponse {
     expect request.header("authorization") == "Bearer token-{request.peer}"
     @finish_notices(request.at)
+
+    var delay_ms = 0
+    if request.peer == "a" and edit @quota is some(quota) {
+      delay_ms = quota.delay_ms
+      if quota.answers == 0 {
+        @refused_at.push(request.at)
+        return FakeResponse { ..quota.refusal, delay_ms }
+      }
+
+      quota.answers -= 1
+    }
 
     if @failing_country is some(country) and request.body.contains(`"country":"` + country) {
       return FakeResponse { status: 500 }
@@ -40,6 +56,7 @@ pub FakeDistributors is Peers {
     reason = if status == "rejected" { "legal hold" } else { "" }
     FakeResponse {
       body: json.object().put("id", id).put("status", status).put("reason", reason).finish(),
+      delay_ms,
     }
   }
 }

@@ -1,11 +1,11 @@
 // These tests run the real main against the fake distributors, on a simulated disk, network and
 // clock. Each begins on 2027-03-01 at 09:00 UTC.
 import server/scenarios {
-  Behavior, Checkpoint, OutgoingCall, PeerResponse, Peers, becomes_true, checkpoint, consistently,
-  main_host, move_clock, peer_address, read_file, read_file_bytes, run_command, start_command,
-  set_disk_fault, set_peer, set_peer_behavior, wait, write_file,
+  Behavior, Checkpoint, FakeResponse, OutgoingCall, PeerResponse, Peers, becomes_true, checkpoint,
+  consistently, main_host, move_clock, peer_address, read_file, read_file_bytes, run_command,
+  start_command, set_disk_fault, set_peer, set_peer_behavior, wait, write_file,
 }
-import ./fakes { FakeDistributors }
+import ./fakes { FakeDistributors, Quota }
 import ./samples { file_of, license, song }
 
 with scenarios, Peers = FakeDistributors {}
@@ -539,6 +539,43 @@ test "whatever happens, each notice fits the licenses, and the stores end up mat
     uncovered = ["DE", "FR"].filter(country => not model.covers(country))
     places = ["a", "b"].flat_map(name => uncovered.map(country => "{name} {country}"))
     expect_to_end_with(places.join(", "))
+  })
+}
+
+// ## A distributor that stops answering at any point in its work
+
+// The first round's calls all leave at once, so these put the trouble in a later one. By then there
+// may be sends, polls or cancellations waiting their turn.
+type Answers = Int where 16 <= it <= 150
+type Latency = Int where 1 <= it <= 2000  // in milliseconds
+type Pause = Int where 1 <= it <= 120     // in seconds
+
+fn refusal(status: Int, pause_seconds: Int) -> FakeResponse {
+  FakeResponse { status, headers: [("retry-after", "{pause_seconds}")] }
+}
+
+test "whenever a distributor asks for a pause, no call leaves during it, and the work then goes on" (
+  answers: Answers,
+  latency: Latency,
+  pause: Pause,
+  is_renewed: Bool,
+) {
+  with_licenses(catalog(30, "2027-02-28"), () => {
+    Peers.quota = Quota { answers, refusal: refusal(429, pause), delay_ms: latency }
+    start_worker()
+    wait(15s)
+    if is_renewed { write_licenses(catalog(30, "2030-12-31")) }
+    wait(45s)
+
+    // A call that had left before the response came may take a moment to arrive.
+    for refused in Peers.refused_at {
+      heard = refused + Duration.from_ms(latency)
+      expect not Peers.refused_at.any(at => heard + 5ms < at < heard + Duration.from_seconds(pause))
+    }
+
+    Peers.quota = none
+    expected = if is_renewed { 0 } else { 120 }
+    expect becomes_true(10m, () => Peers.withdrawn.size == expected and is_all_settled())
   })
 }
 
