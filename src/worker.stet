@@ -18,6 +18,15 @@ const max_calls_at_once = 16
 // No call starts later than this into a round, so that the licenses are soon read again.
 const round_length = 5s
 
+// Whether any call of this round has been asked for a pause. The pacer only hears of that once the
+// round is over, which is too late for the calls that are waiting their turn.
+shared port Pause = PauseFlag { is_asked, ask }
+
+type PauseFlag { is_set: Bool = false }
+
+fn PauseFlag.is_asked(self) -> Bool { @is_set }
+fn PauseFlag.ask(edit self) { @is_set = true }
+
 type Worker {
   distributor: Distributor,
   file: LicenseFile,
@@ -131,10 +140,14 @@ fn Worker.make_due_calls(edit self) {
 
   due = @pacer.choose(@waiting_calls(), Clock.monotonic())
   deadline = Clock.monotonic() + round_length
-  results = tasks.map(due, max_tasks: max_calls_at_once, listing => {
-    if Clock.monotonic() >= deadline or tasks.is_canceled() { return none }
-    make_call(@distributor, @file, listing, @ledger.by_listing[listing])
-  })
+  results = with Pause = PauseFlag {} {
+    tasks.map(due, max_tasks: max_calls_at_once, listing => {
+      if Clock.monotonic() >= deadline or Pause.is_asked() or tasks.is_canceled() { return none }
+      made = make_call(@distributor, @file, listing, @ledger.by_listing[listing])
+      if made is some(attempt) and attempt.reply.retry_after > 0s { Pause.ask() }
+      made
+    })
+  }
 
   attempts = results.filter_map(attempt => copy attempt)
 
