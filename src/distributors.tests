@@ -60,3 +60,15 @@ test pause_after {
   "Thu, 01 Jan 1970 00:00:00 GMT" => 0s
   "soon"                          => 0s
 }
+
+test "a maintenance page with a Retry-After gets its pause, even if its status is 200" {
+  page = web.reply(200, "<html>Back soon", headers: [("retry-after", "600")])
+  var http = web.FakeHttp { replies: [page] }
+  with Http = edit http { expect distributor().poll(id).retry_after == 10m }
+}
+
+test "an error with a Retry-After gets its pause, even if its body is too large to read" {
+  page = web.reply(503, "x".repeat(17 << 20), headers: [("retry-after", "600")])
+  var http = web.FakeHttp { replies: [page] }
+  with Http = edit http { expect distributor().poll(id).retry_after == 10m }
+}
