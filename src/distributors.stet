@@ -41,6 +41,7 @@ pub fn Distributor.send(self, id: Uuid, action: Action, listing: Listing) -> Rep
   }
 
   claim is_reply_about(id, result)
+  claim loses_no_pause(result)
 
   body = json.encode(NewNotice { action, recording: listing.recording, country: listing.country })
   read_reply(id, @api.send(notice_path(id), web.Request { method: "PUT", body: :json(body) }))
@@ -52,6 +53,7 @@ pub fn Distributor.poll(self, id: Uuid) -> Reply {
   }
 
   claim is_reply_about(id, result)
+  claim loses_no_pause(result)
 
   read_reply(id, @api.send(notice_path(id), web.Request {}))
 }
@@ -62,6 +64,7 @@ pub fn Distributor.cancel(self, id: Uuid) -> Reply {
   }
 
   claim is_reply_about(id, result)
+  claim loses_no_pause(result)
 
   read_reply(id, @api.send(cancel_path(id), web.Request { method: "POST" }))
 }
@@ -70,6 +73,12 @@ pub fn Distributor.cancel(self, id: Uuid) -> Reply {
 spec fn is_reply_about(id: Uuid, reply: Reply) -> Bool {
   web.Client.send.calls.size == 1
     and every web.Client.send(_, _, _) returned sent { shows(sent, id, reply.outcome) }
+}
+
+// Without `truncate_body`, the client drops the headers of an error whose body it can't read.
+spec fn loses_no_pause(reply: Reply) -> Bool {
+  read_reply returned reply
+    and every web.Client.send(_, _, request) returned _ { request.truncate_body }
 }
 
 spec fn shows(sent: web.SendResult, id: Uuid, outcome: Outcome) -> Bool {
@@ -93,6 +102,13 @@ fn read_reply(id: Uuid, sent: web.SendResult) -> Reply {
   claim (result.outcome is :not_sent) == (sent is :not_sent(_))
   claim if result.outcome is :answered(_) { sent is :response(response) and response.ok() }
   claim shows(sent, id, result.outcome)
+
+  // Whatever its status and body, a response that's no answer gets the pause that it asks for.
+  claim if sent is :response(response) and result.outcome is :no_answer {
+    last Clock.now returned now and result.retry_after == (response.retry_after(now, 1h) else 0s)
+  } else {
+    result.retry_after == 0s
+  }
 
   :response(response) = sent else {
     outcome: Outcome = if sent is :not_sent(_) { :not_sent } else { :no_answer }
