@@ -24,4 +24,5 @@ id, never changes a settled status, and never acts on a settled notice.** It mak
 about how late a request can arrive.
 
 Any other response counts as no answer. If it has a `Retry-After`, the worker leaves that distributor
-alone for so long, up to an hour.
+alone for so long, up to an hour. The header can only be seen in a response that's whole, or has a
+4xx or 5xx status.

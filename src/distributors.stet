@@ -44,7 +44,8 @@ pub fn Distributor.send(self, id: Uuid, action: Action, listing: Listing) -> Rep
   claim loses_no_pause(result)
 
   body = json.encode(NewNotice { action, recording: listing.recording, country: listing.country })
-  read_reply(id, @api.send(notice_path(id), web.Request { method: "PUT", body: :json(body) }))
+  call = web.Request { method: "PUT", body: :json(body), truncate_body: true }
+  read_reply(id, @api.send(notice_path(id), call))
 }
 
 pub fn Distributor.poll(self, id: Uuid) -> Reply {
@@ -55,7 +56,7 @@ pub fn Distributor.poll(self, id: Uuid) -> Reply {
   claim is_reply_about(id, result)
   claim loses_no_pause(result)
 
-  read_reply(id, @api.send(notice_path(id), web.Request {}))
+  read_reply(id, @api.send(notice_path(id), web.Request { truncate_body: true }))
 }
 
 pub fn Distributor.cancel(self, id: Uuid) -> Reply {
@@ -66,7 +67,7 @@ pub fn Distributor.cancel(self, id: Uuid) -> Reply {
   claim is_reply_about(id, result)
   claim loses_no_pause(result)
 
-  read_reply(id, @api.send(cancel_path(id), web.Request { method: "POST" }))
+  read_reply(id, @api.send(cancel_path(id), web.Request { method: "POST", truncate_body: true }))
 }
 
 // One request was made, and the reply says no more than came of it.
@@ -115,16 +116,19 @@ fn read_reply(id: Uuid, sent: web.SendResult) -> Reply {
     return Reply { outcome, detail: sent.describe() }
   }
 
-  if not response.ok() {
-    retry_after = response.retry_after(Clock.now(), longest_retry_after) else 0s
-    return Reply { outcome: :no_answer, detail: "status {response.status}", retry_after }
-  }
-
-  if response.body.utf8() is some(text)
+  if response.ok()
+      and response.body.utf8() is some(text)
       and json.try_decode<Answer>(text) is some(answer)
       and answer.id == id {
-    Reply { outcome: :answered(answer.status), detail: answer.reason else "" }
-  } else {
-    Reply { outcome: :no_answer, detail: "a reply that isn't this notice's status" }
+    return Reply { outcome: :answered(answer.status), detail: answer.reason else "" }
   }
+
+  detail = if response.ok() {
+    "a reply that isn't this notice's status"
+  } else {
+    "status {response.status}"
+  }
+
+  retry_after = response.retry_after(Clock.now(), longest_retry_after) else 0s
+  Reply { outcome: :no_answer, detail, retry_after }
 }
