@@ -603,6 +603,18 @@ test "a person is told when a distributor hasn't answered for 15 minutes, and wh
   })
 }
 
+test "a distributor that goes away for an hour during a round is reported after 15 minutes" {
+  with_licenses([expired("DE FR")], () => {
+    Peers.quota = Quota { answers: 1, refusal: refusal(503, 3600), delay_ms: 0 }
+    since = checkpoint()
+    start_worker()
+    wait(14m)
+    expect since.log_lines() == []
+    wait(2m)
+    expect count_logged(since, "ALERT a: the distributor isn't answering") == 1
+  })
+}
+
 test "a distributor that's silent about a reinstatement is reported too" {
   with_licenses([expired("DE")], () => {
     since = checkpoint()
