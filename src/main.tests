@@ -579,6 +579,36 @@ test "whenever a distributor asks for a pause, no call leaves during it, and the
   })
 }
 
+test "wherever a distributor stops answering, a person is told 15 minutes later, and no sooner" {
+  with_licenses([expired("DE FR")], () => {
+    Peers.is_stuck = true
+    response = refusal(503, pause_seconds: each(0, 600, 3600))
+    Peers.quota = Quota { answers: each(0..4), refusal: response, delay_ms: 0 }
+    since = checkpoint()
+    start_worker()
+    expect becomes_true(1m, () => not Peers.refused_at.is_empty())
+
+    wait(14m + 55s)
+    expect since.log_lines() == []
+    wait(10s)
+    expect count_logged(since, "ALERT a: the distributor isn't answering") == 1
+  })
+}
+
+test "a distributor that answers one call before each pause isn't silent" {
+  with_licenses([expired("DE FR US")], () => {
+    Peers.is_stuck = true
+    since = checkpoint()
+    start_worker()
+    for _ in 0..3 {
+      Peers.quota = Quota { answers: 1, refusal: refusal(429, 600), delay_ms: 0 }
+      wait(10m)
+    }
+
+    expect Peers.refused_at.size >= 3 and since.log_lines() == []
+  })
+}
+
 // ## Alerts
 
 fn count_logged(since: Checkpoint, text: Str) -> Int {
