@@ -11,7 +11,7 @@ const overdue_after = 24h
 
 pub type Alerts {
   distributor: Text,
-  last_failure: Text? = none,  // why the latest calls failed, if none of them was answered
+  last_failure: Text? = none,  // why a call failed, if no later round has had an answer
   silence: Alarm = Alarm.new(15m),
   overdue: Alarm = Alarm.new(0s),
   licenses: Alarm = Alarm.new(10s),  // An editor may take a moment to write the file.
@@ -39,14 +39,21 @@ pub fn Alerts.check_save(edit self, failure: LogLine?) {
   report(@distributor, edit @disk, problem, "notices can be saved again")
 }
 
+// An answer ends a silence, and a failed call begins one. A round can do both, and after a
+// Retry-After there may be no other round for an hour.
 pub fn Alerts.check_round(edit self, attempts: [Attempt], ledger: Ledger) {
   has_open_notice = ledger.by_listing.any((_, entry) => entry.notice is not none)
   if not has_open_notice or attempts.any(attempt => attempt.reply.outcome is :answered(_)) {
     @last_failure = none
-  } else if attempts.last() is some(attempt) {
-    @last_failure = attempt.reply.detail
+    @check_silence()
   }
 
+  failed = attempts.last_where(attempt => attempt.reply.outcome is not :answered(_))
+  if failed is some(attempt) { @last_failure = attempt.reply.detail }
+  @check_silence()
+}
+
+fn Alerts.check_silence(edit self) {
   problem: LogLine? = if @last_failure is some(why) {
     "the distributor isn't answering. The last call ended with {why}"
   } else {

@@ -1,5 +1,6 @@
 import clock { FakeRandom }
 import system { FakeDisk }
+import tasks
 import ./distributors { Reply }
 import ./entries { Outcome }
 import ./licenses
@@ -20,6 +21,11 @@ test "one answer in a round shows that the distributor is there" {
   alerts.check_round([], ledger)
   expect alerts.last_failure == "status 500"
 
+  // The 15 minutes begin again.
+  _ = tasks.sleep(14m)
   alerts.check_round([attempt_with(:answered(:pending)), attempt_with(:no_answer)], ledger)
+  expect alerts.silence.update(true, Clock.monotonic() + 14m) is none
+
+  alerts.check_round([attempt_with(:answered(:pending))], ledger)
   expect alerts.last_failure is none
 }
