@@ -39,6 +39,11 @@ pub fn LicenseFile.refresh(edit self) {
   claim every io.read(_, _) returned contents { is_read_from(@reading, contents) }
   claim before io.stat(_) { io.read never called }
 
+  // Reading a pipe or a device may never end, and the polls and alerts would stop with it.
+  claim before io.read(_, _) {
+    last io.stat(old @path) returned some(stat) and stat.kind is :file
+  }
+
   // The stat comes first, so that an edit during the read makes it out of date.
   (stat, contents) = (io.stat(@path), io.read(@path)) catch e {
     self = LicenseFile { path: @path, reading: :unreadable("{e}") }
