@@ -34,7 +34,8 @@ pub fn LicenseFile.new(path: Path) -> LicenseFile { LicenseFile { path } }
 pub fn LicenseFile.refresh(edit self) {
   // The reading is of the bytes that the file holds now, and never of older ones.
   claim @path == old @path
-  claim io.read(@path) called or io.stat failed _
+  claim io.stat(@path) called
+  claim io.read(@path) called or every io.stat(_) returned stat { stat?.kind != :file }
   claim if @reading is :valid(_) { io.read(@path) returned _ }
   claim every io.read(_, _) returned contents { is_read_from(@reading, contents) }
   claim before io.stat(_) { io.read never called }
@@ -44,8 +45,7 @@ pub fn LicenseFile.refresh(edit self) {
     last io.stat(old @path) returned some(stat) and stat.kind is :file
   }
 
-  // The stat comes first, so that an edit during the read makes it out of date.
-  (stat, contents) = (io.stat(@path), io.read(@path)) catch e {
+  (stat, contents) = read_regular_file(@path) catch e {
     self = LicenseFile { path: @path, reading: :unreadable("{e}") }
     return
   }
@@ -54,6 +54,13 @@ pub fn LicenseFile.refresh(edit self) {
   if @contents == contents { return }
   @reading = Reading.valid(licenses.parse(contents)) catch e { Reading.unreadable("{e}") }
   @contents = contents
+}
+
+// The stat comes first, so that an edit during the read makes it out of date.
+fn read_regular_file(path: Path) -> (io.Stat, List<u8>) {
+  stat = io.stat(path) else fail io.error(path, :missing)
+  if stat.kind is not :file { fail io.error(path, :not_file) }
+  (stat, io.read(path))
 }
 
 // Says whether the listing is covered as of the last refresh.
