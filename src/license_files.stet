@@ -40,6 +40,9 @@ pub fn LicenseFile.refresh(edit self) {
   claim every io.read(_, _) returned contents { is_read_from(@reading, contents) }
   claim before io.stat(_) { io.read never called }
 
+  // A file that was touched, or saved again with the same bytes, doesn't go on looking edited.
+  claim if @reading is :valid(_) { last io.stat(@path) returned stat and stat == @stat }
+
   // Reading a pipe or a device may never end, and the polls and alerts would stop with it.
   claim before io.read(_, _) {
     last io.stat(old @path) returned some(stat) and stat.kind is :file
@@ -72,7 +75,9 @@ pub fn LicenseFile.coverage(self, listing: Listing, now: Moment) -> Coverage {
 // Says whether it's covered at this very moment, which is unknown if the file has changed since the
 // last refresh.
 pub fn LicenseFile.coverage_now(self, listing: Listing) -> Coverage {
-  claim if result is not :unknown { last io.stat returned stat and stat == @stat }
+  claim io.stat(@path) called
+  claim (result is not :unknown)
+    == (@reading is :valid(_) and last io.stat(@path) returned stat and stat == @stat)
   claim if result is not :unknown {
     last Clock.now returned now
       and @reading is :valid(current)
