@@ -62,6 +62,7 @@ pub fn LicenseFile.refresh(edit self) {
 // The stat comes first, so that an edit during the read makes it out of date.
 fn read_regular_file(path: Path) -> (io.Stat, List<u8>) {
   stat = io.stat(path) else fail io.error(path, :missing)
+  if stat.kind is :folder { fail io.error(path, :is_folder) }
   if stat.kind is not :file { fail io.error(path, :not_file) }
   (stat, io.read(path))
 }

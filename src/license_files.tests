@@ -45,3 +45,10 @@ test "nothing is known while the file is damaged or missing" {
   file.refresh()
   expect file.coverage_now(song_in("DE")) == :uncovered
 }
+
+test "a folder in place of the file is called a folder" {
+  io.make_folders("licenses.json")
+  var file = LicenseFile.new("licenses.json")
+  file.refresh()
+  expect file.reading is :unreadable(why) and "{why}".contains("it's a folder")
+}
