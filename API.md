@@ -17,7 +17,7 @@ Each is answered with a 2xx and `{"id":"ID","status":"pending"}`.
 | `pending` | It's passing the notice on to its stores. |
 | `done` | Every store has acted on it. Withdrawing what isn't on sale is `done` too. |
 | `canceled` | It had no effect, and never will. |
-| `rejected` | The same, by the distributor's choice. The answer may have a `"reason"`. |
+| `rejected` | The same, by the distributor's choice. The answer may have a `"reason"`, which is a string or null. |
 
 The last three *settle* the notice. The worker relies on one promise: **a distributor remembers each
 id, never changes a settled status, and never acts on a settled notice.** It makes no assumption

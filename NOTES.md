@@ -1,11 +1,23 @@
 # Notes
 
 ## Open questions
+- **Should the worker refuse to start when a ledger is missing?** It starts that distributor afresh,
+  with no alert, as it does for a mistyped `--state`. A recording that was withdrawn and has since
+  been renewed then stays off sale for good, while `status` counts it as on sale. The alternative is
+  an `init` command for the first start, and an error for a missing ledger after that.
+- **Should a ledger be tied to its distributor's address?** It's tied only to the name A or B, so
+  that an address can change. If the two are swapped by mistake, a cancellation goes to the wrong
+  distributor and counts as done, and the real withdrawal can still remove a renewed recording. The
+  alternative is to save the address, and to make a person confirm a change.
+- **Who notices if the worker itself is stuck?** If nothing reads its output, or a disk hangs, all
+  work stops with no alert. The alternatives are to drop lines that can't be written, and to give a
+  regular sign of life for your monitoring to watch.
 - **Whose midnight ends a license?** The spec gives only dates. A date is taken as a whole day in
   UTC, in every country, and a license includes its last day.
 - **What does deleting a license from the file mean?** The file is taken as the whole truth, so a
   deleted license no longer covers anything, and its recording is withdrawn. A well-formed file with
-  no licenses withdraws everything that has been tracked.
+  no licenses withdraws everything that has been tracked, with no alert, and so can a clock that's
+  years fast. The alternative is to hold an unusually large batch until a person confirms it.
 - **Should expiries go on while the file can't be read?** They don't, since the damaged edit may hold
   a renewal. An expired recording then stays on sale until the person who's alerted mends the file.
 
@@ -29,12 +41,14 @@
   the recording is off sale until the withdrawal has settled and the reinstatement is done.
 - One mistake makes the whole license file unreadable, including an unknown field, a country such as
   `UK`, or an ISRC with hyphens or small letters. Notices that were already sent are still polled.
+  A pipe or a device counts as unreadable too.
 - `run` exits with 1 if the state is damaged, can't be read or saved at the start, or is in use by
   another worker, and with 2 for a bad option or setting. It doesn't exit for an unreadable license
-  file.
+  file. It's ended by SIGPIPE if its standard output is closed.
 - A ledger has a checksum, so one changed byte counts as damage. One from the first release has none,
   and gets it at the next start, after which that release can't read it. A ledger that's missing
   isn't damage: that distributor starts afresh.
-- A restart begins the waits for retries and alerts again, apart from a notice's day. It may also
-  print a settled notice's line a second time.
+- A restart begins the waits for retries and alerts again, apart from a notice's day, and forgets a
+  `Retry-After`. It may also print a settled notice's line a second time.
+- A notice that the distributor cancels without being asked is replaced by a new one, with no alert.
 - The machine's clock is trusted.

@@ -31,7 +31,9 @@ tmp/main status --state state
 
 Up to 16 calls go to each distributor at once, with a timeout of 10 seconds. Polls and retries start
 about 5 seconds apart and slow to about 5 minutes, and they never give up. A million listings (a
-listing is one recording in one country) take about 550 MB and a fifth of a core when idle.
+listing is one recording in one country) take about 550 MB and a fifth of a core when idle, if each
+recording has one license for 20 countries. The cost grows with the file: with a license for each
+country it's about 1 GB and most of a core, and with ten years of renewals kept, about 2.4 GB.
 
 ## Alerts
 Have your monitoring watch standard error for lines with `ALERT`. One is written when:
@@ -47,8 +49,9 @@ The first three are repeated hourly, and end with a `RESOLVED` line.
 - A withdrawal is only sent if no license covers that recording in that country, and a reinstatement
   only if one does. That's by the licenses as last read, the clock just before the call, and a check
   that the file's size and time haven't changed. An edit that changes neither is seen at the next
-  round, since each round reads the file's bytes, and never falls back on older ones. How the JSON
-  is parsed into licenses is only tested.
+  round, since each round reads the file's bytes, and never falls back on older ones. Until then,
+  the rest of a round's notices can still go out. How the JSON is parsed into licenses is only
+  tested.
 - Each round that can read the licenses tracks every listing whose license has begun, and adds no
   other. It drops an unsent withdrawal that has been renewed, and leaves a notice open for every
   tracked listing that doesn't match its licenses. No listing is ever dropped.
@@ -59,6 +62,7 @@ The first three are repeated hourly, and end with a `RESOLVED` line.
 - A notice that may have been sent is only closed by a 2xx answer that has its id and says that it's
   settled. Timeouts and error statuses close nothing. Until then it's in every ledger that the
   worker saves, and no other notice is sent for its listing.
+- A response that's no answer has its `Retry-After` read. That the worker then waits is only tested.
 
 **The saved state**
 - Each round saves whatever has changed, or tries again in the next. No notice is sent before it's
@@ -81,17 +85,22 @@ The first three are repeated hourly, and end with a `RESOLVED` line.
   distributor carries out or cancels each notice when it's called. That the calls come due is only
   tested.
 
-The proofs take for granted that a distributor keeps API.md's promise, that random ids never repeat,
-that a save is atomic and lasts once it has succeeded, that a request which the HTTP client reports
-as not sent never left, and that nothing else writes to the state folder. They don't rule out a
-panic, which stops the worker as a crash would.
+The proofs take these for granted:
+- A distributor keeps API.md's promise, and A and B stay the same distributors from run to run.
+- A listing is on sale when it's first tracked, and only this worker changes that.
+- A save is atomic and lasts once it has succeeded, and nothing else changes or removes a ledger.
+- A request that the HTTP client reports as not sent never left.
+- Notices never share an id. That each gets a new random one is only tested.
+
+They don't rule out a panic, which stops the worker as a crash would.
 
 ## What's only tested
 That the work gets done in the end, the pacing and the time limits, that one distributor can't hold
 up the other, the alerts, the lock, the exit codes and `status`. The tests run the whole program
 against fake distributors, with kills, power cuts, disk errors and lost or late calls. One generates
 stories of those and of renewals, and checks each notice and the end result against a plain list of
-licenses. test/run.py runs the built program over real sockets with 100,000 listings.
+licenses. test/run.py runs the built program over real sockets with 100,000 listings, and
+test/pipe.py gives it a pipe for a license file.
 
 ## What's checked as it runs
 Each license's ISRC, countries and days as the file is read, a ledger's checksum as it's loaded, and
