@@ -2,8 +2,8 @@
 // clock. Each begins on 2027-03-01 at 09:00 UTC.
 import server/scenarios {
   Behavior, Checkpoint, FakeResponse, OutgoingCall, PeerResponse, Peers, becomes_true, checkpoint,
-  consistently, main_host, move_clock, peer_address, read_file, read_file_bytes, run_command,
-  start_command, set_disk_fault, set_peer, set_peer_behavior, wait, write_file,
+  consistently, main_host, move_clock, peer_address, read_file, read_file_bytes, remove_file,
+  run_command, start_command, set_disk_fault, set_peer, set_peer_behavior, wait, write_file,
 }
 import ./fakes { FakeDistributors, Quota }
 import ./samples { file_of, license, song }
@@ -798,5 +798,21 @@ test "a notice that can't be saved isn't sent" {
     wait(1m)
     expect withdrawn() == "a DE, b DE"
       and since.was_logged("RESOLVED a: notices can be saved again")
+  })
+}
+
+// ## Lost state
+
+test "a worker whose ledger was removed doesn't take a withdrawn recording to be on sale" {
+  with_licenses([expired("DE")], () => {
+    start_worker()
+    wait(1m)
+    main_host().send_sigterm()
+    remove_file("state/a.ledger")
+    renew_germany()
+
+    worker = start_command(run_arguments)
+    expect worker.wait_for_exit(1m) == 1 and worker.stderr().contains("state/a.ledger")
+    expect run_command("status --state state").exit_code == 1
   })
 }
