@@ -56,15 +56,12 @@ pub fn load(path: Path) -> Ledger {
     }
   }
 
-  // Only a missing file counts as an empty ledger.
-  claim if succeeds {
-    io.read(path) returned _ or io.read(path) failed io.Error { reason: :missing, .. }
-  }
+  // A ledger only ever comes from its file.
+  claim if succeeds { io.read(path) returned _ }
 
   claim if succeeds { result.has_changes }
 
   // What was saved comes back, as after the model's restart.
-  claim if succeeds and io.read failed _ { result.by_listing.is_empty() }
   claim every io.read(_, _) returned contents {
     every by_listing: Map<Listing, Entry> {
       if contents == encode(by_listing) {

@@ -816,3 +816,35 @@ test "a worker whose ledger was removed doesn't take a withdrawn recording to be
     expect run_command("status --state state").exit_code == 1
   })
 }
+
+// Runs a command that has to exit with this code, and change, send and print nothing. Returns its
+// message.
+fn refusal_of(command: Str, exit_code: Int = 1) -> Text {
+  before = main_host().edit_disk(disk => (copy disk.files, copy disk.folders))
+  since = checkpoint()
+  process = start_command(command)
+  expect process.wait_for_exit(1m) == exit_code and process.stdout() == ""
+  expect main_host().edit_disk(disk => (copy disk.files, copy disk.folders)) == before
+  expect since.outgoing_calls("").is_empty()
+  process.stderr()
+}
+
+test "whichever ledgers are missing, each command names just those, and creates and sends nothing" {
+  with_licenses([expired("DE")], () => {
+    start_worker()
+    wait(3s)
+    main_host().kill()
+    missing = each("a", "b", "a b")
+    for name in missing.words() { remove_file("state/{name}.ledger") }
+    remove_file("state/lock")
+
+    command = each("run --licenses licenses.json", "status")
+    for name in ["a", "b"] {
+      expect refusal_of("{command} --state state").contains("state/{name}.ledger")
+        == missing.contains(name)
+      expect refusal_of("{command} --state typo").contains("typo/{name}.ledger")
+    }
+
+    expect not main_host().edit_disk(disk => disk.is_folder("typo"))
+  })
+}
