@@ -1,10 +1,6 @@
 # Notes
 
 ## Open questions
-- **Should the worker refuse to start when a ledger is missing?** It starts that distributor afresh,
-  with no alert, as it does for a mistyped `--state`. A recording that was withdrawn and has since
-  been renewed then stays off sale for good, while `status` counts it as on sale. The alternative is
-  an `init` command for the first start, and an error for a missing ledger after that.
 - **Should a ledger be tied to its distributor's address?** It's tied only to the name A or B, so
   that an address can change. If the two are swapped by mistake, a cancellation goes to the wrong
   distributor and counts as done, and the real withdrawal can still remove a renewed recording. The
@@ -31,6 +27,7 @@
 5. Stopping, crashing or losing power loses no pending work.
 6. Once the distributors answer, each recording ends up on sale just where it's licensed.
 7. A distributor that stops answering doesn't hold up the other, and a person is told about it.
+8. Only `init` starts an empty ledger, and no command discards pending work.
 
 ## Other rules
 - A listing is tracked from the first day of its first license, and is taken to be on sale then. So
@@ -46,8 +43,9 @@
   another worker, and with 2 for a bad option or setting. It doesn't exit for an unreadable license
   file. It's ended by SIGPIPE if its standard output is closed.
 - A ledger has a checksum, so one changed byte counts as damage. One from the first release has none,
-  and gets it at the next start, after which that release can't read it. A ledger that's missing
-  isn't damage: that distributor starts afresh.
+  and gets it at the next start, after which that release can't read it.
+- `init` is also refused while a worker is using the folder. If it's cut short it may leave just
+  a.ledger, and b.ledger then counts as lost.
 - A restart begins the waits for retries and alerts again, apart from a notice's day, and forgets a
   `Retry-After`. It may also print a settled notice's line a second time.
 - A notice that the distributor cancels without being asked is replaced by a new one, with no alert.

@@ -17,6 +17,7 @@ A recording is an ISRC and a country is an ISO 3166 code. Days are in UTC, and b
 renewal is another entry, or a later `last_day`. You can edit the file while the worker runs.
 
 ```sh
+tmp/main init --state state   # once, before the first run
 export DISTRIBUTOR_A_URL=https://a.example DISTRIBUTOR_A_TOKEN=token-a
 export DISTRIBUTOR_B_URL=https://b.example DISTRIBUTOR_B_TOKEN=token-b
 tmp/main run --licenses licenses.json --state state
@@ -34,6 +35,23 @@ about 5 seconds apart and slow to about 5 minutes, and they never give up. A mil
 listing is one recording in one country) take about 550 MB and a fifth of a core when idle, if each
 recording has one license for 20 countries. The cost grows with the file: with a license for each
 country it's about 1 GB and most of a core, and with ten years of renewals kept, about 2.4 GB.
+
+## If a ledger is missing
+The state folder has a ledger for each distributor, a.ledger and b.ledger. Only `init` makes them,
+and it exits with 1 if either exists. Every other command exits with 1 if one is missing, and names
+it. Check `--state` first. If the ledger is lost for good:
+
+1. Stop the worker, and keep the other ledger.
+2. Run `tmp/main init --state spare`, and copy just the lost ledger's file from spare to your folder.
+3. Ask that distributor to settle or cancel every notice that's pending. The worker no longer knows
+   of them, so one could still remove a renewed recording.
+4. Start the worker. It takes every listing to be on sale there, and withdraws the expired ones again.
+5. Once `status` shows nothing open, check that distributor's catalog against the licenses by hand.
+   Have it reinstate whatever is licensed but off sale, and withdraw whatever is on sale with no
+   license left in the file. The worker will do neither. A withdrawn recording whose only licenses
+   are in the future also has to be reinstated by hand, when the first begins.
+
+A ledger from a backup is out of date, so it needs steps 3 and 5 too.
 
 ## Alerts
 Have your monitoring watch standard error for lines with `ALERT`. One is written when:
@@ -67,9 +85,9 @@ The first three are repeated hourly, and end with a `RESOLVED` line.
 **The saved state**
 - Each round saves whatever has changed, or tries again in the next. No notice is sent before it's
   saved, and no call is made before the run's first save has succeeded.
-- A saved ledger is read back as it was, with its unsent notices taken as possibly sent. Only a
-  missing file counts as an empty ledger. Noticing damage, and reading a ledger from the first
-  release, are only tested.
+- A saved ledger is read back as it was, with its unsent notices taken as possibly sent. Noticing
+  damage, and reading a ledger from an earlier release, are only tested.
+- A missing file is never taken for an empty ledger. Only `init` starts one, and it replaces no file.
 
 **Late takedowns**
 - No reinstatement is opened while a withdrawal could still take effect, or the other way round. No

@@ -47,8 +47,15 @@ fn encode(by_listing: Map<Listing, Entry>) -> List<u8> {
 
 fn decode(contents: [u8]) -> Saved? { bytes.try_decode<Saved>(try checksums.unseal(contents)) }
 
-// Returns an empty ledger if there's no file yet. A damaged one is a failure, since starting afresh
-// would forget the notices that are on their way.
+// Starts an empty ledger, and fails if the file exists.
+pub fn create(path: Path) {
+  claim never uses files except [io.save_new]
+
+  io.save_new(path, encode(Map()))
+}
+
+// A missing or damaged file is a failure, since starting afresh would forget what's withdrawn and
+// the notices that are on their way.
 pub fn load(path: Path) -> Ledger {
   claim if succeeds {
     every _, entry in result.by_listing {
@@ -73,10 +80,7 @@ pub fn load(path: Path) -> Ledger {
     }
   }
 
-  contents = io.read(path) catch io.Error { reason: :missing, .. } {
-    return Ledger { by_listing: Map(), has_changes: true }
-  }
-
+  contents = io.read(path)
   var saved = decode(contents) else fail error.other("{path.display()} is damaged")
   spec decoded = saved.by_listing
 

@@ -5,6 +5,11 @@ import ./samples { date, file_of, license, song, song_in }
 
 with Fs, Disk, FileInfo, FileControl = FakeDisk.new(), Random = FakeRandom.new()
 
+fn new_ledger() -> Ledger {
+  create("ledger")
+  load("ledger")
+}
+
 fn Ledger.review_on(edit self, day: Str, listed: [Text]) {
   @review(licenses.parse(file_of(listed)), date(day).start_of_day())
 }
@@ -14,7 +19,7 @@ fn Ledger.progress(self, country: Str) -> entries.Progress? {
 }
 
 test "a withdrawal is opened where a license has expired, and not where none has begun" {
-  var ledger = load("ledger")
+  var ledger = new_ledger()
   ledger.review_on("2027-03-01", [
     license(song, "DE", "2020-01-01", "2027-02-28"),
     license(song, "FR", "2020-01-01", "2027-03-01"),
@@ -25,7 +30,7 @@ test "a withdrawal is opened where a license has expired, and not where none has
 }
 
 test "an expired license that's listed after a future one is withdrawn" {
-  var ledger = load("ledger")
+  var ledger = new_ledger()
   ledger.review_on("2027-03-01", [
     license(song, "US", "2030-01-01", "2030-12-31"),
     license(song, "DE", "2020-01-01", "2020-12-31"),
@@ -34,7 +39,7 @@ test "an expired license that's listed after a future one is withdrawn" {
 }
 
 test "a license that was deleted while the worker was stopped is withdrawn" {
-  var ledger = load("ledger")
+  var ledger = new_ledger()
   ledger.review_on("2027-03-01", [license(song, "DE", "2020-01-01", "2030-12-31")])
   ledger.save("ledger")
 
@@ -44,7 +49,7 @@ test "a license that was deleted while the worker was stopped is withdrawn" {
 }
 
 test "a listing that's newly tracked is saved, though no notice has changed" {
-  var ledger = load("ledger")
+  var ledger = new_ledger()
   ledger.save("ledger")
   ledger.review_on("2027-03-01", [license(song, "DE", "2020-01-01", "2030-12-31")])
   ledger.save("ledger")
@@ -52,7 +57,7 @@ test "a listing that's newly tracked is saved, though no notice has changed" {
 }
 
 test "a notice can be sent once it's saved, and comes back in doubt with the same id" {
-  var ledger = load("ledger")
+  var ledger = new_ledger()
   ledger.review_on("2027-03-01", [license(song, "DE", "2020-01-01", "2020-12-31")])
   expect ledger.save("no/such/folder") fails _
   expect ledger.progress("DE") == :unsaved
@@ -65,7 +70,7 @@ test "a notice can be sent once it's saved, and comes back in doubt with the sam
 }
 
 test "a ledger that's cut off anywhere isn't taken for a smaller one" {
-  var ledger = load("ledger")
+  var ledger = new_ledger()
   ledger.review_on("2027-03-01", [license(song, "DE FR", "2020-01-01", "2020-12-31")])
   ledger.save("ledger")
 
@@ -77,7 +82,7 @@ test "a ledger that's cut off anywhere isn't taken for a smaller one" {
 }
 
 test "a ledger with any one bit changed is refused" {
-  var ledger = load("ledger")
+  var ledger = new_ledger()
   ledger.review_on("2027-03-01", [license(song, "DE", "2020-01-01", "2020-12-31")])
   ledger.save("ledger")
 
@@ -106,7 +111,7 @@ test "a ledger from the first release, which has no checksum, is still read" {
 }
 
 test "a ledger that's there but can't be read isn't taken for an empty one" {
-  var ledger = load("ledger")
+  var ledger = new_ledger()
   ledger.save("ledger")
   Fs.denied = ["ledger"]
   expect load("ledger") fails io.Error { reason: :denied, .. }

@@ -1,3 +1,4 @@
+// takedown init --state FOLDER
 // takedown run --licenses FILE --state FOLDER
 // takedown status --state FOLDER
 //
@@ -8,6 +9,7 @@ import client
 import error
 import io
 import net
+import system
 import tasks
 import web
 import ./distributors { Distributor }
@@ -24,8 +26,21 @@ claim never uses Distributor.poll except [worker.make_call]
 claim never uses Distributor.cancel except [worker.make_call]
 claim never uses worker.make_call except [worker.Worker.make_due_calls]
 claim never uses ledgers.Ledger.record except [worker.Worker.make_due_calls]
-claim never uses files except [files.read, ledgers.Ledger.save, io.make_folders, io.lock]
+
+claim never uses files except [
+  files.read,
+  ledgers.create,
+  ledgers.Ledger.save,
+  io.make_folders,
+  io.lock,
+]
+
 claim before worker.run(_, _, _) { io.lock returned _ }
+
+// No other command starts an empty ledger.
+claim never uses ledgers.create except [init]
+
+const distributor_names: List<Text> = ["a", "b"]
 
 // Withdraws recordings from stores as their licenses expire, and reinstates them after a renewal.
 data Options {
@@ -34,6 +49,7 @@ data Options {
 }
 
 type Command =
+  | init      // make the state folder, before the first run
   | run(Run)  // watch the licenses and call the distributors, until stopped
   | status    // count the listings, and list the open notices
 
@@ -46,6 +62,34 @@ Run is cli.Cli { licenses as "--licenses FILE" }
 
 fn ledger_path(state: Path, distributor: Str) -> Path { "{state}/{distributor}.ledger" }
 
+fn ledger_paths(state: Path) -> List<Path> {
+  distributor_names.map(name => ledger_path(state, name))
+}
+
+// Call this before `lock`, which would make a file in a mistyped folder.
+fn check_ledgers_exist(state: Path) {
+  missing = ledger_paths(state).filter(path => not io.exists(path))
+  if missing.is_empty() { return }
+  names = system.unquoted_line(missing.map(path => "{path.display()}").join(" or "))
+  fail error.other("can't find {names}. Check --state, and only use `init` for a first start")
+}
+
+fn lock(state: Path) -> io.Lock {
+  io.lock("{state}/lock", 0s) catch io.Error { reason: :busy, .. } {
+    fail error.other("another worker is using {state.display()}")
+  }
+}
+
+fn init(state: Path) {
+  for path in ledger_paths(state) {
+    if io.exists(path) { fail error.other("{path.display()} already exists") }
+  }
+
+  io.make_folders(state)
+  _lock = lock(state)  // A worker whose files were removed still holds their work.
+  for path in ledger_paths(state) { ledgers.create(path) }
+}
+
 fn connect() -> List<Distributor> {
   [
     Distributor.new("a", web.from_env(url: "DISTRIBUTOR_A_URL", bearer: "DISTRIBUTOR_A_TOKEN")),
@@ -54,10 +98,8 @@ fn connect() -> List<Distributor> {
 }
 
 fn run_workers(both: [Distributor], license_path: Path, state: Path) {
-  io.make_folders(state)
-  _lock = io.lock("{state}/lock", 0s) catch io.Error { reason: :busy, .. } {
-    fail error.other("another worker is using {state.display()}")
-  }
+  check_ledgers_exist(state)
+  _lock = lock(state)
 
   // The workers report failed calls themselves, and not once for each.
   with Http = client.new_pool(quiet: true) {
@@ -87,10 +129,9 @@ fn run_until_stopped(both: [Distributor], license_path: Path, state: Path) {
 
 // This takes no lock, so it works while a worker is running.
 fn print_status(state: Path) {
-  for distributor in ["a", "b"] {
-    path = ledger_path(state, distributor)
-    if not io.exists(path) { fail error.other("no worker has run in {state.display()}") }
-    io.write_stdout(status.describe(distributor, ledgers.load(path)))
+  check_ledgers_exist(state)
+  for name in distributor_names {
+    io.write_stdout(status.describe(name, ledgers.load(ledger_path(state, name))))
   }
 }
 
@@ -98,10 +139,10 @@ fn main() -> u8 {
   options = cli.read<Options>("takedown") catch e { return cli.report(e) }
   state = options.state.path()
   match options.command {
-    :run(Run { licenses }) => run(licenses.path(), state)
-    :status => {
-      print_status(state) catch e { return io.report(1, "takedown: {e}") }
-      0
-    }
+    :init => init(state) catch e { return io.report(1, "takedown: {e}") }
+    :run(Run { licenses }) => return run(licenses.path(), state)
+    :status => print_status(state) catch e { return io.report(1, "takedown: {e}") }
   }
+
+  0
 }

@@ -1,9 +1,10 @@
 // These tests run the real main against the fake distributors, on a simulated disk, network and
 // clock. Each begins on 2027-03-01 at 09:00 UTC.
 import server/scenarios {
-  Behavior, Checkpoint, FakeResponse, OutgoingCall, PeerResponse, Peers, becomes_true, checkpoint,
-  consistently, main_host, move_clock, peer_address, read_file, read_file_bytes, remove_file,
-  run_command, start_command, set_disk_fault, set_peer, set_peer_behavior, wait, write_file,
+  Behavior, Checkpoint, CommandResult, FakeResponse, OutgoingCall, PeerResponse, Peers,
+  becomes_true, check_concurrent, checkpoint, consistently, main_host, move_clock, peer_address,
+  read_file, read_file_bytes, remove_file, run_command, start_command, set_disk_fault, set_peer,
+  set_peer_behavior, wait, write_file,
 }
 import ./fakes { FakeDistributors, Quota }
 import ./samples { file_of, license, song }
@@ -31,6 +32,7 @@ fn with_licenses(listed: [Text], story: fn()) {
     "DISTRIBUTOR_B_TOKEN=token-b",
   ]
   scenarios.run(main, autostart: false, settings: variables, () => {
+    expect run_command("init --state state") == CommandResult {}
     write_licenses(listed)
     story()
   })
@@ -153,7 +155,7 @@ test "a call is given 10 seconds" {
 
 test "status shows where each distributor stands" {
   with_licenses([expired("DE FR"), renewal("FR")], () => {
-    expect run_command("status --state state").exit_code == 1
+    expect run_command("status --state stat").exit_code == 1
     set_peer("b", :down)
     start_worker()
     wait(1m)
@@ -846,5 +848,56 @@ test "whichever ledgers are missing, each command names just those, and creates 
     }
 
     expect not main_host().edit_disk(disk => disk.is_folder("typo"))
+  })
+}
+
+test "init makes the folder and two empty ledgers, with no settings" {
+  scenarios.run(main, autostart: false, () => {
+    expect run_command("init --state new/state") == CommandResult {}
+    main_host().power_loss()
+    main_host().start()
+    expect run_command("status --state new/state") == CommandResult {
+      stdout: "a: 0 on sale, 0 withdrawn, 0 open\nb: 0 on sale, 0 withdrawn, 0 open\n",
+    }
+
+    expect refusal_of("init --state new/state").contains("already")
+  })
+}
+
+test "init changes nothing if either ledger exists, even a damaged one" {
+  scenarios.run(main, autostart: false, () => {
+    write_file("state/{each("a", "b")}.ledger", "damaged")
+    expect refusal_of("init --state state").contains("already")
+  })
+}
+
+test "of two inits at once, only one succeeds" {
+  scenarios.run(main, autostart: false, () => {
+    check_concurrent("init --state state", "init --state state", busy: ["another worker"])
+  })
+}
+
+test "init is refused while a worker is running, even if its ledgers were removed" {
+  with_licenses([renewal("DE")], () => {
+    start_worker()
+    wait(3s)
+    expect refusal_of("init --state state").contains("already")
+    for name in ["a", "b"] { remove_file("state/{name}.ledger") }
+    expect refusal_of("init --state state").contains("another worker is using")
+  })
+}
+
+test "a ledger that's lost for good can be replaced as README.md says" {
+  with_licenses([renewal("DE")], () => {
+    start_worker()
+    wait(3s)
+    main_host().send_sigterm()
+    remove_file("state/a.ledger")
+
+    expect run_command("init --state spare") == CommandResult {}
+    write_file("state/a.ledger", read_file_bytes("spare/a.ledger") else panic("init made it"))
+    write_licenses([expired("DE")])
+    main_host().start()
+    expect_to_end_with("a DE, b DE")
   })
 }

@@ -12,6 +12,7 @@ settings = {
     "DISTRIBUTOR_B_TOKEN": "token-b",
 }
 os.mkfifo("licenses.json")
+subprocess.check_call([os.environ["PROGRAM"], "init", "--state", "state"])
 command = [os.environ["PROGRAM"], "run", "--licenses", "licenses.json", "--state", "state"]
 worker = subprocess.Popen(command, env={**os.environ, **settings}, stderr=subprocess.PIPE, text=True)
 try:

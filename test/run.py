@@ -116,6 +116,7 @@ def expect_withdrawn(count):
 
 distributors = [Distributor(PORT), Distributor(PORT + 1)]
 write_licenses(expired=EXPIRING)
+subprocess.check_call([PROGRAM, "init", "--state", "state"])
 worker = start()
 try:
     wait_until(lambda: all(each.notices for each in distributors))
