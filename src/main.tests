@@ -901,3 +901,31 @@ test "a ledger that's lost for good can be replaced as README.md says" {
     expect_to_end_with("a DE, b DE")
   })
 }
+
+// ## Addresses
+
+// Returns a `run` command with these two peers as A and B. `suffix` is added to B's address.
+fn run_against(a: Str, b: Str, suffix: Str = "") -> Text {
+  "DISTRIBUTOR_A_URL={peer_address(a)} DISTRIBUTOR_A_TOKEN=token-{a} "
+    + "DISTRIBUTOR_B_URL={peer_address(b)}{suffix} DISTRIBUTOR_B_TOKEN=token-{b} {run_arguments}"
+}
+
+fn stop_with_withdrawals_pending() {
+  start_worker()
+  wait(3s)
+  main_host().send_sigterm()
+  expect Peers.notices.size == 2 and Peers.history == []
+}
+
+test "swapped settings don't send a cancellation to the wrong distributor" {
+  with_licenses([expired("DE")], () => {
+    stop_with_withdrawals_pending()
+    renew_germany()
+    message = refusal_of(run_against("b", "a"))
+    expect message.contains("distributor a")
+    expect message.contains(peer_address("a")) and message.contains(peer_address("b"))
+
+    main_host().start()
+    expect_to_end_with("")
+  })
+}
