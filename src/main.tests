@@ -929,3 +929,28 @@ test "swapped settings don't send a cancellation to the wrong distributor" {
     expect_to_end_with("")
   })
 }
+
+test "whichever addresses are set, the worker only runs with those of its first run" {
+  with_licenses([expired("DE")], () => {
+    // The first calls have only just left.
+    start_worker()
+    wait(1s)
+    main_host().kill()
+
+    (a, b, suffix) = (each("a", "b", "c"), each("b", "a", "c"), each("", "//", "/v2"))
+    command = run_against(a, b, suffix)
+    if a == b and suffix != "/v2" {
+      expect refusal_of(command, exit_code: 2).contains("same address")
+    } else if a != "a" or b != "b" or suffix == "/v2" {
+      name = if a != "a" { "a" } else { "b" }
+      setting = if a != "a" { peer_address(a) } else { peer_address(b) + suffix.trim_suffix("//") }
+      message = refusal_of(command)
+      expect message.contains("distributor {name}") and not message.contains("token-")
+      expect message.contains(peer_address(name)) and message.contains(setting)
+    } else {
+      worker = start_command(command)
+      expect worker.wait_for_exit(1m) is none and withdrawn() == "a DE, b DE"
+      worker.signal(:kill)
+    }
+  })
+}
