@@ -1,10 +1,6 @@
 # Notes
 
 ## Open questions
-- **Should a ledger be tied to its distributor's address?** It's tied only to the name A or B, so
-  that an address can change. If the two are swapped by mistake, a cancellation goes to the wrong
-  distributor and counts as done, and the real withdrawal can still remove a renewed recording. The
-  alternative is to save the address, and to make a person confirm a change.
 - **Who notices if the worker itself is stuck?** If nothing reads its output, or a disk hangs, all
   work stops with no alert. The alternatives are to drop lines that can't be written, and to give a
   regular sign of life for your monitoring to watch.
@@ -28,6 +24,7 @@
 6. Once the distributors answer, each recording ends up on sale just where it's licensed.
 7. A distributor that stops answering doesn't hold up the other, and a person is told about it.
 8. Only `init` starts an empty ledger, and no command discards pending work.
+9. Every call goes to the address saved in its notice's ledger.
 
 ## Other rules
 - A listing is tracked from the first day of its first license, and is taken to be on sale then. So
@@ -43,7 +40,7 @@
   another worker, and with 2 for a bad option or setting. It doesn't exit for an unreadable license
   file. It's ended by SIGPIPE if its standard output is closed.
 - A ledger has a checksum, so one changed byte counts as damage. One from the first release has none,
-  and gets it at the next start, after which that release can't read it.
+  and gets it at the next start. Once a ledger has an address, no earlier release can read it.
 - `init` is also refused while a worker is using the folder. If it's cut short it may leave just
   a.ledger, and b.ledger then counts as lost.
 - A restart begins the waits for retries and alerts again, apart from a notice's day, and forgets a

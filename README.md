@@ -36,6 +36,12 @@ listing is one recording in one country) take about 550 MB and a fifth of a core
 recording has one license for 20 countries. The cost grows with the file: with a license for each
 country it's about 1 GB and most of a core, and with ten years of renewals kept, about 2.4 GB.
 
+## If a distributor's address changes
+A ledger with no address, new or from an earlier release, takes its distributor's at the next `run`,
+so check the settings before that one. From then on, a different address makes `run` exit with 1,
+having called nobody and changed nothing. A and B can't have the same address. Addresses are compared
+as text, ignoring trailing slashes. Tokens may change freely, and are never saved or printed.
+
 ## If a ledger is missing
 The state folder has a ledger for each distributor, a.ledger and b.ledger. Only `init` makes them,
 and it exits with 1 if either exists. Every other command exits with 1 if one is missing, and names

@@ -2,19 +2,23 @@
 import json { Json }
 import uuid { Uuid }
 import web
+import ./addresses { Address }
 import ./entries { Action, Outcome, Status }
 import ./listings { Listing }
 
 const call_timeout = 10s
 const longest_retry_after = 1h
 
-pub type Distributor { pub readonly name: Text, api: web.Client }
+pub type Distributor { pub readonly name: Text, url: Url, api: web.Client }
   claim @api.retry is none
+  claim @api.site.is_at(@url)
 
 // The client has no `retry`, because the licenses have to be checked again before each attempt.
-pub fn Distributor.new(name: Str, api: web.Client) -> Distributor {
-  Distributor { name, api: web.Client { ..api, timeout: call_timeout, retry: none } }
+pub fn Distributor.new(name: Str, url: Url, take auth: web.Auth?) -> Distributor {
+  Distributor { name, url, api: web.Client { site: web.site(url), auth, timeout: call_timeout } }
 }
+
+pub fn Distributor.address(self) -> Address { addresses.of(@url) }
 
 pub data Reply {
   outcome: Outcome,
@@ -29,8 +33,9 @@ fn notice_path(id: Uuid) -> Url { "/notices/{id}" }
 fn cancel_path(id: Uuid) -> Url { "/notices/{id}/cancel" }
 
 pub fn Distributor.send(self, id: Uuid, action: Action, listing: Listing) -> Reply {
-  claim before web.Client.send(_, path, request) {
-    path == notice_path(id)
+  claim before web.Client.send(api, path, request) {
+    api.site.is_at(@url)
+      and path == notice_path(id)
       and request.method == "PUT"
       and request.body is :json(body)
       and json.spells(body, NewNotice {
@@ -49,8 +54,8 @@ pub fn Distributor.send(self, id: Uuid, action: Action, listing: Listing) -> Rep
 }
 
 pub fn Distributor.poll(self, id: Uuid) -> Reply {
-  claim before web.Client.send(_, path, request) {
-    path == notice_path(id) and request.method == "GET"
+  claim before web.Client.send(api, path, request) {
+    api.site.is_at(@url) and path == notice_path(id) and request.method == "GET"
   }
 
   claim is_reply_about(id, result)
@@ -60,8 +65,8 @@ pub fn Distributor.poll(self, id: Uuid) -> Reply {
 }
 
 pub fn Distributor.cancel(self, id: Uuid) -> Reply {
-  claim before web.Client.send(_, path, request) {
-    path == cancel_path(id) and request.method == "POST"
+  claim before web.Client.send(api, path, request) {
+    api.site.is_at(@url) and path == cancel_path(id) and request.method == "POST"
   }
 
   claim is_reply_about(id, result)

@@ -4,7 +4,7 @@ const id = Uuid { high: 0, low: 1 }
 const pending = `{"id":"00000000-0000-0000-0000-000000000001","status":"pending"}`
 
 fn distributor() -> Distributor {
-  Distributor.new("a", web.Client { site: web.site("https://distributor.example") })
+  Distributor.new("a", "https://distributor.example", auth: none)
 }
 
 fn outcome_of_send(response: web.SendResult) -> Outcome {

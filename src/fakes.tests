@@ -16,6 +16,7 @@ pub shared data FakeDistributors {
   notices: Map<Text, FakeNotice> = Map(),  // by distributor and id
   withdrawn: Set<Text> = Set(),
   history: List<Text> = [],  // each change in the stores
+  token_prefix: Text = "token",
   rejects: Bool = false,
   is_stuck: Bool = false,         // Notices stay pending.
   failing_country: Text? = none,  // Its notices get a 500.
@@ -25,7 +26,7 @@ pub shared data FakeDistributors {
 
 pub FakeDistributors is Peers {
   fn respond(edit self, request: PeerRequest) -> FakeResponse {
-    expect request.header("authorization") == "Bearer token-{request.peer}"
+    expect request.header("authorization") == "Bearer {@token_prefix}-{request.peer}"
     @finish_notices(request.at)
 
     var delay_ms = 0

@@ -4,6 +4,7 @@ import error
 import io
 import time
 import uuid { Uuid }
+import ./addresses { Address }
 import ./checksums
 import ./entries { Entry, Outcome }
 import ./licenses { Licenses }
@@ -11,11 +12,18 @@ import ./listings { Listing }
 import ./protocol
 
 // It can't be copied, so nothing can go back to an earlier one that lacks a notice.
-pub unique type Ledger { pub readonly by_listing: Map<Listing, Entry>, has_changes: Bool }
+pub unique type Ledger {
+  pub readonly address: Address?,  // the distributor's, which a new ledger doesn't know yet
+  pub readonly by_listing: Map<Listing, Entry>,
+  pub readonly has_changes: Bool,
+}
   // No change goes unmarked, and only a save clears the mark.
   claim every method except [save] {
-    @has_changes or (not old @has_changes and @by_listing == old @by_listing)
+    @has_changes
+      or (not old @has_changes and @by_listing == old @by_listing and @address == old @address)
   }
+
+  claim every method except [set_address] { @address == old @address }
 
   // No listing is forgotten, and only a call's outcome can close a notice that may be on its way.
   claim every method {
@@ -36,13 +44,15 @@ pub spec fn Ledger.entry(self, listing: Listing) -> Entry {
   @by_listing.get(listing) else Entry.new()
 }
 
-data Saved { by_listing: Map<Listing, Entry> }
+data Saved { by_listing: Map<Listing, Entry>, address: Address? = none }
 Saved is Bytes { is_saved = true }
 
-fn encode(by_listing: Map<Listing, Entry>) -> List<u8> {
-  claim decode(result) is some(saved) and saved.by_listing == by_listing
+fn encode(by_listing: Map<Listing, Entry>, address: Address?) -> List<u8> {
+  claim decode(result) is some(saved)
+    and saved.by_listing == by_listing
+    and saved.address == address
 
-  checksums.seal(bytes.encode(Saved { by_listing }))
+  checksums.seal(bytes.encode(Saved { by_listing, address }))
 }
 
 fn decode(contents: [u8]) -> Saved? { bytes.try_decode<Saved>(try checksums.unseal(contents)) }
@@ -51,7 +61,7 @@ fn decode(contents: [u8]) -> Saved? { bytes.try_decode<Saved>(try checksums.unse
 pub fn create(path: Path) {
   claim never uses files except [io.save_new]
 
-  io.save_new(path, encode(Map()))
+  io.save_new(path, encode(Map(), address: none))
 }
 
 // A missing or damaged file is a failure, since starting afresh would forget what's withdrawn and
@@ -70,9 +80,9 @@ pub fn load(path: Path) -> Ledger {
 
   // What was saved comes back, as after the model's restart.
   claim every io.read(_, _) returned contents {
-    every by_listing: Map<Listing, Entry> {
-      if contents == encode(by_listing) {
-        succeeds and every listing: Listing {
+    every by_listing: Map<Listing, Entry>, address: Address? {
+      if contents == encode(by_listing, address) {
+        succeeds and result.address == address and every listing: Listing {
           result.by_listing.get(listing)
             == by_listing.get(listing).map(entry => protocol.recovered(entry))
         }
@@ -90,17 +100,25 @@ pub fn load(path: Path) -> Ledger {
   }
 
   // The last run may have died before this file was synced, so it has to be saved again.
-  Ledger { by_listing: take saved.by_listing, has_changes: true }
+  Ledger { address: saved.address, by_listing: take saved.by_listing, has_changes: true }
+}
+
+pub fn Ledger.set_address(edit self, address: Address) {
+  claim @address == address and identical(@by_listing, old @by_listing)
+
+  @address = address
+  @has_changes = true
 }
 
 // Saves any changes, which frees the new notices to be sent.
 pub fn Ledger.save(edit self, path: Path) {
   claim before Entry.mark_saved(_) { io.save returned _ }
   claim before io.save(to, contents, durable) {
-    to == path and durable and contents == encode(old @by_listing)
+    to == path and durable and contents == encode(old @by_listing, old @address)
   }
 
   claim if succeeds and old @has_changes { io.save returned _ }
+  claim if succeeds { not @has_changes }
   claim if fails { identical(self, old self) }
   claim if succeeds {
     every listing: Listing {
@@ -109,7 +127,7 @@ pub fn Ledger.save(edit self, path: Path) {
   }
 
   if not @has_changes { return }
-  io.save(path, encode(@by_listing))
+  io.save(path, encode(@by_listing, @address))
   for _, edit entry in @by_listing { entry.mark_saved() }
 
   // Without this step, the type's last claim takes a long search.

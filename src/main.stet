@@ -9,13 +9,14 @@ import client
 import error
 import io
 import net
+import settings
 import system
 import tasks
 import web
 import ./distributors { Distributor }
 import ./ledgers
 import ./status
-import ./worker
+import ./worker { Worker }
 
 // Every notice goes through the function that checks the licenses first.
 claim never uses Distributor.send except [worker.make_call]
@@ -24,8 +25,8 @@ claim never uses Distributor.send except [worker.make_call]
 claim never uses network except [Distributor.send, Distributor.poll, Distributor.cancel]
 claim never uses Distributor.poll except [worker.make_call]
 claim never uses Distributor.cancel except [worker.make_call]
-claim never uses worker.make_call except [worker.Worker.make_due_calls]
-claim never uses ledgers.Ledger.record except [worker.Worker.make_due_calls]
+claim never uses worker.make_call except [Worker.make_due_calls]
+claim never uses ledgers.Ledger.record except [Worker.make_due_calls]
 
 claim never uses files except [
   files.read,
@@ -35,7 +36,7 @@ claim never uses files except [
   io.lock,
 ]
 
-claim before worker.run(_, _, _) { io.lock returned _ }
+claim before Worker.run(_) { io.lock returned _ }
 
 // No other command starts an empty ledger.
 claim never uses ledgers.create except [init]
@@ -90,23 +91,34 @@ fn init(state: Path) {
   for path in ledger_paths(state) { ledgers.create(path) }
 }
 
+fn connect_to(name: Str, url_setting: Literal, token_setting: Literal) -> Distributor {
+  url = settings.url(url_setting) else fail settings.invalid(url_setting, "it isn't set")
+  Distributor.new(name, url, web.bearer_from_env(token_setting, url))
+}
+
 fn connect() -> List<Distributor> {
-  [
-    Distributor.new("a", web.from_env(url: "DISTRIBUTOR_A_URL", bearer: "DISTRIBUTOR_A_TOKEN")),
-    Distributor.new("b", web.from_env(url: "DISTRIBUTOR_B_URL", bearer: "DISTRIBUTOR_B_TOKEN")),
-  ]
+  a = connect_to("a", "DISTRIBUTOR_A_URL", "DISTRIBUTOR_A_TOKEN")
+  b = connect_to("b", "DISTRIBUTOR_B_URL", "DISTRIBUTOR_B_TOKEN")
+  if a.address() == b.address() {
+    fail settings.invalid("DISTRIBUTOR_B_URL", "it's the same address as DISTRIBUTOR_A_URL")
+  }
+
+  [a, b]
 }
 
 fn run_workers(both: [Distributor], license_path: Path, state: Path) {
   check_ledgers_exist(state)
   _lock = lock(state)
 
+  // Both ledgers are checked before either is saved, and saved before any call is made.
+  var workers = both.map(
+    distributor => Worker.load(distributor, license_path, ledger_path(state, distributor.name))
+  )
+  for edit loaded in workers { loaded.save() }
+
   // The workers report failed calls themselves, and not once for each.
   with Http = client.new_pool(quiet: true) {
-    tasks.each_index(
-      both.size,
-      i => worker.run(both[i], license_path, ledger_path(state, both[i].name)),
-    )
+    tasks.each(edit workers, (_, edit saved) => saved.run())
   }
 }
 

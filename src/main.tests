@@ -1,5 +1,6 @@
 // These tests run the real main against the fake distributors, on a simulated disk, network and
 // clock. Each begins on 2027-03-01 at 09:00 UTC.
+import codec
 import server/scenarios {
   Behavior, Checkpoint, CommandResult, FakeResponse, OutgoingCall, PeerResponse, Peers,
   becomes_true, check_concurrent, checkpoint, consistently, main_host, move_clock, peer_address,
@@ -952,5 +953,45 @@ test "whichever addresses are set, the worker only runs with those of its first 
       expect worker.wait_for_exit(1m) is none and withdrawn() == "a DE, b DE"
       worker.signal(:kill)
     }
+  })
+}
+
+test "a new ledger takes no address from a run that the other ledger refuses" {
+  with_licenses([expired("DE")], () => {
+    new = each("state/a.ledger", "state/b.ledger")
+    empty = read_file_bytes(new) else panic("init made it")
+    stop_with_withdrawals_pending()
+    write_file(new, empty)
+    expect refusal_of(run_against("b", "a")).contains("but its ledger is for")
+  })
+}
+
+test "a ledger from the last release keeps its notice, and takes its address before any call" {
+  with_licenses([expired("DE")], () => {
+    hex = "43524331243a5ae9815dae6282fc1d40b04c47424159453237303030303142444582a231d13d0183d85d4e85"
+      + "10a1621f204691015780cbe71fa381de422549259ac08c1c1efdfc0d1c656406"
+    write_file("state/a.ledger", codec.from_hex(hex) else panic("not hex"))
+    set_peer("a", :stall)
+    since = checkpoint()
+    start_worker()
+    wait(1s)
+    expect since.outgoing_calls("PUT /notices/e7cb8057-0191-4620-9a25-492542de81a3").size == 1
+
+    main_host().kill()
+    expect refusal_of(run_against("c", "b")).contains(peer_address("a"))
+  })
+}
+
+test "tokens can change, and are never saved or printed" {
+  with_licenses([expired("DE")], () => {
+    since = checkpoint()
+    stop_with_withdrawals_pending()
+    Peers.token_prefix = "new-token"
+    worker = start_command(
+      "DISTRIBUTOR_A_TOKEN=new-token-a DISTRIBUTOR_B_TOKEN=new-token-b {run_arguments}"
+    )
+    expect worker.wait_for_exit(1m) is none and withdrawn() == "a DE, b DE"
+    worker.signal(:kill)
+    expect not since.was_logged("token-") and scenarios.count_writes_containing("token-") == 0
   })
 }

@@ -1,5 +1,6 @@
 // The loop that looks after one distributor. The two loops share nothing, so one distributor's
 // trouble can't hold up the other.
+import error
 import io
 import tasks
 import uuid { Uuid }
@@ -27,7 +28,7 @@ type PauseFlag { is_set: Bool = false }
 fn PauseFlag.is_asked(self) -> Bool { @is_set }
 fn PauseFlag.ask(edit self) { @is_set = true }
 
-type Worker {
+pub type Worker {
   distributor: Distributor,
   file: LicenseFile,
   ledger: Ledger,
@@ -35,40 +36,72 @@ type Worker {
   alerts: Alerts,
   pacer: Pacer = Pacer.new(),
 }
+  claim @ledger.address == @distributor.address()
+  claim every method {
+    @ledger.address == old @ledger.address and @ledger_path == old @ledger_path
+  }
 
-// Works until the task is canceled.
-pub fn run(distributor: Distributor, license_path: Path, ledger_path: Path) {
-  // What was loaded has to be durable before any call relies on it.
-  claim before Worker.plan(_) { io.save returned _ }
-  claim before Worker.make_due_calls(_) { io.save returned _ }
+// Fails if the ledger belongs to another address, and gives it this one if it has none.
+pub fn Worker.load(distributor: Distributor, license_path: Path, ledger_path: Path) -> Worker {
+  claim never uses files except [files.read]
 
-  // There's one ledger, and it's saved where a restart will look for it.
+  // There's one ledger, and it will be saved where a restart will look for it.
   claim ledgers.load.calls.size <= 1
-  claim before ledgers.load(path) { path == ledger_path }
-  claim before Ledger.save(_, path) { path == ledger_path }
+  claim if succeeds {
+    result.ledger_path == ledger_path and any ledgers.load(path) returned loaded {
+      path == ledger_path
+        and result.ledger.by_listing == loaded.by_listing
+        and (loaded.address is none or result.ledger.address == loaded.address)
+    }
+  }
 
-  // A notice that may have left is in every later save until it's settled. It's also its listing's
-  // one open notice in every later round, so no other can overtake it.
-  claim before Ledger.save(ledger, _) { has_all_unsettled(ledger) }
-  claim before Worker.make_due_calls(worker) { has_all_unsettled(worker.ledger) }
+  claim if succeeds { result.ledger.has_changes }
 
   var ledger = ledgers.load(ledger_path)
-  ledger.save(ledger_path)
+  address = distributor.address()
+  if ledger.address is some(saved) and saved != address {
+    fail error.other(
+      "distributor {distributor.name} is set to {address}, but its ledger is for {saved}"
+    )
+  }
 
-  var worker = Worker {
+  ledger.set_address(address)
+  Worker {
     distributor,
     file: LicenseFile.new(license_path),
     ledger,
     ledger_path,
     alerts: Alerts.new(distributor.name),
   }
+}
 
+pub fn Worker.save(edit self) { @ledger.save(@ledger_path) }
+
+// Works until the task is canceled.
+pub fn Worker.run(edit self) {
+  // What was loaded, and its address, have to be durable before any call relies on them.
+  claim before Worker.plan(_) { io.save returned _ or not old @ledger.has_changes }
+  claim before Worker.make_due_calls(_) { io.save returned _ or not old @ledger.has_changes }
+
+  claim never uses ledgers.load
+  claim before Ledger.save(_, path) { path == old @ledger_path }
+
+  // Every call goes to the address that's saved.
+  claim before Ledger.save(ledger, _) { ledger.address == old @ledger.address }
+  claim before make_call(distributor, _, _, _) { distributor.address() == old @ledger.address }
+
+  // A notice that may have left is in every later save until it's settled. It's also its listing's
+  // one open notice in every later round, so no other can overtake it.
+  claim before Ledger.save(ledger, _) { has_all_unsettled(ledger) }
+  claim before Worker.make_due_calls(worker) { has_all_unsettled(worker.ledger) }
+
+  @save()
   loop {
-    invariant has_all_unsettled(worker.ledger)
+    invariant has_all_unsettled(@ledger)
 
-    worker.plan()
-    prove has_all_unsettled(worker.ledger)  // Half a round at a time is a much shorter search.
-    worker.make_due_calls()
+    @plan()
+    prove has_all_unsettled(@ledger)  // Half a round at a time is a much shorter search.
+    @make_due_calls()
     if tasks.sleep(pause_between_rounds) is not :woke { return }
   }
 }
@@ -92,7 +125,9 @@ fn Worker.plan(edit self) {
   @file.refresh()
   if @file.reading is :valid(current) { @ledger.review(current, Clock.now()) }
   @pacer.retain(listing => @ledger.by_listing[listing].notice is not none)
+  prove carries_over(old @ledger.by_listing, @ledger.by_listing)
   save_failure = @try_save()
+  prove carries_over(old @ledger.by_listing, @ledger.by_listing)
   if tasks.is_canceled() { return }  // That fails the file calls, through no fault of the files.
 
   @alerts.check_licenses(@file.reading)
@@ -102,7 +137,7 @@ fn Worker.plan(edit self) {
 
 // After a failure, the notices that were saved earlier can still be followed up.
 fn Worker.try_save(edit self) -> LogLine? {
-  @ledger.save(@ledger_path) catch e { return "{e}" }
+  @save() catch e { return "{e}" }
   none
 }
 
@@ -116,8 +151,10 @@ fn Worker.waiting_calls(self) -> List<(Listing, Call)> {
 
 fn Worker.make_due_calls(edit self) {
   // Each call is chosen from its listing's entry, which nothing changes until the call is recorded.
-  claim before make_call(_, file, listing, entry) {
-    identical(file, old @file) and (old @ledger.by_listing).get(listing) == entry
+  claim before make_call(distributor, file, listing, entry) {
+    distributor.address() == old @ledger.address
+      and identical(file, old @file)
+      and (old @ledger.by_listing).get(listing) == entry
   }
 
   claim before make_call(_, _, _, _) { Ledger.record never called }

@@ -6,9 +6,9 @@ import select
 import subprocess
 
 settings = {
-    "DISTRIBUTOR_A_URL": os.environ["URL"],
+    "DISTRIBUTOR_A_URL": os.environ["URL"] + "/a",
     "DISTRIBUTOR_A_TOKEN": "token-a",
-    "DISTRIBUTOR_B_URL": os.environ["URL"],
+    "DISTRIBUTOR_B_URL": os.environ["URL"] + "/b",
     "DISTRIBUTOR_B_TOKEN": "token-b",
 }
 os.mkfifo("licenses.json")
