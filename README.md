@@ -42,6 +42,16 @@ so check the settings before that one. From then on, a different address makes `
 having called nobody and changed nothing. A and B can't have the same address. Addresses are compared
 as text, ignoring trailing slashes. Tokens may change freely, and are never saved or printed.
 
+For a real move, stop the worker, run this, and then change the setting:
+
+```sh
+tmp/main moved --state state --distributor a --to https://a2.example
+```
+
+It keeps every listing and open notice, so the service at the new address has to know the old
+notices. It exits with 1 while a worker is running or if that's the other ledger's address, and with
+2 for a URL that `run` would refuse.
+
 ## If a ledger is missing
 The state folder has a ledger for each distributor, a.ledger and b.ledger. Only `init` makes them,
 and it exits with 1 if either exists. Every other command exits with 1 if one is missing, and names
@@ -82,7 +92,9 @@ The first three are repeated hourly, and end with a `RESOLVED` line.
 
 **The calls**
 - A request has its own notice's id, and a PUT has that notice's action, recording and country. The
-  spelling of the paths and the JSON fields, the address and the token are only tested.
+  spelling of the paths and the JSON fields, and the token, are only tested.
+- A request is made by a client for the host of the address that's saved in its ledger. The path of
+  that address, and that only trailing slashes are ignored in comparing it, are only tested.
 - A notice that may have been sent is only closed by a 2xx answer that has its id and says that it's
   settled. Timeouts and error statuses close nothing. Until then it's in every ledger that the
   worker saves, and no other notice is sent for its listing.
@@ -94,6 +106,7 @@ The first three are repeated hourly, and end with a `RESOLVED` line.
 - A saved ledger is read back as it was, with its unsent notices taken as possibly sent. Noticing
   damage, and reading a ledger from an earlier release, are only tested.
 - A missing file is never taken for an empty ledger. Only `init` starts one, and it replaces no file.
+- `moved` saves the listings and notices that it read. `run` never changes a saved address.
 
 **Late takedowns**
 - No reinstatement is opened while a withdrawal could still take effect, or the other way round. No
@@ -110,7 +123,7 @@ The first three are repeated hourly, and end with a `RESOLVED` line.
   tested.
 
 The proofs take these for granted:
-- A distributor keeps API.md's promise, and A and B stay the same distributors from run to run.
+- A distributor keeps API.md's promise, and each ledger is given its own distributor's address.
 - A listing is on sale when it's first tracked, and only this worker changes that.
 - A save is atomic and lasts once it has succeeded, and nothing else changes or removes a ledger.
 - A request that the HTTP client reports as not sent never left.

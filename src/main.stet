@@ -1,6 +1,7 @@
 // takedown init --state FOLDER
 // takedown run --licenses FILE --state FOLDER
 // takedown status --state FOLDER
+// takedown moved --state FOLDER --distributor NAME --to URL
 //
 // Has two distributors withdraw recordings as their licenses expire, and reinstate them when
 // they're renewed.
@@ -13,6 +14,7 @@ import settings
 import system
 import tasks
 import web
+import ./addresses { Address }
 import ./distributors { Distributor }
 import ./ledgers
 import ./status
@@ -41,7 +43,10 @@ claim before Worker.run(_) { io.lock returned _ }
 // No other command starts an empty ledger.
 claim never uses ledgers.create except [init]
 
-const distributor_names: List<Text> = ["a", "b"]
+// A ledger that has an address only gets another from `moved`.
+claim never uses ledgers.Ledger.set_address except [Worker.load, move]
+
+type DistributorId = a | b
 
 // Withdraws recordings from stores as their licenses expire, and reinstates them after a renewal.
 data Options {
@@ -50,21 +55,28 @@ data Options {
 }
 
 type Command =
-  | init      // make the state folder, before the first run
-  | run(Run)  // watch the licenses and call the distributors, until stopped
-  | status    // count the listings, and list the open notices
+  | init          // make the state folder, before the first run
+  | run(Run)      // watch the licenses and call the distributors, until stopped
+  | status        // count the listings, and list the open notices
+  | moved(Moved)  // record that a distributor has a new address
 
 data Run {
   licenses: cli.File,  // the JSON file of licenses and renewals
 }
 
+data Moved {
+  distributor: DistributorId,  // the one that has moved
+  to: cli.Setting,             // its new address
+}
+
 Options is cli.Cli { state as "--state FOLDER", command as "COMMAND" }
 Run is cli.Cli { licenses as "--licenses FILE" }
+Moved is cli.Cli { distributor as "--distributor", to as "--to URL" }
 
 fn ledger_path(state: Path, distributor: Str) -> Path { "{state}/{distributor}.ledger" }
 
 fn ledger_paths(state: Path) -> List<Path> {
-  distributor_names.map(name => ledger_path(state, name))
+  DistributorId.all.map(id => ledger_path(state, id.name))
 }
 
 // Call this before `lock`, which would make a file in a mistyped folder.
@@ -142,9 +154,34 @@ fn run_until_stopped(both: [Distributor], license_path: Path, state: Path) {
 // This takes no lock, so it works while a worker is running.
 fn print_status(state: Path) {
   check_ledgers_exist(state)
-  for name in distributor_names {
-    io.write_stdout(status.describe(name, ledgers.load(ledger_path(state, name))))
+  for id in DistributorId.all {
+    io.write_stdout(status.describe(id.name, ledgers.load(ledger_path(state, id.name))))
   }
+}
+
+fn move(state: Path, id: DistributorId, address: Address) {
+  // What's saved is what was read from that file under the lock, apart from its address.
+  claim before ledgers.load(_) { io.lock returned _ }
+  claim before ledgers.Ledger.save(saved, to) {
+    saved.address == address and any ledgers.load(from) returned loaded {
+      from == to and loaded.by_listing == saved.by_listing
+    }
+  }
+
+  claim if succeeds { io.save returned _ }
+  claim never uses network
+
+  check_ledgers_exist(state)
+  _lock = lock(state)
+  other: DistributorId = if id is :a { :b } else { :a }
+  if ledgers.load(ledger_path(state, other.name)).address == address {
+    fail error.other("{address} is the address of distributor {other.name}")
+  }
+
+  path = ledger_path(state, id.name)
+  var ledger = ledgers.load(path)
+  ledger.set_address(address)
+  ledger.save(path)
 }
 
 fn main() -> u8 {
@@ -154,6 +191,14 @@ fn main() -> u8 {
     :init => init(state) catch e { return io.report(1, "takedown: {e}") }
     :run(Run { licenses }) => return run(licenses.path(), state)
     :status => print_status(state) catch e { return io.report(1, "takedown: {e}") }
+    :moved(Moved { distributor, to }) => {
+      address = addresses.parse(to.setting()) else return io.report(
+        2,
+        "takedown: --to has to be a valid https address, or http on this machine",
+      )
+
+      move(state, distributor, address) catch e { return io.report(1, "takedown: {e}") }
+    }
   }
 
   0

@@ -841,7 +841,11 @@ test "whichever ledgers are missing, each command names just those, and creates 
     for name in missing.words() { remove_file("state/{name}.ledger") }
     remove_file("state/lock")
 
-    command = each("run --licenses licenses.json", "status")
+    command = each(
+      "run --licenses licenses.json",
+      "status",
+      "moved --distributor a --to https://a2.example",
+    )
     for name in ["a", "b"] {
       expect refusal_of("{command} --state state").contains("state/{name}.ledger")
         == missing.contains(name)
@@ -993,5 +997,102 @@ test "tokens can change, and are never saved or printed" {
     expect worker.wait_for_exit(1m) is none and withdrawn() == "a DE, b DE"
     worker.signal(:kill)
     expect not since.was_logged("token-") and scenarios.count_writes_containing("token-") == 0
+  })
+}
+
+// ## A distributor that moves
+
+fn moved(name: Str, to: Str) -> Text { "moved --state state --distributor {name} --to '{to}'" }
+
+test "moved needs no settings, and refuses the other ledger's address or an unknown distributor" {
+  scenarios.run(main, autostart: false, () => {
+    expect run_command("init --state state") == CommandResult {}
+    for _ in 0..2 {
+      expect run_command(moved("a", "https://a2.example")) == CommandResult {}
+    }
+
+    expect refusal_of(moved("b", "https://a2.example/"))
+      == "takedown: \"https://a2.example\" is the address of distributor a\n"
+    expect refusal_of(moved("c", "https://c.example"), exit_code: 2).contains("--distributor")
+    expect run_command("status --state state") == CommandResult {
+      stdout: "a: 0 on sale, 0 withdrawn, 0 open\nb: 0 on sale, 0 withdrawn, 0 open\n",
+    }
+
+    expect refusal_of("status --state stat").contains("a.ledger")
+  })
+}
+
+test "after a move, the listings are kept, and an open notice is followed up at the new address" {
+  with_licenses([expired("DE FR US"), renewal("DE US")], () => {
+    start_worker()
+    wait(1m)
+    write_licenses([expired("DE FR US"), renewal("US")])
+    wait(5s)
+    main_host().send_sigterm()
+    before = run_command("status --state state")
+    expect before.stdout.starts_with("a: 1 on sale, 1 withdrawn, 1 open")
+
+    expect run_command(moved("a", peer_address("c") + "/")) == CommandResult {}
+    expect run_command("status --state state") == before
+    expect refusal_of(run_arguments).contains(peer_address("c"))
+
+    // The distributor takes its notices with it.
+    Peers.notices =
+      Map.of_pairs(Peers.notices.map((key, notice) => (key.replace("a ", "c "), copy notice)))
+    since = checkpoint()
+    worker = start_command(run_against("c", "b"))
+    wait(1m)
+    expect worker.stdout().contains("a: withdraw {song} in DE: done")
+    expect since.outgoing_calls("").all(call => call.peer != "a") and Peers.notices.size == 4
+    worker.signal(:kill)
+  })
+}
+
+test "moved is refused while a worker is running" {
+  with_licenses([renewal("DE")], () => {
+    start_worker()
+    wait(3s)
+    expect refusal_of(moved("a", "https://a2.example")).contains("another worker is using")
+  })
+}
+
+test "two moves at once can't give both ledgers the same address" {
+  with_licenses([], () => {
+    check_concurrent(moved("a", "https://c.example"), moved("b", "https://c.example"), busy: [
+      "another worker",
+    ])
+  })
+}
+
+test "a move that's cut short loses no pending work" {
+  with_licenses([expired("DE")], () => {
+    stop_with_withdrawals_pending()
+    before = run_command("status --state state")
+    main_host().edit_disk(disk => {
+      for name in ["a", "b"] {
+        disk.write_file("copy/{name}.ledger", copy disk.files["state/{name}.ledger"])
+      }
+    })
+
+    simulate(() => {
+      _ = run_command("moved --state copy --distributor a --to https://a2.example")
+    })
+
+    expect run_command("status --state copy") == before
+  })
+}
+
+test "a URL that run refuses as a setting makes moved exit with 2 too" {
+  with_licenses([], () => {
+    url = each(
+      "",
+      "a.example",
+      "http://a.example",
+      "https://a.example/../x",
+      "https://ann:pw@a.example",
+    )
+    expect not refusal_of(moved("a", url), exit_code: 2).contains("ann:pw")
+    expect not refusal_of("DISTRIBUTOR_A_URL={url} {run_arguments}", exit_code: 2)
+      .contains("ann:pw")
   })
 }
