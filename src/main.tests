@@ -787,6 +787,23 @@ test "while the license file is damaged, nothing new is sent, but polling goes o
   })
 }
 
+test "a file with no licenses withdraws nothing and is reported, though deleting only some withdraws them" {
+  with_licenses([renewal("DE"), renewal("FR")], () => {
+    since = checkpoint()
+    start_worker()
+    wait(3s)
+    write_licenses([])
+    wait(1m)
+    expect since.outgoing_calls("").is_empty()
+    expect count_logged(since, "no notices are being sent") == 2
+    expect count_logged(since, "no licenses") == 2
+
+    write_licenses([renewal("FR")])
+    wait(1m)
+    expect withdrawn() == "a DE, b DE" and count_logged(since, "RESOLVED") == 2
+  })
+}
+
 test "a notice that can't be saved isn't sent" {
   with_licenses([renewal("DE")], () => {
     since = checkpoint()
