@@ -19,6 +19,7 @@ pub type LicenseFile {
   } else {
     @reading is :unreadable(_)
   }
+  claim if @reading is :valid(current) { current.has_any() }
 
 spec fn is_read_from(reading: Reading, contents: [u8]) -> Bool {
   if licenses.parse(contents) returns parsed {
@@ -84,6 +85,9 @@ pub fn LicenseFile.coverage_now(self, listing: Listing) -> Coverage {
       and @reading is :valid(current)
       and (result is :covered) == current.covers(listing, time.date(now))
   }
+
+  // A withdrawal needs this answer, so a file with no licenses never causes one.
+  claim if result is :uncovered { @reading is :valid(current) and current.has_any() }
 
   stat = io.stat(@path) catch _ { return :unknown }
   if stat == @stat { @coverage(listing, Clock.now()) } else { :unknown }

@@ -38,6 +38,10 @@ spec fn starts_by(license: License, listing: Listing, day: Date) -> Bool {
     and license.first_day <= day
 }
 
+pub spec fn Licenses.has_any(self) -> Bool {
+  any _, licenses in @by_recording { not licenses.is_empty() }
+}
+
 // Says whether the listing is licensed on this day, or was before it.
 pub spec fn Licenses.has_begun(self, listing: Listing, day: Date) -> Bool {
   @by_recording.get(listing.recording) is some(licenses) and any license in licenses {

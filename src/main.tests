@@ -436,6 +436,7 @@ type Stop = sigterm | kill | power_loss
 type Step =
   | renew(Terms)  // These replace the earlier renewals.
   | damage_file
+  | empty_file
   | next_day
   | restart(Stop)
   | set_trouble(Trouble)
@@ -488,6 +489,10 @@ fn Model.play(edit self, step: Step) {
     :damage_file => {
       @is_readable = false
       write_file("licenses.json", `{"licenses":[`)
+    }
+    :empty_file => {
+      @is_readable = false
+      write_licenses([])
     }
     :next_day => {
       @today += 1
