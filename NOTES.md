@@ -4,14 +4,6 @@
 - **Who notices if the worker itself is stuck?** If nothing reads its output, or a disk hangs, all
   work stops with no alert. The alternatives are to drop lines that can't be written, and to give a
   regular sign of life for your monitoring to watch.
-- **Whose midnight ends a license?** The spec gives only dates. A date is taken as a whole day in
-  UTC, in every country, and a license includes its last day.
-- **What does deleting a license from the file mean?** The file is taken as the whole truth, so a
-  deleted license no longer covers anything, and its recording is withdrawn. A well-formed file with
-  no licenses withdraws everything that has been tracked, with no alert, and so can a clock that's
-  years fast. The alternative is to hold an unusually large batch until a person confirms it.
-- **Should expiries go on while the file can't be read?** They don't, since the damaged edit may hold
-  a renewal. An expired recording then stays on sale until the person who's alerted mends the file.
 
 ## Rules that must always hold
 1. A withdrawal is never sent for a country where a current license covers the recording, and a
@@ -25,6 +17,7 @@
 7. A distributor that stops answering doesn't hold up the other, and a person is told about it.
 8. Only `init` starts an empty ledger, and no command discards pending work.
 9. Every call goes to the address saved in its notice's ledger.
+10. A file with no licenses never causes a withdrawal.
 
 ## Other rules
 - A listing is tracked from the first day of its first license, and is taken to be on sale then. So
@@ -35,7 +28,7 @@
   the recording is off sale until the withdrawal has settled and the reinstatement is done.
 - One mistake makes the whole license file unreadable, including an unknown field, a country such as
   `UK`, or an ISRC with hyphens or small letters. Notices that were already sent are still polled.
-  A pipe or a device counts as unreadable too.
+  A pipe or a device counts as unreadable too. Expiries wait until the file is mended.
 - `run` exits with 1 if the state is damaged, can't be read or saved at the start, or is in use by
   another worker, and with 2 for a bad option or setting. It doesn't exit for an unreadable license
   file. It's ended by SIGPIPE if its standard output is closed.

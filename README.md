@@ -16,6 +16,10 @@ recording where its license has expired, polls until it's gone, and reinstates i
 A recording is an ISRC and a country is an ISO 3166 code. Days are in UTC, and both are included. A
 renewal is another entry, or a later `last_day`. You can edit the file while the worker runs.
 
+A file with no licenses counts as unreadable, so it withdraws nothing. That's the only check on an
+export's size: deleting only some licenses withdraws their recordings with no alert, even if just
+one license is left.
+
 ```sh
 tmp/main init --state state   # once, before the first run
 export DISTRIBUTOR_A_URL=https://a.example DISTRIBUTOR_A_TOKEN=token-a
@@ -86,6 +90,7 @@ The first three are repeated hourly, and end with a `RESOLVED` line.
   round, since each round reads the file's bytes, and never falls back on older ones. Until then,
   the rest of a round's notices can still go out. How the JSON is parsed into licenses is only
   tested.
+- A file with no licenses counts as unreadable, and never causes a withdrawal.
 - Each round that can read the licenses tracks every listing whose license has begun, and adds no
   other. It drops an unsent withdrawal that has been renewed, and leaves a notice open for every
   tracked listing that doesn't match its licenses. No listing is ever dropped.

@@ -44,7 +44,7 @@ test "a license that was deleted while the worker was stopped is withdrawn" {
   ledger.save("ledger")
 
   ledger = load("ledger")
-  ledger.review_on("2027-03-01", [])
+  ledger.review_on("2027-03-01", [license(song, "FR", "2020-01-01", "2030-12-31")])
   expect ledger.progress("DE") == :unsaved
 }
 

@@ -1,4 +1,5 @@
 // The label's licenses, and what they cover on a given day.
+import error
 import json { Json }
 import time { Date }
 import ./listings { Country, Listing, Recording }
@@ -49,8 +50,13 @@ pub spec fn Licenses.has_begun(self, listing: Listing, day: Date) -> Bool {
   }
 }
 
+// A file with no licenses is taken for an export that went wrong.
 pub fn parse(contents: [u8]) -> Licenses {
-  Licenses.new(json.decode_strict<Document>(contents).licenses)
+  claim if succeeds { result.has_any() }
+
+  all = json.decode_strict<Document>(contents).licenses
+  if all.is_empty() { fail error.other("it has no licenses") }
+  Licenses.new(all)
 }
 
 pub fn Licenses.covers(self, listing: Listing, day: Date) -> Bool {
