@@ -1,132 +1,39 @@
 #!/usr/bin/env python3
 # Runs the built worker over real sockets, with a large catalog, through an expiry, a kill and a
-# renewal. PROGRAM is its path, and PORT and the port after it are free. RECORDINGS and EXPIRING can
-# make the catalog larger.
-import http.server
-import json
+# renewal. RECORDINGS and EXPIRING can make the catalog larger.
 import os
 import signal
 import subprocess
-import threading
-import time
 
-PROGRAM = os.environ["PROGRAM"]
-PORT = int(os.environ["PORT"])
+from fakes import PORT, PROGRAM, Distributor, recording, start, wait_until, write_licenses
+
 RECORDINGS = int(os.environ.get("RECORDINGS", 5000))
 EXPIRING = int(os.environ.get("EXPIRING", 30))
 COUNTRIES = "AR AT AU BE BR CA CH DE DK ES FI FR GB IE IT JP MX NL SE US".split()
-
-
-class Distributor(http.server.ThreadingHTTPServer):
-    request_queue_size = 64
-
-    def __init__(self, port):
-        super().__init__(("127.0.0.1", port), Handler)
-        self.lock = threading.Lock()
-        self.notices = {}
-        self.withdrawn = set()
-        threading.Thread(target=self.serve_forever, daemon=True).start()
-
-    def handle_error(self, request, address):
-        pass  # The kill resets its connections.
-
-
-class Handler(http.server.BaseHTTPRequestHandler):
-    protocol_version = "HTTP/1.1"
-    disable_nagle_algorithm = True
-
-    # A notice is done once it's polled, and can be canceled until then.
-    def respond(self):
-        body = self.rfile.read(int(self.headers.get("Content-Length", 0)))
-        notice_id = self.path.split("/")[2]
-        with self.server.lock:
-            notices = self.server.notices
-            if self.command == "PUT":
-                notices.setdefault(notice_id, {**json.loads(body), "status": "pending"})
-            elif self.command == "POST":
-                notices.setdefault(notice_id, {"status": "canceled"})
-
-            notice = notices.get(notice_id, {"status": "unknown"})
-            if notice["status"] == "pending" and self.command == "POST":
-                notice["status"] = "canceled"
-            elif notice["status"] == "pending" and self.command == "GET":
-                notice["status"] = "done"
-                withdrawn = self.server.withdrawn
-                change = withdrawn.add if notice["action"] == "withdraw" else withdrawn.discard
-                change((notice["recording"], notice["country"]))
-            reply = json.dumps({"id": notice_id, "status": notice["status"]}).encode()
-
-        self.send_response(200)
-        self.send_header("Content-Length", str(len(reply)))
-        self.end_headers()
-        self.wfile.write(reply)
-
-    do_GET = do_PUT = do_POST = respond
-
-    def log_message(self, *args):
-        pass
-
-
-def recording(number):
-    return f"GBAYE{number:07}"
-
-
-def write_licenses(expired):
-    licenses = [
-        {
-            "recording": recording(number),
-            "countries": COUNTRIES,
-            "first_day": "2000-01-01",
-            "last_day": "2000-12-31" if number < expired else "9999-12-31",
-        }
-        for number in range(RECORDINGS)
-    ]
-    with open("licenses.new", "w") as file:
-        json.dump({"licenses": licenses}, file)
-    os.rename("licenses.new", "licenses.json")
-
-
-def start():
-    settings = {
-        "DISTRIBUTOR_A_URL": f"http://127.0.0.1:{PORT}",
-        "DISTRIBUTOR_A_TOKEN": "token-a",
-        "DISTRIBUTOR_B_URL": f"http://127.0.0.1:{PORT + 1}",
-        "DISTRIBUTOR_B_TOKEN": "token-b",
-    }
-    command = [PROGRAM, "run", "--licenses", "licenses.json", "--state", "state"]
-    return subprocess.Popen(command, env={**os.environ, **settings}, stdout=subprocess.DEVNULL)
-
-
-def wait_until(condition):
-    deadline = time.monotonic() + 300
-    while not condition():
-        assert worker.poll() is None, "the worker has exited"
-        assert time.monotonic() < deadline, "the worker took too long"
-        time.sleep(0.5)
 
 
 def expect_withdrawn(count):
     listings = {(recording(number), country) for number in range(count) for country in COUNTRIES}
     on_sale = RECORDINGS * len(COUNTRIES) - len(listings)
     expected = "".join(f"{name}: {on_sale} on sale, {len(listings)} withdrawn, 0 open\n" for name in "ab")
-    wait_until(lambda: all(len(each.withdrawn) == len(listings) for each in distributors))
-    wait_until(lambda: subprocess.check_output([PROGRAM, "status", "--state", "state"], text=True) == expected)
+    wait_until(worker, lambda: all(len(each.withdrawn) == len(listings) for each in distributors))
+    wait_until(worker, lambda: subprocess.check_output([PROGRAM, "status", "--state", "state"], text=True) == expected)
     assert all(each.withdrawn == listings for each in distributors)
 
 
 distributors = [Distributor(PORT), Distributor(PORT + 1)]
-write_licenses(expired=EXPIRING)
+write_licenses(RECORDINGS, COUNTRIES, expired=EXPIRING)
 subprocess.check_call([PROGRAM, "init", "--state", "state"])
 worker = start()
 try:
-    wait_until(lambda: all(each.notices for each in distributors))
+    wait_until(worker, lambda: all(each.notices for each in distributors))
     worker.kill()
     worker.wait()
     worker = start()
     expect_withdrawn(EXPIRING)
     assert all(len(each.notices) == EXPIRING * len(COUNTRIES) for each in distributors)
 
-    write_licenses(expired=EXPIRING - 1)
+    write_licenses(RECORDINGS, COUNTRIES, expired=EXPIRING - 1)
     expect_withdrawn(EXPIRING - 1)
 
     worker.send_signal(signal.SIGTERM)
