@@ -1118,3 +1118,63 @@ test "a URL that run refuses as a setting makes moved exit with 2 too" {
       .contains("ann:pw")
   })
 }
+
+// ## Signs of life
+
+fn last_sign_of_life(name: Str) -> Moment? {
+  main_host()
+    .run_function(() => io.stat("state/{name}.alive")?.modified.moment() catch e { panic("{e}") })
+}
+
+type Hindrance = nothing_to_do | outage | hung_calls | long_pause | unreadable_file
+
+test "whatever the work is waiting for, both signs of life change every minute" {
+  with_licenses(catalog(20, "2027-02-28"), () => {
+    match each(Hindrance.all) {
+      :nothing_to_do => write_licenses([renewal("DE")])
+      :outage => set_peer("a", :down)
+      :hung_calls => set_peer("a", :stall)
+      :long_pause => Peers.quota = Quota { answers: 0, refusal: refusal(429, 3600), delay_ms: 0 }
+      :unreadable_file => write_file("licenses.json", "")
+    }
+
+    start_worker()
+    for _ in 0..20 {
+      (a, b) = (last_sign_of_life("a"), last_sign_of_life("b"))
+      wait(30s)  // Any gap of over a minute holds one of these.
+      expect last_sign_of_life("a") != a and last_sign_of_life("b") != b
+    }
+  })
+}
+
+test "wherever a hung disk stops the work, its sign of life stops too" {
+  with_licenses([renewal("DE")], () => {
+    start_worker()
+    wait(3s)
+    write_licenses([expired("DE")])
+    (name, path) = each(("a", "licenses.json"), ("a", "state/a.ledger"), ("b", "state/b.ledger"))
+    set_disk_fault(:stalled(path))
+    wait(5s)
+    stale = last_sign_of_life(name)
+    wait(3m)
+    expect last_sign_of_life(name) == stale
+
+    set_disk_fault(:ok)
+    wait(1m)
+    expect last_sign_of_life(name) != stale and withdrawn() == "a DE, b DE"
+  })
+}
+
+test "a sign of life that can't be given stops no work" {
+  with_licenses([expired("DE")], () => {
+    if each(true, false) {
+      write_file("state/a.alive/in-the-way", "")
+    } else {
+      main_host().edit_disk(disk => { disk.denied = ["state/a.alive"] })
+    }
+
+    start_worker()
+    wait(1m)
+    expect withdrawn() == "a DE, b DE" and last_sign_of_life("b") is not none
+  })
+}
