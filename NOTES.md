@@ -1,9 +1,7 @@
 # Notes
 
 ## Open questions
-- **Who notices if the worker itself is stuck?** If nothing reads its output, or a disk hangs, all
-  work stops with no alert. The alternatives are to drop lines that can't be written, and to give a
-  regular sign of life for your monitoring to watch.
+None.
 
 ## Rules that must always hold
 1. A withdrawal is never sent for a country where a current license covers the recording, and a

@@ -82,6 +82,13 @@ Have your monitoring watch standard error for lines with `ALERT`. One is written
 
 The first three are repeated hourly, and end with a `RESOLVED` line.
 
+A worker that's stuck, on a hung disk or on output that nobody reads, can't write an alert. So **have
+your monitoring watch both a.alive and b.alive** in the state folder too, and tell a person if either
+is missing or hasn't been modified for two minutes. Each is updated at least once a minute while its
+distributor's work goes on, even when that's idle, or waiting out an outage, a `Retry-After` or an
+unreadable license file. Failing to update it stops no work. No line of output is dropped: the worker
+waits for its reader, and if it's restarted meanwhile, it prints the missing lines then.
+
 ## What's proved
 **The licenses**
 - A withdrawal is only sent if no license covers that recording in that country, and a reinstatement

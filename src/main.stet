@@ -34,11 +34,12 @@ claim never uses files except [
   files.read,
   ledgers.create,
   ledgers.Ledger.save,
+  worker.give_sign_of_life,
   io.make_folders,
   io.lock,
 ]
 
-claim before Worker.run(_) { io.lock returned _ }
+claim before Worker.run(_, _) { io.lock returned _ }
 
 // No other command starts an empty ledger.
 claim never uses ledgers.create except [init]
@@ -130,7 +131,7 @@ fn run_workers(both: [Distributor], license_path: Path, state: Path) {
 
   // The workers report failed calls themselves, and not once for each.
   with Http = client.new_pool(quiet: true) {
-    tasks.each(edit workers, (_, edit saved) => saved.run())
+    tasks.each(edit workers, (i, edit saved) => saved.run("{state}/{both[i].name}.alive"))
   }
 }
 

@@ -1152,16 +1152,18 @@ test "wherever a hung disk stops the work, its sign of life stops too" {
     start_worker()
     wait(3s)
     write_licenses([expired("DE")])
-    (name, path) = each(("a", "licenses.json"), ("a", "state/a.ledger"), ("b", "state/b.ledger"))
-    set_disk_fault(:stalled(path))
-    wait(5s)
-    stale = last_sign_of_life(name)
+    stale = [last_sign_of_life("a"), last_sign_of_life("b")]
+    set_disk_fault(:stalled(each("licenses.json", "state")))
     wait(3m)
-    expect last_sign_of_life(name) == stale
 
+    // The disk has to answer for the test to look, so the worker is held still meanwhile.
+    main_host().pause(1s)
     set_disk_fault(:ok)
+    expect Peers.notices.is_empty() and [last_sign_of_life("a"), last_sign_of_life("b")] == stale
+
     wait(1m)
-    expect last_sign_of_life(name) != stale and withdrawn() == "a DE, b DE"
+    expect last_sign_of_life("a") != stale[0] and last_sign_of_life("b") != stale[1]
+    expect withdrawn() == "a DE, b DE"
   })
 }
 

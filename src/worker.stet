@@ -1,7 +1,9 @@
 // The loop that looks after one distributor. The two loops share nothing, so one distributor's
 // trouble can't hold up the other.
 import error
+import file_details
 import io
+import system
 import tasks
 import uuid { Uuid }
 import ./alerts { Alerts }
@@ -78,7 +80,7 @@ pub fn Worker.load(distributor: Distributor, license_path: Path, ledger_path: Pa
 pub fn Worker.save(edit self) { @ledger.save(@ledger_path) }
 
 // Works until the task is canceled.
-pub fn Worker.run(edit self) {
+pub fn Worker.run(edit self, alive_path: Path) {
   // What was loaded, and its address, have to be durable before any call relies on them.
   claim before Worker.plan(_) { io.save returned _ or not old @ledger.has_changes }
   claim before Worker.make_due_calls(_) { io.save returned _ or not old @ledger.has_changes }
@@ -100,10 +102,19 @@ pub fn Worker.run(edit self) {
     invariant has_all_unsettled(@ledger)
 
     @plan()
-    prove has_all_unsettled(@ledger)  // Half a round at a time is a much shorter search.
+    prove has_all_unsettled(@ledger)          // Half a round at a time is a much shorter search.
+    give_sign_of_life(alive_path) catch _ {}  // Monitoring will see that the file is stale.
     @make_due_calls()
     if tasks.sleep(pause_between_rounds) is not :woke { return }
   }
+}
+
+// Only the loop itself may call this, since a task of its own would go on while the work was stuck.
+pub fn give_sign_of_life(path: Path) {
+  claim never uses files except [io.open_to_write, file_details.set_metadata]
+
+  file = io.open_to_write(path, durable: false)
+  file_details.set_metadata(file, modified: system.FileTime.of(Clock.now()))
 }
 
 fn Worker.plan(edit self) {

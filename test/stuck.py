@@ -31,6 +31,9 @@ worker = start(stdout=subprocess.PIPE)
 try:
     wait_until(worker, lambda: all(each.notices for each in distributors))
     assert not looks_stuck()
+
+    # The pipe holds about 1,000 lines. Before that, a slow round mustn't pass for a stuck one.
+    wait_until(worker, lambda: sum(len(each.withdrawn) for each in distributors) > 900)
     wait_until(worker, looks_stuck)
     write_licenses(RECORDINGS, COUNTRIES, expired=0)
 
