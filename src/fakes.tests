@@ -18,6 +18,7 @@ pub shared data FakeDistributors {
   history: List<Text> = [],  // each change in the stores
   token_prefix: Text = "token",
   rejects: Bool = false,
+  cancels_unasked: Bool = false,  // Distributor a cancels every new notice.
   is_stuck: Bool = false,         // Notices stay pending.
   failing_country: Text? = none,  // Its notices get a 500.
   quota: Quota? = none,
@@ -71,7 +72,14 @@ fn FakeDistributors.file(edit self, key: Str, request: PeerRequest) {
   expect action == if @withdrawn.has(place) { "reinstate" } else { "withdraw" }
 
   ready = request.at + if action == "withdraw" { time_to_withdraw } else { time_to_reinstate }
-  status = if @rejects { "rejected" } else { "pending" }
+  status = if @rejects {
+    "rejected"
+  } else if @cancels_unasked and request.peer == "a" {
+    "canceled"
+  } else {
+    "pending"
+  }
+
   @notices[key] = FakeNotice { place, action, status, ready }
 }
 

@@ -1180,3 +1180,29 @@ test "a sign of life that can't be given stops no work" {
     expect withdrawn() == "a DE, b DE" and last_sign_of_life("b") is not none
   })
 }
+
+// ## Notices that come back canceled
+
+fn canceled_alert(name: Str, action: Str, country: Str) -> Text {
+  "ALERT {name}: the notice to {action} {song} in {country} was canceled"
+}
+
+test "a distributor that cancels every withdrawal is reported hourly for each listing, and retried" {
+  with_licenses([expired("DE FR")], () => {
+    Peers.cancels_unasked = true
+    since = checkpoint()
+    start_worker()
+    for (time, alerts) in [(1s, 1), (59m, 1), (7m, 2)] {
+      wait(time)
+      expect since.log_lines().size == 2 * alerts
+      for country in ["DE", "FR"] {
+        expect count_logged(since, canceled_alert("a", "withdraw", country)) == alerts
+      }
+    }
+
+    // The waits are from half to all of 5, 10, 20, 40, 80 and 160 seconds, and then of 5 minutes.
+    expect 19 <= Peers.notices.count((_, notice) => notice.place == "a {song} DE") <= 32
+    Peers.cancels_unasked = false
+    expect_to_end_with("a DE, a FR, b DE, b FR")
+  })
+}
