@@ -92,6 +92,12 @@ fn FakeDistributors.cancel(edit self, key: Str, request: PeerRequest) {
   }
 }
 
+pub fn FakeDistributors.cancel_pending(edit self, distributor: Str) {
+  for key, edit notice in @notices {
+    if key.starts_with(distributor) and notice.status == "pending" { notice.status = "canceled" }
+  }
+}
+
 fn FakeDistributors.finish_notices(edit self, now: Moment) {
   if @is_stuck { return }
   for _, edit notice in @notices {

@@ -1206,3 +1206,71 @@ test "a distributor that cancels every withdrawal is reported hourly for each li
     expect_to_end_with("a DE, a FR, b DE, b FR")
   })
 }
+
+// What became of the worker's last attempt to cancel a notice for the listing.
+table Asking              | is_asked: Bool {
+  not_tried               | false
+  could_not_connect       | false
+  about_an_earlier_notice | false
+  before_a_restart        | false
+  unanswered              | true
+  too_late                | true
+}
+
+test "a notice that comes back canceled is reported just if this run didn't ask to cancel it" {
+  with_licenses([expired("DE")], () => {
+    (action, asking) = (each("withdraw", "reinstate"), each(Asking.all))
+    (wanted, unwanted) = if action == "withdraw" {
+      ([expired("DE")], [renewal("DE")])
+    } else {
+      ([renewal("DE")], [expired("DE")])
+    }
+
+    since = checkpoint()
+    start_worker()
+    if action == "reinstate" { wait(1m) }
+    Peers.is_stuck = true
+    write_licenses(wanted)
+    wait(3s)
+
+    name = if asking is :too_late { "b" } else { "a" }
+    if asking is :could_not_connect { set_peer(name, :down) }
+    if asking is :before_a_restart | :unanswered { set_peer(name, :status(500)) }
+    if asking is not :not_tried { write_licenses(unwanted) }
+    wait(3s)
+    write_licenses(wanted)
+    if asking is :before_a_restart {
+      main_host().kill()
+      main_host().start()
+    }
+
+    set_peer(name, :ok)
+    wait(20s)
+    expect since.log_lines() == []
+
+    Peers.cancel_pending(name)
+    Peers.is_stuck = false
+    expect_to_end_with(if action == "withdraw" { "a DE, b DE" } else { "" })
+    expected = if asking.is_asked { 0 } else { 1 }
+    expect since.log_lines().size == expected
+    expect count_logged(since, canceled_alert(name, action, "DE")) == expected
+  })
+}
+
+test "the hour between alerts about a listing outlasts its notices, and is each distributor's own" {
+  with_licenses([expired("DE")], () => {
+    Peers.cancels_unasked = true
+    since = checkpoint()
+    start_worker()
+    wait(1s)
+    Peers.cancel_pending("b")
+    for listed in [expired("DE"), renewal("DE"), expired("DE")] {
+      write_licenses([listed])
+      wait(1m)
+    }
+
+    for name in ["a", "b"] {
+      expect count_logged(since, canceled_alert(name, "withdraw", "DE")) == 1
+    }
+  })
+}
