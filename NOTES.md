@@ -36,5 +36,6 @@ None.
   a.ledger, and b.ledger then counts as lost.
 - A restart begins the waits for retries and alerts again, apart from a notice's day, and forgets a
   `Retry-After`. It may also print a settled notice's line a second time.
-- A notice that the distributor cancels without being asked is replaced by a new one, with no alert.
+- A run counts as having asked to cancel a notice if that request may have arrived, even with no
+  answer. It doesn't if the request never left, or was about an earlier notice for the listing.
 - The machine's clock is trusted.

@@ -79,6 +79,8 @@ Have your monitoring watch standard error for lines with `ALERT`. One is written
 - a notice has been open for a day
 - the license file can't be read, or the state can't be saved, for 10 seconds
 - a distributor rejects a notice, which is tried again an hour later
+- a notice comes back canceled though this run never asked for that. It's replaced at the pace of a
+  retry, and reported at most hourly for each listing at each distributor
 
 The first three are repeated hourly, and end with a `RESOLVED` line.
 

@@ -8,6 +8,7 @@ import ./listings { Listing }
 import ./pacing { Attempt }
 
 const overdue_after = 24h
+const cancel_alert_interval = 1h
 
 pub type Alerts {
   distributor: Text,
@@ -16,6 +17,8 @@ pub type Alerts {
   overdue: Alarm = Alarm.new(0s),
   licenses: Alarm = Alarm.new(10s),  // An editor may take a moment to write the file.
   disk: Alarm = Alarm.new(10s),
+  asked_to_cancel: Set<Listing> = Set(),  // where this run may have asked to cancel the open notice
+  last_cancel_alert: Map<Listing, MonotonicTime> = Map(),
 }
 
 pub fn Alerts.new(distributor: Str) -> Alerts { Alerts { distributor } }
@@ -79,6 +82,25 @@ pub fn Alerts.check_overdue(edit self, ledger: Ledger) {
 
 pub fn Alerts.rejected(self, action: Action, listing: Listing, reason: Str) {
   write(@distributor, "ALERT", "the notice to {action} {listing} was rejected: {reason}")
+}
+
+// Call this with every attempt. It reports a notice that's canceled though this run never asked.
+pub fn Alerts.check_canceled(edit self, action: Action, attempt: Attempt) {
+  Attempt { listing, call, reply } = attempt
+  if call is :cancel and reply.outcome is not :not_sent { @asked_to_cancel.add(listing) }
+  if reply.outcome is not :answered(:done | :canceled | :rejected) { return }
+
+  was_asked = @asked_to_cancel.swap_remove(listing)
+  if was_asked or reply.outcome is not :answered(:canceled) { return }
+
+  now = Clock.monotonic()
+  if @last_cancel_alert.get(listing) is some(last) and now - last < cancel_alert_interval { return }
+  @last_cancel_alert[listing] = now
+  write(
+    @distributor,
+    "ALERT",
+    "the notice to {action} {listing} was canceled, though this run didn't ask for that",
+  )
 }
 
 fn report(distributor: Str, edit alarm: Alarm, problem: LogLine?, all_clear: LogLine) {

@@ -305,6 +305,7 @@ fn Worker.record(edit self, attempt: Attempt) {
   }
 
   if reply.outcome is :answered(:rejected) { @alerts.rejected(action, listing, reply.detail) }
+  @alerts.check_canceled(action, attempt)
 }
 
 // ## Terms for the claims, about the calls that have been made so far
