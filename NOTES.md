@@ -1,7 +1,8 @@
 # Notes
 
 ## Open questions
-None.
+- **Should a file whose licenses all list no countries count as having no licenses?** It doesn't, so
+  an export that loses just its countries still withdraws everything, with no alert.
 
 ## Rules that must always hold
 1. A withdrawal is never sent for a country where a current license covers the recording, and a
@@ -38,4 +39,5 @@ None.
   `Retry-After`. It may also print a settled notice's line a second time.
 - A run counts as having asked to cancel a notice if that request may have arrived, even with no
   answer. It doesn't if the request never left, or was about an earlier notice for the listing.
+- Unread output or a hung disk stops both distributors' work, so both .alive files stop together.
 - The machine's clock is trusted.

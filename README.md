@@ -107,8 +107,9 @@ waits for its reader, and if it's restarted meanwhile, it prints the missing lin
 **The calls**
 - A request has its own notice's id, and a PUT has that notice's action, recording and country. The
   spelling of the paths and the JSON fields, and the token, are only tested.
-- A request is made by a client for the host of the address that's saved in its ledger. The path of
-  that address, and that only trailing slashes are ignored in comparing it, are only tested.
+- A request is made by a client for the host of a URL whose address is the one saved in its ledger.
+  That the client uses the URL's path too, and that an address is just its URL without trailing
+  slashes, are only tested.
 - A notice that may have been sent is only closed by a 2xx answer that has its id and says that it's
   settled. Timeouts and error statuses close nothing. Until then it's in every ledger that the
   worker saves, and no other notice is sent for its listing.
@@ -147,11 +148,12 @@ They don't rule out a panic, which stops the worker as a crash would.
 
 ## What's only tested
 That the work gets done in the end, the pacing and the time limits, that one distributor can't hold
-up the other, the alerts, the lock, the exit codes and `status`. The tests run the whole program
+up the other, the alerts, the signs of life, the lock, the exit codes and `status`. So is when a
+command is refused, and that it then changes nothing. The tests run the whole program
 against fake distributors, with kills, power cuts, disk errors and lost or late calls. One generates
 stories of those and of renewals, and checks each notice and the end result against a plain list of
-licenses. test/run.py runs the built program over real sockets with 100,000 listings, and
-test/pipe.py gives it a pipe for a license file.
+licenses. test/run.py runs the built program over real sockets with 100,000 listings, test/pipe.py
+gives it a pipe for a license file, and test/stuck.py leaves its output unread.
 
 ## What's checked as it runs
 Each license's ISRC, countries and days as the file is read, a ledger's checksum as it's loaded, and

@@ -47,6 +47,9 @@ claim never uses ledgers.create except [init]
 // A ledger that has an address only gets another from `moved`.
 claim never uses ledgers.Ledger.set_address except [Worker.load, move]
 
+// A sign of life only comes from the loop that does the work.
+claim never uses worker.give_sign_of_life except [Worker.run]
+
 type DistributorId = a | b
 
 // Withdraws recordings from stores as their licenses expire, and reinstates them after a renewal.

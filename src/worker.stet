@@ -57,7 +57,9 @@ pub fn Worker.load(distributor: Distributor, license_path: Path, ledger_path: Pa
     }
   }
 
-  claim if succeeds { result.ledger.has_changes }
+  claim if succeeds {
+    result.ledger.has_changes and result.ledger.address == distributor.address()
+  }
 
   var ledger = ledgers.load(ledger_path)
   address = distributor.address()
@@ -97,7 +99,7 @@ pub fn Worker.run(edit self, alive_path: Path) {
   claim before Ledger.save(ledger, _) { has_all_unsettled(ledger) }
   claim before Worker.make_due_calls(worker) { has_all_unsettled(worker.ledger) }
 
-  @save()
+  @save()  // This writes nothing if the caller has already saved.
   loop {
     invariant has_all_unsettled(@ledger)
 
