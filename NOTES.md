@@ -1,8 +1,10 @@
 # Notes
 
 ## Open questions
-- **Should a file whose licenses all list no countries count as having no licenses?** It doesn't, so
-  an export that loses just its countries still withdraws everything, with no alert.
+- **Should an export that shortens many licenses to end today, or soon after, be held?**
+  It isn't. Those listings are still covered, so they take the new end, and then expire as usual.
+- **If one reading ends every hold and cuts a few other listings short, are those held?** They aren't,
+  unless there are more than N. Only a hold that outlasts the reading makes new cuts wait with it.
 
 ## Rules that must always hold
 1. A withdrawal is never sent for a country where a current license covers the recording, and a
@@ -12,11 +14,16 @@
    country until the distributor has settled the notice before it.
 4. A request that got no answer is treated as one that may have arrived, or may still arrive.
 5. Stopping, crashing or losing power loses no pending work.
-6. Once the distributors answer, each recording ends up on sale just where it's licensed.
+6. Once the distributors answer, each recording ends up on sale just where it's licensed, apart from
+   the listings that are held.
 7. A distributor that stops answering doesn't hold up the other, and a person is told about it.
 8. Only `init` starts an empty ledger, and no command discards pending work.
 9. Every call goes to the address saved in its notice's ledger.
-10. A file with no licenses never causes a withdrawal.
+10. A file with no licenses never causes a withdrawal. Nor does one whose licenses list no countries.
+11. No withdrawal or reinstatement is sent for a held listing.
+12. An approval releases only the holds that its code was shown with.
+13. A hold never delays an ordinary expiry, however many fall on one day.
+14. `preview` changes nothing, and agrees with what the worker would do.
 
 ## Other rules
 - A listing is tracked from the first day of its first license, and is taken to be on sale then. So
@@ -32,7 +39,7 @@
   another worker, and with 2 for a bad option or setting. It doesn't exit for an unreadable license
   file. It's ended by SIGPIPE if its standard output is closed.
 - A ledger has a checksum, so one changed byte counts as damage. One from the first release has none,
-  and gets it at the next start. Once a ledger has an address, no earlier release can read it.
+  and gets it at the next start. Once this release has run on a ledger, no earlier one can read it.
 - `init` is also refused while a worker is using the folder. If it's cut short it may leave just
   a.ledger, and b.ledger then counts as lost.
 - A restart begins the waits for retries and alerts again, apart from a notice's day, and forgets a
@@ -40,4 +47,13 @@
 - A run counts as having asked to cancel a notice if that request may have arrived, even with no
   answer. It doesn't if the request never left, or was about an earlier notice for the listing.
 - Unread output or a hung disk stops both distributors' work, so both .alive files stop together.
+- A listing that's cut short while its reinstatement is open counts, and can be held, like any other.
+  If it's too late to cancel a held listing's notice, the listing stays as that notice leaves it.
+- A hold that's approved or past its end is gone at once for `status`, `approve` and `preview`, even
+  if the worker is stopped. A running worker drops it even while the license file is unreadable.
+- A code stands for a set of holds. If one more is added and then ends, the earlier code works again.
+- Holds that join others are counted in the next hourly alert. Ones that replace all the others get
+  an alert at once. A restart repeats the alert, or writes RESOLVED if the saved holds have ended.
+- If the file of approvals is damaged or can't be read, `status`, `approve` and `preview` exit with 1.
+  The worker keeps its holds, and goes on with all other work.
 - The machine's clock is trusted.
