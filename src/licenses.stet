@@ -40,7 +40,9 @@ spec fn starts_by(license: License, listing: Listing, day: Date) -> Bool {
 }
 
 pub spec fn Licenses.has_any(self) -> Bool {
-  any _, licenses in @by_recording { not licenses.is_empty() }
+  any _, licenses in @by_recording {
+    any license in licenses { not license.countries.is_empty() }
+  }
 }
 
 // Says whether the listing is licensed on this day, or was before it.
@@ -50,12 +52,12 @@ pub spec fn Licenses.has_begun(self, listing: Listing, day: Date) -> Bool {
   }
 }
 
-// A file with no licenses is taken for an export that went wrong.
+// A file with no licenses, or none that lists a country, is taken for an export that went wrong.
 pub fn parse(contents: [u8]) -> Licenses {
   claim if succeeds { result.has_any() }
 
   all = json.decode_strict<Document>(contents).licenses
-  if all.is_empty() { fail error.other("it has no licenses") }
+  if all.all(license => license.countries.is_empty()) { fail error.other("it has no licenses") }
   Licenses.new(all)
 }
 

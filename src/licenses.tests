@@ -70,3 +70,10 @@ test "a file that's cut off anywhere is refused" {
   ])
   for size in 0..whole.size { expect problem(whole[..size]) != "none" }
 }
+
+test "a file whose licenses all list no countries has no licenses" {
+  bare = license(song, "", "2020-01-01", "2090-12-31")
+  expect problem(file_of([bare])).contains("no licenses")
+  expect problem(file_of([bare, bare.replace(song, other_song)])).contains("no licenses")
+  expect problem(file_of([bare, license(other_song, "DE", "2020-01-01", "2020-12-31")])) == "none"
+}
