@@ -14,6 +14,13 @@ data Document { licenses: List<License> }
 Document is Json
 
 pub type Licenses { by_recording: Map<Recording, List<License>> }
+  claim every _, licenses in @by_recording { is_in_order(licenses) }
+
+spec fn is_in_order(licenses: [License]) -> Bool {
+  every later in 0..licenses.size {
+    every earlier in 0..later { licenses[earlier].first_day <= licenses[later].first_day }
+  }
+}
 
 pub fn Licenses.new(all: [License]) -> Licenses {
   claim every listing: Listing, day: Date {
@@ -24,7 +31,9 @@ pub fn Licenses.new(all: [License]) -> Licenses {
     result.has_begun(listing, day) == any license in all { starts_by(license, listing, day) }
   }
 
-  Licenses { by_recording: all.group_by(license => license.recording) }
+  var by_recording = all.group_by(license => license.recording)
+  for _, edit licenses in by_recording { licenses.sort_by(license => license.first_day) }
+  Licenses { by_recording }
 }
 
 spec fn grants(license: License, listing: Listing, day: Date) -> Bool {
@@ -67,6 +76,35 @@ pub fn Licenses.covers(self, listing: Listing, day: Date) -> Bool {
     license => license.first_day <= day <= license.last_day
       and license.countries.has(listing.country)
   )
+}
+
+// Returns the last day of the unbroken cover that this day is in, if it's covered.
+pub fn Licenses.end_of_cover(self, listing: Listing, day: Date) -> Date? {
+  claim (result is not none) == @covers(listing, day)
+  claim if result is some(end) {
+    day <= end and every other: Date {
+      if day <= other <= end { @covers(listing, other) }
+    }
+  }
+
+  claim if result is some(end) and end.plus_days(1) is some(next) { not @covers(listing, next) }
+
+  licenses = try @by_recording.get(listing.recording)
+  var end: Date? = none
+  for license in licenses {
+    if license.last_day < day or (end is some(last) and license.last_day <= last) { continue }
+    if not license.countries.has(listing.country) { continue }
+    is_joined = if end is some(last) {
+      license.first_day.day_number() <= last.day_number() + 1
+    } else {
+      license.first_day <= day
+    }
+
+    if not is_joined { break }
+    end = license.last_day
+  }
+
+  end
 }
 
 // Adds each listing that's licensed on this day, or was before it, unless it's there already.

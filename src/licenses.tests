@@ -77,3 +77,18 @@ test "a file whose licenses all list no countries has no licenses" {
   expect problem(file_of([bare, bare.replace(song, other_song)])).contains("no licenses")
   expect problem(file_of([bare, license(other_song, "DE", "2020-01-01", "2020-12-31")])) == "none"
 }
+
+test "a cover's end joins licenses that overlap or adjoin, in any order, and stops at a gap" {
+  licenses = parse(file_of([
+    license(song, "DE", "2029-01-02", "9999-12-31"),
+    license(song, "DE", "2028-01-01", "2028-12-31"),
+    license(song, "DE", "2027-03-01", "2027-12-31"),
+    license(song, "DE FR", "2027-02-01", "2027-02-01"),
+    license(song, "DE FR", "2027-01-01", "2027-03-31"),
+  ]))
+  expect licenses.end_of_cover(song_in("DE"), date("2027-01-01")) == date("2028-12-31")
+  expect licenses.end_of_cover(song_in("FR"), date("2027-03-31")) == date("2027-03-31")
+  expect licenses.end_of_cover(song_in("DE"), date("2029-01-01")) is none
+  expect licenses.end_of_cover(song_in("DE"), date("2029-01-02")) == date("9999-12-31")
+  expect licenses.end_of_cover(song_in("US"), date("2027-02-01")) is none
+}
