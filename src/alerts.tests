@@ -16,7 +16,7 @@ test "one answer in a round shows that the distributor is there" {
   ledgers.create("ledger")
   var ledger = ledgers.load("ledger"), alerts = Alerts.new("a")
   expired = licenses.parse(file_of([license(song, "DE", "2020-01-01", "2020-12-31")]))
-  ledger.review(expired, date("2027-03-01").start_of_day())
+  ledger.review(expired, date("2027-03-01").start_of_day(), hold_over: 100)
 
   alerts.check_round([attempt_with(:no_answer)], ledger)
   alerts.check_round([], ledger)

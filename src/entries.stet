@@ -4,6 +4,7 @@
 // that it's settled can close it. No timeout does, since a request can arrive however late.
 import bytes { Bytes }
 import uuid { Uuid }
+import ./holds { Standing }
 
 pub type Action = withdraw | reinstate
 
@@ -19,7 +20,12 @@ pub type Progress =
 pub data Notice { id: Uuid, opened: Moment, progress: Progress }
 
 // A listing starts out on sale, since the label delivers its recordings by other means.
-pub type Entry { pub readonly is_on_sale: Bool = true, pub readonly notice: Notice? = none }
+pub type Entry {
+  pub readonly is_on_sale: Bool = true,
+  pub readonly notice: Notice? = none,
+  pub standing: Standing = :no_end,
+}
+
 pub Entry is Bytes
 
 pub type Coverage = covered | uncovered | unknown  // It's unknown while the file can't be read.
@@ -44,29 +50,38 @@ pub spec fn Entry.awaited_id(self) -> Uuid? {
   }
 }
 
+pub fn Entry.is_held(self) -> Bool { @standing is :held(_) }
+
+// A held listing stays as it is, whether or not it's on sale.
+pub fn Entry.needs_change(self, is_covered: Bool) -> Bool {
+  not @is_held() and is_covered != @is_on_sale
+}
+
 // Opens the notice that the licenses call for, or drops one that they no longer call for and that
 // was never sent. Returns whether anything changed.
 pub fn Entry.review(edit self, is_covered: Bool, now: Moment, new_id: fn() -> Uuid) -> Bool {
-  claim @is_on_sale == old @is_on_sale
+  claim @is_on_sale == old @is_on_sale and @standing == old @standing
   claim result == (self != old self)
   claim if old @notice is some(notice) {
     if notice.progress is :in_doubt | :accepted { @notice == notice }
   }
 
   claim if old @notice is some(notice) {
-    if notice.progress is :unsaved | :unsent and is_covered == @is_on_sale { @notice is none }
+    if notice.progress is :unsaved | :unsent and (is_covered == @is_on_sale or @is_held()) {
+      @notice is none
+    }
   }
 
-  claim if is_covered != @is_on_sale { @notice is not none }
+  claim if is_covered != @is_on_sale and not @is_held() { @notice is not none }
   claim if @notice is some(notice) and notice.progress is :unsaved | :unsent {
-    is_covered != @is_on_sale
+    is_covered != @is_on_sale and not @is_held()
   }
 
   claim if @notice is some(notice) and @notice != old @notice {
     old @notice is none and notice.opened == now and notice.progress is :unsaved
   }
 
-  is_needed = is_covered != @is_on_sale
+  is_needed = @needs_change(is_covered)
   match @notice {
     none if is_needed => @notice = Notice { id: new_id(), opened: now, progress: :unsaved }
     some(notice) if not is_needed and notice.progress is :unsaved | :unsent => @notice = none
@@ -99,8 +114,13 @@ pub fn Entry.next_call(self, coverage: Coverage) -> Call? {
     result is not none
   }
 
-  // One that's wanted is sent until the distributor has it, and one that isn't is canceled.
-  claim if @notice is some(notice) and coverage is not :unknown {
+  // A held listing's notice is never sent, and is canceled if it may be on its way.
+  claim if @standing is :held(_) {
+    if @awaited_id() is none { result is none } else { result == :cancel }
+  }
+
+  // Any other that's wanted is sent until the distributor has it, and one that isn't is canceled.
+  claim if @notice is some(notice) and coverage is not :unknown and not @is_held() {
     if (coverage is :covered) != @is_on_sale {
       (result == :send) == (notice.progress is :unsent | :in_doubt) and result != :cancel
     } else {
@@ -109,25 +129,27 @@ pub fn Entry.next_call(self, coverage: Coverage) -> Call? {
   }
 
   notice = try @notice
-  call_for(notice.progress, @action(), coverage)
+  call_for(notice.progress, @is_held(), @action(), coverage)
 }
 
 // A notice that's in doubt and no longer wanted is canceled, and never sent again to find out,
 // since that could deliver a withdrawal for a renewed recording. If it's too late to cancel, asking
 // again does the work of a poll.
-table call_for(progress: Progress, action: Action, coverage: Coverage) -> Call? {
-  :unsaved             | _          | _          => none
-  :unsent or :in_doubt | :withdraw  | :uncovered => :send
-  :unsent or :in_doubt | :reinstate | :covered   => :send
-  :unsent              | _          | _          => none
-  _                    | :withdraw  | :covered   => :cancel
-  _                    | :reinstate | :uncovered => :cancel
-  _                    | _          | _          => :poll
+table call_for(progress: Progress, is_held: Bool, action: Action, coverage: Coverage) -> Call? {
+  :unsaved             | _     | _          | _          => none
+  :unsent or :in_doubt | false | :withdraw  | :uncovered => :send
+  :unsent or :in_doubt | false | :reinstate | :covered   => :send
+  :unsent              | _     | _          | _          => none
+  _                    | true  | _          | _          => :cancel
+  _                    | _     | :withdraw  | :covered   => :cancel
+  _                    | _     | :reinstate | :uncovered => :cancel
+  _                    | _     | _          | _          => :poll
 }
 
 // Takes in the outcome of a call about the open notice.
 pub fn Entry.record(edit self, outcome: Outcome) {
   require @notice is not none
+  claim @standing == old @standing
   claim (@notice is none) == (outcome is :answered(:done | :canceled | :rejected))
   claim (@is_on_sale != old @is_on_sale) == (outcome is :answered(:done))
   claim if outcome is :no_answer {
@@ -142,6 +164,6 @@ pub fn Entry.record(edit self, outcome: Outcome) {
     :answered(:unknown) => notice.progress = :in_doubt
     :answered(:pending) => notice.progress = :accepted
     :answered(:canceled | :rejected) => @notice = none
-    :answered(:done) => self = Entry { is_on_sale: not @is_on_sale }
+    :answered(:done) => self = Entry { is_on_sale: not @is_on_sale, standing: @standing }
   }
 }

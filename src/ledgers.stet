@@ -2,11 +2,12 @@
 import bytes { Bytes }
 import error
 import io
-import time
+import time { Date }
 import uuid { Uuid }
 import ./addresses { Address }
 import ./checksums
 import ./entries { Entry, Outcome }
+import ./holds { HoldOver }
 import ./licenses { Licenses }
 import ./listings { Listing }
 import ./protocol
@@ -32,7 +33,7 @@ pub unique type Ledger {
   claim every method except [record] {
     every listing, entry in old @by_listing {
       @entry(listing).is_on_sale == entry.is_on_sale
-        and if entry.awaited_id() is not none { @entry(listing) == entry }
+        and if entry.awaited_id() is not none { @entry(listing).notice == entry.notice }
     }
   }
 
@@ -135,28 +136,30 @@ pub fn Ledger.save(edit self, path: Path) {
   @has_changes = false
 }
 
-// Starts to track the listings whose licenses have begun, and opens or drops notices to match
-// what's covered now. A listing stays tracked even if its licenses are deleted.
-pub fn Ledger.review(edit self, licenses: Licenses, now: Moment) {
+// Starts to track the listings whose licenses have begun, brings their ends and holds up to date,
+// and opens or drops notices to match. A listing stays tracked even if its licenses are deleted.
+pub fn Ledger.review(edit self, licenses: Licenses, now: Moment, hold_over: HoldOver) {
   claim every listing: Listing {
     @by_listing.has(listing)
       == ((old @by_listing).has(listing) or licenses.has_begun(listing, time.date(now)))
   }
 
-  // Each of them takes the model's step.
+  // Each of them takes the model's steps.
   claim every listing, entry in @by_listing {
     is_review((old self).entry(listing), entry, licenses.covers(listing, time.date(now)), now)
   }
 
   // No tracked listing is overlooked.
   claim every listing, entry in @by_listing {
-    entry.is_on_sale == licenses.covers(listing, time.date(now)) or entry.notice is not none
+    entry.is_on_sale == licenses.covers(listing, time.date(now))
+      or entry.notice is not none
+      or entry.is_held()
   }
 
   // No unsent notice outlives its reason.
   claim every listing, entry in @by_listing {
     if entry.notice is some(notice) and notice.progress is :unsaved | :unsent {
-      entry.is_on_sale != licenses.covers(listing, time.date(now))
+      entry.is_on_sale != licenses.covers(listing, time.date(now)) and not entry.is_held()
     }
   }
 
@@ -164,29 +167,40 @@ pub fn Ledger.review(edit self, licenses: Licenses, now: Moment) {
   tracked_before = @by_listing.size
   licenses.add_begun(today, edit @by_listing, Entry.new())
   if @by_listing.size != tracked_before { @has_changes = true }
+  @update_standings(licenses, today, hold_over)
 
-  spec tracked = @by_listing
-  prove every listing, entry in tracked { entry == (old self).entry(listing) }
+  for _, edit entry in @by_listing {
+    is_covered = entry.standing is :covered(_)
+    if entry.review(is_covered, now, () => uuid.v4(Random.bytes(16))) { @has_changes = true }
+  }
+}
+
+// Holding every cut, and then releasing them if they're few, saves looking each listing up twice.
+fn Ledger.update_standings(edit self, licenses: Licenses, today: Date, hold_over: HoldOver) {
+  batch = uuid.v4(Random.bytes(16))
+  var newly_cut = 0, has_older_hold = false
   for listing, edit entry in @by_listing {
-    invariant every other, value in @by_listing {
-      if _rest.has(other) {
-        value == (old self).entry(other)
-      } else {
-        is_review((old self).entry(other), value, licenses.covers(other, today), now)
-      }
+    standing = entry.standing.observed(licenses.end_of_cover(listing, today), today, batch)
+    if standing is :held(_) {
+      if entry.is_held() { has_older_hold = true } else { newly_cut += 1 }
     }
 
-    is_covered = licenses.covers(listing, today)
-    spec before = entry
-    if entry.review(is_covered, now, () => uuid.v4(Random.bytes(16))) { @has_changes = true }
-    prove is_review(before, entry, is_covered, now)
+    if standing != entry.standing {
+      entry.standing = standing
+      @has_changes = true
+    }
+  }
+
+  if has_older_hold or newly_cut == 0 or newly_cut > hold_over { return }
+  for _, edit entry in @by_listing {
+    if entry.is_held() { entry.standing = :no_end }
   }
 }
 
 spec fn is_review(before: Entry, after: Entry, is_covered: Bool, now: Moment) -> Bool {
   opaque
   id = after.notice?.id else Uuid { high: 0, low: 0 }  // Any id will do if none was needed.
-  after == protocol.reviewed(before, is_covered, now, id)
+  after == protocol.reviewed(protocol.with_standing(before, after.standing), is_covered, now, id)
 }
 
 pub fn Ledger.record(edit self, listing: Listing, outcome: Outcome) {

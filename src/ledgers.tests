@@ -10,8 +10,8 @@ fn new_ledger() -> Ledger {
   load("ledger")
 }
 
-fn Ledger.review_on(edit self, day: Str, listed: [Text]) {
-  @review(licenses.parse(file_of(listed)), date(day).start_of_day())
+fn Ledger.review_on(edit self, day: Str, listed: [Text], hold_over: HoldOver = 100) {
+  @review(licenses.parse(file_of(listed)), date(day).start_of_day(), hold_over)
 }
 
 fn Ledger.progress(self, country: Str) -> entries.Progress? {
@@ -103,11 +103,15 @@ test "a ledger from the first release, which has no checksum, is still read" {
     + "a231d13d01e0"
   io.save("ledger", codec.from_hex(hex) else panic("not hex"))
 
-  ledger = load("ledger")
+  var ledger = load("ledger")
   expect ledger.by_listing.keys() == [song_in("DE"), song_in("FR")]
   notice = ledger.by_listing[song_in("DE")].notice else panic("no notice")
   expect "{notice.id}" == "03fb88e2-8e8a-4279-86ef-fb11e190466b" and notice.progress == :in_doubt
   expect ledger.by_listing[song_in("FR")] == Entry.new()
+
+  // It has no ends, so nothing in it can be cut short.
+  ledger.review_on("2027-03-01", through_march("US"), hold_over: 0)
+  expect ledger.held() == "" and ledger.open() == "DE FR"
 }
 
 test "a ledger that's there but can't be read isn't taken for an empty one" {
@@ -118,4 +122,52 @@ test "a ledger that's there but can't be read isn't taken for an empty one" {
 
   io.make_folders("folder")
   expect load("folder") fails io.Error { reason: :is_folder, .. }
+}
+
+// ## Holds
+
+fn through_march(countries: Str) -> List<Text> {
+  [license(song, countries, "2020-01-01", "2027-03-31")]
+}
+
+fn Ledger.countries_where(self, matches: fn(Entry) -> Bool) -> Text {
+  @by_listing.keys()
+    .filter(listing => matches(@by_listing[listing]))
+    .map(listing => "{listing.country}")
+    .join(" ")
+}
+
+fn Ledger.held(self) -> Text { @countries_where(entry => entry.is_held()) }
+fn Ledger.open(self) -> Text { @countries_where(entry => entry.notice is not none) }
+
+test "a listing is cut short on its last day, and has just expired on the next" {
+  var ledger = new_ledger()
+  ledger.review_on("2027-03-01", through_march("DE FR"), hold_over: 0)
+  if each(true, false) {
+    ledger.review_on("2027-03-31", through_march("FR"), hold_over: 0)
+    expect ledger.held() == "DE" and ledger.open() == ""
+  }
+
+  ledger.review_on("2027-04-01", through_march("FR"), hold_over: 0)
+  expect ledger.held() == "" and ledger.open() == "DE FR"
+}
+
+test "a small cut waits with the holds that outlast its reading, and only with those" {
+  var ledger = new_ledger()
+  for countries in ["DE FR US JP NZ", "US JP NZ", "DE JP NZ"] {
+    ledger.review_on("2027-03-01", through_march(countries), hold_over: 1)
+  }
+
+  expect ledger.held() == "FR US" and ledger.open() == ""
+  ledger.review_on("2027-03-01", through_march("DE FR US NZ"), hold_over: 1)
+  expect ledger.held() == "" and ledger.open() == "JP"
+}
+
+test "an end that has moved is saved, though no notice has changed" {
+  var ledger = new_ledger()
+  for last_day in ["2027-03-31", "2030-12-31", "2027-03-01"] {
+    ledger.review_on("2027-03-01", [license(song, "DE", "2020-01-01", last_day)])
+    ledger.save("ledger")
+    expect load("ledger").by_listing[song_in("DE")].standing == :covered(date(last_day))
+  }
 }

@@ -1,5 +1,5 @@
 // takedown init --state FOLDER
-// takedown run --licenses FILE --state FOLDER
+// takedown run --licenses FILE --state FOLDER [--hold-over N]
 // takedown status --state FOLDER
 // takedown moved --state FOLDER --distributor NAME --to URL
 //
@@ -16,6 +16,7 @@ import tasks
 import web
 import ./addresses { Address }
 import ./distributors { Distributor }
+import ./holds { HoldOver }
 import ./ledgers
 import ./status
 import ./worker { Worker }
@@ -39,7 +40,7 @@ claim never uses files except [
   io.lock,
 ]
 
-claim before Worker.run(_, _) { io.lock returned _ }
+claim before Worker.run(_, _, _) { io.lock returned _ }
 
 // No other command starts an empty ledger.
 claim never uses ledgers.create except [init]
@@ -65,7 +66,8 @@ type Command =
   | moved(Moved)  // record that a distributor has a new address
 
 data Run {
-  licenses: cli.File,  // the JSON file of licenses and renewals
+  licenses: cli.File,                             // the JSON file of licenses and renewals
+  hold_over: HoldOver = holds.default_hold_over,  // hold listings if more than N are cut short
 }
 
 data Moved {
@@ -74,7 +76,7 @@ data Moved {
 }
 
 Options is cli.Cli { state as "--state FOLDER", command as "COMMAND" }
-Run is cli.Cli { licenses as "--licenses FILE" }
+Run is cli.Cli { licenses as "--licenses FILE", hold_over as "--hold-over N" }
 Moved is cli.Cli { distributor as "--distributor", to as "--to URL" }
 
 fn ledger_path(state: Path, distributor: Str) -> Path { "{state}/{distributor}.ledger" }
@@ -122,7 +124,7 @@ fn connect() -> List<Distributor> {
   [a, b]
 }
 
-fn run_workers(both: [Distributor], license_path: Path, state: Path) {
+fn run_workers(both: [Distributor], license_path: Path, state: Path, hold_over: HoldOver) {
   check_ledgers_exist(state)
   _lock = lock(state)
 
@@ -134,20 +136,26 @@ fn run_workers(both: [Distributor], license_path: Path, state: Path) {
 
   // The workers report failed calls themselves, and not once for each.
   with Http = client.new_pool(quiet: true) {
-    tasks.each(edit workers, (i, edit saved) => saved.run("{state}/{both[i].name}.alive"))
+    tasks.each(
+      edit workers,
+      (i, edit saved) => saved.run("{state}/{both[i].name}.alive", hold_over),
+    )
   }
 }
 
-fn run(license_path: Path, state: Path) -> u8 {
+fn run(license_path: Path, state: Path, hold_over: HoldOver) -> u8 {
   both = connect() catch e { return io.report(2, "takedown: {e}") }
-  run_until_stopped(both, license_path, state) catch e { return io.report(1, "takedown: {e}") }
+  run_until_stopped(both, license_path, state, hold_over) catch e {
+    return io.report(1, "takedown: {e}")
+  }
+
   0
 }
 
 // A stop needs no cleaning up, since each notice was saved before it was sent.
-fn run_until_stopped(both: [Distributor], license_path: Path, state: Path) {
+fn run_until_stopped(both: [Distributor], license_path: Path, state: Path, hold_over: HoldOver) {
   tasks.cancel_when(
-    () => run_workers(both, license_path, state) catch e {
+    () => run_workers(both, license_path, state, hold_over) catch e {
       // A stop also makes the file calls fail.
       if not tasks.is_canceled() { fail e }
     },
@@ -193,7 +201,7 @@ fn main() -> u8 {
   state = options.state.path()
   match options.command {
     :init => init(state) catch e { return io.report(1, "takedown: {e}") }
-    :run(Run { licenses }) => return run(licenses.path(), state)
+    :run(Run { licenses, hold_over }) => return run(licenses.path(), state, hold_over)
     :status => print_status(state) catch e { return io.report(1, "takedown: {e}") }
     :moved(Moved { distributor, to }) => {
       address = addresses.parse(to.setting()) else return io.report(

@@ -8,7 +8,7 @@ import server/scenarios {
   set_peer_behavior, wait, write_file,
 }
 import ./fakes { FakeDistributors, Quota }
-import ./samples { file_of, license, song }
+import ./samples { date, file_of, license, song }
 
 with scenarios, Peers = FakeDistributors {}
 
@@ -1272,5 +1272,147 @@ test "the hour between alerts about a listing outlasts its notices, and is each 
     for name in ["a", "b"] {
       expect count_logged(since, canceled_alert(name, "withdraw", "DE")) == 1
     }
+  })
+}
+
+// ## Holds
+
+fn numbered(number: Int, last_day: Str = "2090-12-31") -> Text {
+  license("GBAYE270000{number}", "DE", "2020-01-01", last_day)
+}
+
+fn keep_only(numbers: [Int]) { write_licenses(numbers.map(number => numbered(number))) }
+fn restore_all() { keep_only([1, 2, 3, 4, 5]) }
+
+fn start_holding_over(limit: Int) {
+  main_host().start_service("{run_arguments} --hold-over {limit}")
+}
+
+fn status_text() -> Text { run_command("status --state state").stdout }
+
+// The story begins with a worker that holds cuts of over 2, and has seen recordings 1 to 5.
+fn with_five_seen(story: fn(Checkpoint)) {
+  with_licenses([], () => {
+    since = checkpoint()
+    restore_all()
+    start_holding_over(2)
+    wait(3s)
+    story(since)
+  })
+}
+
+fn with_three_held(story: fn(Checkpoint)) {
+  with_five_seen(since => {
+    keep_only([4, 5])
+    wait(3s)
+    story(since)
+  })
+}
+
+// Gives the worker a minute, and checks which recordings are then withdrawn at both distributors.
+fn expect_withdrawn(numbers: [Int]) {
+  wait(1m)
+  places = ["a", "b"].flat_map(name => numbers.map(number => "{name} GBAYE270000{number} DE"))
+  expect Peers.withdrawn.keys().sorted() == places and is_all_settled()
+}
+
+fn move_clock_to(day: Str) {
+  move_clock(date(day).start_of_day() - date("2027-03-01").start_of_day())
+}
+
+test "small cuts are withdrawn with no alert, and aren't counted again" {
+  with_five_seen(since => {
+    keep_only([3, 4, 5])
+    if each(true, false) { expect_withdrawn([1, 2]) } else { wait(3s) }
+    keep_only([4, 5])
+    expect_withdrawn([1, 2, 3])
+    expect since.log_lines() == []
+  })
+}
+
+test "unless told otherwise, the worker lets a cut of 100 pass, and holds one of 101" {
+  cut = catalog(50, "2030-12-31") + [renewal("US")]
+  with_licenses(cut + [renewal("JP")], () => {
+    start_worker()
+    wait(3s)
+    kept = each("US JP", "JP")
+    write_licenses([renewal(kept)])
+    wait(15s)
+    expect Peers.notices.size == if kept == "JP" { 0 } else { 200 }
+  })
+}
+
+test "holds survive any stop, whatever the limit is then" {
+  with_licenses([], () => {
+    since = checkpoint()
+    restore_all()
+    worker = start_command("{run_arguments} --hold-over 2")
+    wait(3s)
+    keep_only([4, 5])
+    wait(3s)
+    if each(true, false) { worker.signal(:kill) } else { main_host().power_loss() }
+    start_holding_over(100)
+    expect_withdrawn([])
+    expect since.outgoing_calls("").is_empty()
+  })
+}
+
+test "once their end has passed, held listings are withdrawn with no approval" {
+  with_three_held(_ => {
+    move_clock_to("2090-12-31")
+    expect_withdrawn([])
+    move_clock(24h)
+    expect_withdrawn([1, 2, 3, 4, 5])
+  })
+}
+
+test "expiries and reinstatements go on beside a hold" {
+  with_three_held(_ => {
+    write_licenses([4, 5, 6, 7].map(number => numbered(number, "2027-03-01")))
+    wait(3s)
+    move_clock(24h)
+    expect_withdrawn([4, 5, 6, 7])
+    keep_only([4, 5])
+    expect_withdrawn([6, 7])
+  })
+}
+
+test "a held listing's withdrawal that may be on its way is canceled, and never sent again" {
+  with_five_seen(_ => {
+    for name in ["a", "b"] { set_peer(name, :status(500)) }
+    keep_only([2, 3, 4, 5])
+    wait(3s)
+    restore_all()
+    wait(3s)
+    keep_only([4, 5])
+    wait(3s)
+
+    since = checkpoint()
+    if each(true, false) { write_file("licenses.json", "") }
+    for name in ["a", "b"] { set_peer(name, :ok) }
+    expect_withdrawn([])
+    expect since.outgoing_calls("").size == 2 and since.outgoing_calls("POST").size == 2
+  })
+}
+
+test "a held listing's reinstatement is canceled, and isn't undone if that's too late" {
+  with_five_seen(_ => {
+    keep_only([2, 3, 4, 5])
+    expect_withdrawn([1])
+    Peers.is_stuck = true
+    restore_all()
+    wait(3s)
+    keep_only([4, 5])
+    wait(3s)
+    Peers.is_stuck = false
+    expect_to_end_with("a DE")
+    expect changes_at("a") == ["withdraw"] and changes_at("b") == ["withdraw", "reinstate"]
+  })
+}
+
+test "a limit that isn't a whole number from 0 is exit code 2" {
+  with_licenses([renewal("DE")], () => {
+    limit = each("-1", "1.5", "many", "''")
+    expect refusal_of("{run_arguments} --hold-over {limit}", exit_code: 2).contains("--hold-over")
   })
 }

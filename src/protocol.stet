@@ -8,6 +8,7 @@
 // step to one side, add it to the other.
 import uuid { Uuid }
 import ./entries { Action, Coverage, Entry, Outcome, Status }
+import ./holds { Standing }
 
 pub type World {
   entry: Entry,
@@ -75,6 +76,11 @@ pub fn World.new() -> World { World { entry: Entry.new(), on_disk: [Entry.new()]
 // ## What each step does to an entry
 // The model takes its steps by these, and the real Ledger is proved to do the same to each listing.
 
+pub fn with_standing(take entry: Entry, standing: Standing) -> Entry {
+  entry.standing = standing
+  entry
+}
+
 pub fn reviewed(take entry: Entry, is_covered: Bool, now: Moment, id: Uuid) -> Entry {
   _ = entry.review(is_covered, now, () => id)
   entry
@@ -103,6 +109,11 @@ pub proof fn one_record_does_for_two(entry: Entry, outcome: Outcome) {
 }
 
 // ## The worker
+
+// A listing may be held or released at any time.
+pub fn World.set_standing(edit self, standing: Standing) {
+  @entry = with_standing(@entry, standing)
+}
 
 pub fn World.review(edit self, is_covered: Bool, now: Moment, id: Uuid) {
   if @used_ids.has(id) { return }  // Random ids never repeat.
@@ -168,7 +179,7 @@ pub fn World.turn_down(edit self, id: Uuid, is_rejected: Bool) {
 
 // ## No dead ends
 
-// From any state, two rounds make a listing match its licenses, if they stay as they are and the
+// Unless it's held, two rounds make a listing match its licenses, if they stay as they are and the
 // distributor settles what it's asked about. `can_cancel` says whether a cancellation is in time.
 pub proof fn two_rounds_suffice(
   entry: Entry,
@@ -179,7 +190,7 @@ pub proof fn two_rounds_suffice(
 ) {
   spec first = after_good_round(entry, is_covered, can_cancel, now, ids[0])
   spec second = after_good_round(first, is_covered, can_cancel, now, ids[1])
-  claim second.is_on_sale == is_covered and second.notice is none
+  claim (second.is_on_sale == is_covered or entry.is_held()) and second.notice is none
 }
 
 fn after_good_round(

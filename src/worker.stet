@@ -9,6 +9,7 @@ import uuid { Uuid }
 import ./alerts { Alerts }
 import ./distributors { Distributor }
 import ./entries { Call, Entry }
+import ./holds { HoldOver }
 import ./ledgers { Ledger }
 import ./license_files { LicenseFile }
 import ./listings { Listing }
@@ -82,9 +83,9 @@ pub fn Worker.load(distributor: Distributor, license_path: Path, ledger_path: Pa
 pub fn Worker.save(edit self) { @ledger.save(@ledger_path) }
 
 // Works until the task is canceled.
-pub fn Worker.run(edit self, alive_path: Path) {
+pub fn Worker.run(edit self, alive_path: Path, hold_over: HoldOver) {
   // What was loaded, and its address, have to be durable before any call relies on them.
-  claim before Worker.plan(_) { io.save returned _ or not old @ledger.has_changes }
+  claim before Worker.plan(_, _) { io.save returned _ or not old @ledger.has_changes }
   claim before Worker.make_due_calls(_) { io.save returned _ or not old @ledger.has_changes }
 
   claim never uses ledgers.load
@@ -103,7 +104,7 @@ pub fn Worker.run(edit self, alive_path: Path) {
   loop {
     invariant has_all_unsettled(@ledger)
 
-    @plan()
+    @plan(hold_over)
     prove has_all_unsettled(@ledger)          // Half a round at a time is a much shorter search.
     give_sign_of_life(alive_path) catch _ {}  // Monitoring will see that the file is stale.
     @make_due_calls()
@@ -119,24 +120,24 @@ pub fn give_sign_of_life(path: Path) {
   file_details.set_metadata(file, modified: system.FileTime.of(Clock.now()))
 }
 
-fn Worker.plan(edit self) {
+fn Worker.plan(edit self, hold_over: HoldOver) {
   // Each round reads the licenses, reviews the ledger if they're valid, and then saves it.
   claim LicenseFile.refresh called and Ledger.save called
   claim Ledger.review called == (@file.reading is :valid(_))
-  claim before Ledger.review(_, current, now) {
+  claim before Ledger.review(_, current, now, _) {
     last Clock.now returned now
       and any LicenseFile.refresh(file) returned _ {
         file.reading is :valid(read) and identical(read, current)
       }
   }
 
-  claim after Ledger.review(_, _, _) returned _ { Ledger.save called }
+  claim after Ledger.review(_, _, _, _) returned _ { Ledger.save called }
 
   claim carries_over(old @ledger.by_listing, @ledger.by_listing)
   claim before Ledger.save(ledger, _) { carries_over(old @ledger.by_listing, ledger.by_listing) }
 
   @file.refresh()
-  if @file.reading is :valid(current) { @ledger.review(current, Clock.now()) }
+  if @file.reading is :valid(current) { @ledger.review(current, Clock.now(), hold_over) }
   @pacer.retain(listing => @ledger.by_listing[listing].notice is not none)
   prove carries_over(old @ledger.by_listing, @ledger.by_listing)
   save_failure = @try_save()

@@ -1,0 +1,27 @@
+// What's remembered of one listing's cover, and when losing that cover counts as being cut short.
+import time { Date }
+import uuid { Uuid }
+
+// The holds from one reading at one distributor share a random id, which no later hold is given.
+pub data Hold { end: Date, batch: Uuid }
+
+pub type Standing =
+  | no_end  // It hasn't been seen covered, or the usual rules have applied since.
+  | covered(end: Date)
+  | held(Hold)
+
+// The most listings that one reading can cut short without their being held.
+pub type HoldOver = Int where it >= 0, "must be a whole number from 0"
+
+pub const default_hold_over = 100
+
+// Returns the standing after a reading. `end` is that of today's cover, if there is any. A listing
+// that's cut short is held, and it's for the ledger to release it if few others are.
+pub fn Standing.observed(self, end: Date?, today: Date, batch: Uuid) -> Standing {
+  if end is some(last) { return :covered(last) }
+  match self {
+    :covered(last) if today <= last => :held(Hold { end: last, batch })
+    :held(hold) if today <= hold.end => self
+    else => :no_end
+  }
+}
