@@ -1,5 +1,6 @@
 // The problems at one distributor that a person should hear of. Each is a line on standard error.
 import system
+import uuid { Uuid }
 import ./alarms { Alarm }
 import ./entries { Action }
 import ./ledgers { Ledger }
@@ -17,11 +18,15 @@ pub type Alerts {
   overdue: Alarm = Alarm.new(0s),
   licenses: Alarm = Alarm.new(10s),  // An editor may take a moment to write the file.
   disk: Alarm = Alarm.new(10s),
+  holds: Alarm = Alarm.new(0s),
+  held_batches: Set<Uuid>,                // as of the last check, or as the last run left them
   asked_to_cancel: Set<Listing> = Set(),  // where this run may have asked to cancel the open notice
   last_cancel_alert: Map<Listing, MonotonicTime> = Map(),
 }
 
-pub fn Alerts.new(distributor: Str) -> Alerts { Alerts { distributor } }
+pub fn Alerts.new(distributor: Str, ledger: Ledger) -> Alerts {
+  Alerts { distributor, held_batches: ledger.held_batches() }
+}
 
 pub fn Alerts.check_licenses(edit self, reading: Reading) {
   problem: LogLine? = match reading {
@@ -78,6 +83,20 @@ pub fn Alerts.check_overdue(edit self, ledger: Ledger) {
   )
   problem: LogLine? = if late > 0 { "notices still open after a day: {late}" } else { none }
   report(@distributor, edit @overdue, problem, "no notice is overdue")
+}
+
+pub fn Alerts.check_holds(edit self, ledger: Ledger) {
+  earlier = replace(edit @held_batches, ledger.held_batches())
+  if @held_batches.is_empty() {
+    if not earlier.is_empty() { write(@distributor, "RESOLVED", "no listing is held") }
+    return
+  }
+
+  // Holds that replace all the earlier ones are news too, so they don't wait for the hour.
+  if not @held_batches.has_any(earlier) { @holds = Alarm.new(0s) }
+  if @holds.update(true, Clock.monotonic()) is some(:alert) {
+    write(@distributor, "ALERT", "listings cut short, and held for approval: {ledger.hold_count()}")
+  }
 }
 
 pub fn Alerts.rejected(self, action: Action, listing: Listing, reason: Str) {

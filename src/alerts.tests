@@ -14,7 +14,8 @@ fn attempt_with(outcome: Outcome) -> Attempt {
 
 test "one answer in a round shows that the distributor is there" {
   ledgers.create("ledger")
-  var ledger = ledgers.load("ledger"), alerts = Alerts.new("a")
+  var ledger = ledgers.load("ledger")
+  var alerts = Alerts.new("a", ledger)
   expired = licenses.parse(file_of([license(song, "DE", "2020-01-01", "2020-12-31")]))
   ledger.review(expired, date("2027-03-01").start_of_day(), hold_over: 100)
 

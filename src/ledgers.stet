@@ -197,6 +197,17 @@ fn Ledger.update_standings(edit self, licenses: Licenses, today: Date, hold_over
   }
 }
 
+pub fn Ledger.hold_count(self) -> Int { @by_listing.count((_, entry) => entry.is_held()) }
+
+pub fn Ledger.held_batches(self) -> Set<Uuid> {
+  var batches = Set<Uuid>()
+  for _, entry in @by_listing {
+    if entry.standing is :held(hold) { batches.add(hold.batch) }
+  }
+
+  batches
+}
+
 spec fn is_review(before: Entry, after: Entry, is_covered: Bool, now: Moment) -> Bool {
   opaque
   id = after.notice?.id else Uuid { high: 0, low: 0 }  // Any id will do if none was needed.

@@ -1416,3 +1416,62 @@ test "a limit that isn't a whole number from 0 is exit code 2" {
     expect refusal_of("{run_arguments} --hold-over {limit}", exit_code: 2).contains("--hold-over")
   })
 }
+
+fn held_alert(name: Str, count: Int) -> Text {
+  "ALERT {name}: listings cut short, and held for approval: {count}"
+}
+
+test "holds are reported at once and hourly, until none is left" {
+  with_three_held(since => {
+    keep_only([5])
+    wait(59m)
+    expect since.log_lines().size == 2
+    wait(2m)
+    restore_all()
+    wait(3s)
+    expect since.log_lines().size == 6 and since.outgoing_calls("").is_empty()
+    for name in ["a", "b"] {
+      expect since.was_logged(held_alert(name, 3)) and since.was_logged(held_alert(name, 4))
+      expect since.was_logged("RESOLVED {name}: no listing is held")
+    }
+  })
+}
+
+test "holds that follow or replace the earlier ones are reported at once" {
+  with_three_held(since => {
+    keep_only([4, 5, 6, 7])
+    wait(3s)
+    if each(true, false) {
+      keep_only([1, 2, 3, 4, 5, 6, 7])
+      wait(3s)
+    }
+
+    keep_only([1, 2, 3])
+    wait(3s)
+    expect since.was_logged(held_alert("a", 4))
+  })
+}
+
+test "a restart repeats the alert about holds, or says that they have ended" {
+  with_three_held(_ => {
+    main_host().kill()
+    is_restored = each(true, false)
+    if is_restored { restore_all() }
+    since = checkpoint()
+    main_host().start()
+    wait(5s)
+    expect since.log_lines().size == 2
+    expect count_logged(since, if is_restored { "RESOLVED" } else { "ALERT" }) == 2
+  })
+}
+
+test "any number of expiries on one day go out, with no hold" {
+  with_licenses(catalog(20, "2027-03-01"), () => {
+    since = checkpoint()
+    start_holding_over(0)
+    wait(3s)
+    move_clock(15h)
+    wait(1m)
+    expect Peers.withdrawn.size == 80 and since.log_lines() == []
+  })
+}

@@ -71,13 +71,8 @@ pub fn Worker.load(distributor: Distributor, license_path: Path, ledger_path: Pa
   }
 
   ledger.set_address(address)
-  Worker {
-    distributor,
-    file: LicenseFile.new(license_path),
-    ledger,
-    ledger_path,
-    alerts: Alerts.new(distributor.name),
-  }
+  alerts = Alerts.new(distributor.name, ledger)
+  Worker { distributor, file: LicenseFile.new(license_path), ledger, ledger_path, alerts }
 }
 
 pub fn Worker.save(edit self) { @ledger.save(@ledger_path) }
@@ -147,6 +142,7 @@ fn Worker.plan(edit self, hold_over: HoldOver) {
   @alerts.check_licenses(@file.reading)
   @alerts.check_save(save_failure)
   @alerts.check_overdue(@ledger)
+  @alerts.check_holds(@ledger)
 }
 
 // After a failure, the notices that were saved earlier can still be followed up.
