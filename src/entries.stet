@@ -23,7 +23,7 @@ pub data Notice { id: Uuid, opened: Moment, progress: Progress }
 pub type Entry {
   pub readonly is_on_sale: Bool = true,
   pub readonly notice: Notice? = none,
-  pub standing: Standing = :no_end,
+  pub readonly standing: Standing = :no_end,
 }
 
 pub Entry is Bytes
@@ -51,6 +51,11 @@ pub spec fn Entry.awaited_id(self) -> Uuid? {
 }
 
 pub fn Entry.is_held(self) -> Bool { @standing is :held(_) }
+
+// Returns whether that's a change.
+pub fn Entry.set_standing(edit self, standing: Standing) -> Bool {
+  replace(edit @standing, standing) != standing
+}
 
 // A held listing stays as it is, whether or not it's on sale.
 pub fn Entry.needs_change(self, is_covered: Bool) -> Bool {

@@ -185,15 +185,19 @@ fn Ledger.update_standings(edit self, licenses: Licenses, today: Date, hold_over
       if entry.is_held() { has_older_hold = true } else { newly_cut += 1 }
     }
 
-    if standing != entry.standing {
-      entry.standing = standing
-      @has_changes = true
-    }
+    if entry.set_standing(standing) { @has_changes = true }
   }
 
   if has_older_hold or newly_cut == 0 or newly_cut > hold_over { return }
   for _, edit entry in @by_listing {
-    if entry.is_held() { entry.standing = :no_end }
+    if entry.is_held() { _ = entry.set_standing(:no_end) }
+  }
+}
+
+// Ends the holds that are over whatever the licenses say.
+pub fn Ledger.release(edit self, today: Date) {
+  for _, edit entry in @by_listing {
+    if entry.set_standing(entry.standing.released(today)) { @has_changes = true }
   }
 }
 

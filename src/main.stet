@@ -13,8 +13,10 @@ import net
 import settings
 import system
 import tasks
+import time { Date }
 import web
 import ./addresses { Address }
+import ./approvals { HeldListing }
 import ./distributors { Distributor }
 import ./holds { HoldOver }
 import ./ledgers
@@ -163,12 +165,25 @@ fn run_until_stopped(both: [Distributor], license_path: Path, state: Path, hold_
   )
 }
 
+// Returns a ledger without the holds that have ended since a worker last saved it.
+fn current_ledger(state: Path, id: DistributorId, today: Date) -> ledgers.Ledger {
+  var ledger = ledgers.load(ledger_path(state, id.name))
+  ledger.release(today)
+  ledger
+}
+
 // This takes no lock, so it works while a worker is running.
 fn print_status(state: Path) {
   check_ledgers_exist(state)
+  today = time.date(Clock.now())
+  var held = List<HeldListing>()
   for id in DistributorId.all {
-    io.write_stdout(status.describe(id.name, ledgers.load(ledger_path(state, id.name))))
+    ledger = current_ledger(state, id, today)
+    io.write_stdout(status.describe(id.name, ledger))
+    held.append(approvals.held_in(id.name, ledger))
   }
+
+  io.write_stdout(status.describe_holds(held))
 }
 
 fn move(state: Path, id: DistributorId, address: Address) {

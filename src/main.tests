@@ -1475,3 +1475,46 @@ test "any number of expiries on one day go out, with no hold" {
     expect Peers.withdrawn.size == 80 and since.log_lines() == []
   })
 }
+
+fn shown_code() -> Text {
+  (status_text().cut_text("approve with ").1 else panic("no code")).trim()
+}
+
+test "status ends with the holds in order, and one code" {
+  listed = [
+    numbered(3),
+    numbered(2, "2030-06-30"),
+    license(song, "FR DE", "2020-01-01", "2090-12-31"),
+  ]
+  with_licenses(listed, () => {
+    start_holding_over(2)
+    wait(3s)
+    keep_only([3])
+    wait(3s)
+    expect status_text() == """
+      a: 4 on sale, 0 withdrawn, 0 open
+      b: 4 on sale, 0 withdrawn, 0 open
+      held a: GBAYE2700001 in DE, was licensed through 2090-12-31
+      held a: GBAYE2700001 in FR, was licensed through 2090-12-31
+      held a: GBAYE2700002 in DE, was licensed through 2030-06-30
+      held b: GBAYE2700001 in DE, was licensed through 2090-12-31
+      held b: GBAYE2700001 in FR, was licensed through 2090-12-31
+      held b: GBAYE2700002 in DE, was licensed through 2030-06-30
+      approve with {shown_code()}\n
+      """
+  })
+}
+
+test "a hold doesn't outlast its end, even with the worker stopped or the file unreadable" {
+  with_three_held(since => {
+    is_stopped = each(true, false)
+    if is_stopped { main_host().kill() } else { write_file("licenses.json", "") }
+    move_clock_to("2090-12-31")
+    wait(3s)
+    expect status_text().count("held") == 6
+    move_clock(24h)
+    wait(3s)
+    expect status_text().lines().size == 2
+    expect since.was_logged("RESOLVED a: no listing is held") == not is_stopped
+  })
+}

@@ -77,7 +77,7 @@ pub fn World.new() -> World { World { entry: Entry.new(), on_disk: [Entry.new()]
 // The model takes its steps by these, and the real Ledger is proved to do the same to each listing.
 
 pub fn with_standing(take entry: Entry, standing: Standing) -> Entry {
-  entry.standing = standing
+  _ = entry.set_standing(standing)
   entry
 }
 

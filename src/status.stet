@@ -1,4 +1,5 @@
 // Describes a ledger, for the person who has been alerted.
+import ./approvals { HeldListing }
 import ./ledgers { Ledger }
 
 pub fn describe(distributor: Str, ledger: Ledger) -> Text {
@@ -14,4 +15,14 @@ pub fn describe(distributor: Str, ledger: Ledger) -> Text {
   }
 
   "{distributor}: {on_sale} on sale, {withdrawn} withdrawn, {open.size} open\n{open.join("")}"
+}
+
+pub fn describe_holds(held: [HeldListing]) -> Text {
+  if held.is_empty() { return "" }
+  var text = ""
+  for one in held {
+    text.add("held {one.distributor}: {one.listing}, was licensed through {one.hold.end}\n")
+  }
+
+  text + "approve with {approvals.code_for(held)}\n"
 }

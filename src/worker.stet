@@ -5,6 +5,7 @@ import file_details
 import io
 import system
 import tasks
+import time
 import uuid { Uuid }
 import ./alerts { Alerts }
 import ./distributors { Distributor }
@@ -131,6 +132,7 @@ fn Worker.plan(edit self, hold_over: HoldOver) {
   claim carries_over(old @ledger.by_listing, @ledger.by_listing)
   claim before Ledger.save(ledger, _) { carries_over(old @ledger.by_listing, ledger.by_listing) }
 
+  @ledger.release(time.date(Clock.now()))
   @file.refresh()
   if @file.reading is :valid(current) { @ledger.review(current, Clock.now(), hold_over) }
   @pacer.retain(listing => @ledger.by_listing[listing].notice is not none)
