@@ -18,6 +18,7 @@ pub type Alerts {
   overdue: Alarm = Alarm.new(0s),
   licenses: Alarm = Alarm.new(10s),  // An editor may take a moment to write the file.
   disk: Alarm = Alarm.new(10s),
+  approvals: Alarm = Alarm.new(10s),
   holds: Alarm = Alarm.new(0s),
   held_batches: Set<Uuid>,                // as of the last check, or as the last run left them
   asked_to_cancel: Set<Listing> = Set(),  // where this run may have asked to cancel the open notice
@@ -45,6 +46,11 @@ pub fn Alerts.check_save(edit self, failure: LogLine?) {
   }
 
   report(@distributor, edit @disk, problem, "notices can be saved again")
+}
+
+pub fn Alerts.check_approvals(edit self, failure: LogLine?) {
+  problem: LogLine? = if failure is some(why) { "the approvals can't be read: {why}" } else { none }
+  report(@distributor, edit @approvals, problem, "no approval is waiting to be read")
 }
 
 // An answer ends a silence, and a failed call begins one. A round can do both, and after a

@@ -15,9 +15,13 @@ pub type HoldOver = Int where it >= 0, "must be a whole number from 0"
 
 pub const default_hold_over = 100
 
-// Returns the standing without its hold, if that's past its end.
-pub fn Standing.released(self, today: Date) -> Standing {
-  if self is :held(hold) and hold.end < today { :no_end } else { self }
+// Returns the standing without its hold, if that's approved or past its end.
+pub fn Standing.released(self, approved: Set<Uuid>, today: Date) -> Standing {
+  if self is :held(hold) and (approved.has(hold.batch) or hold.end < today) {
+    :no_end
+  } else {
+    self
+  }
 }
 
 // Returns the standing after a reading. `end` is that of today's cover, if there is any. A listing

@@ -195,9 +195,9 @@ fn Ledger.update_standings(edit self, licenses: Licenses, today: Date, hold_over
 }
 
 // Ends the holds that are over whatever the licenses say.
-pub fn Ledger.release(edit self, today: Date) {
+pub fn Ledger.release(edit self, approved: Set<Uuid>, today: Date) {
   for _, edit entry in @by_listing {
-    if entry.set_standing(entry.standing.released(today)) { @has_changes = true }
+    if entry.set_standing(entry.standing.released(approved, today)) { @has_changes = true }
   }
 }
 

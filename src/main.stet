@@ -1,6 +1,7 @@
 // takedown init --state FOLDER
 // takedown run --licenses FILE --state FOLDER [--hold-over N]
 // takedown status --state FOLDER
+// takedown approve --state FOLDER --code CODE
 // takedown moved --state FOLDER --distributor NAME --to URL
 //
 // Has two distributors withdraw recordings as their licenses expire, and reinstate them when
@@ -35,6 +36,7 @@ claim never uses ledgers.Ledger.record except [Worker.make_due_calls]
 
 claim never uses files except [
   files.read,
+  approvals.approve,
   ledgers.create,
   ledgers.Ledger.save,
   worker.give_sign_of_life,
@@ -42,13 +44,16 @@ claim never uses files except [
   io.lock,
 ]
 
-claim before Worker.run(_, _, _) { io.lock returned _ }
+claim before Worker.run(_, _, _, _) { io.lock returned _ }
 
 // No other command starts an empty ledger.
 claim never uses ledgers.create except [init]
 
 // A ledger that has an address only gets another from `moved`.
 claim never uses ledgers.Ledger.set_address except [Worker.load, move]
+
+// Only a person approves a hold.
+claim never uses approvals.approve except [approve]
 
 // A sign of life only comes from the loop that does the work.
 claim never uses worker.give_sign_of_life except [Worker.run]
@@ -62,14 +67,19 @@ data Options {
 }
 
 type Command =
-  | init          // make the state folder, before the first run
-  | run(Run)      // watch the licenses and call the distributors, until stopped
-  | status        // count the listings, and list the open notices
-  | moved(Moved)  // record that a distributor has a new address
+  | init              // make the state folder, before the first run
+  | run(Run)          // watch the licenses and call the distributors, until stopped
+  | status            // count the listings, and list the open notices and the holds
+  | approve(Approve)  // release the holds that status showed with this code
+  | moved(Moved)      // record that a distributor has a new address
 
 data Run {
   licenses: cli.File,                             // the JSON file of licenses and renewals
   hold_over: HoldOver = holds.default_hold_over,  // hold listings if more than N are cut short
+}
+
+data Approve {
+  code: Text,  // from the last line of status
 }
 
 data Moved {
@@ -79,9 +89,12 @@ data Moved {
 
 Options is cli.Cli { state as "--state FOLDER", command as "COMMAND" }
 Run is cli.Cli { licenses as "--licenses FILE", hold_over as "--hold-over N" }
+Approve is cli.Cli { code as "--code CODE" }
 Moved is cli.Cli { distributor as "--distributor", to as "--to URL" }
 
 fn ledger_path(state: Path, distributor: Str) -> Path { "{state}/{distributor}.ledger" }
+
+fn approvals_path(state: Path) -> Path { "{state}/approvals" }
 
 fn ledger_paths(state: Path) -> List<Path> {
   DistributorId.all.map(id => ledger_path(state, id.name))
@@ -140,7 +153,11 @@ fn run_workers(both: [Distributor], license_path: Path, state: Path, hold_over: 
   with Http = client.new_pool(quiet: true) {
     tasks.each(
       edit workers,
-      (i, edit saved) => saved.run("{state}/{both[i].name}.alive", hold_over),
+      (i, edit saved) => saved.run(
+        "{state}/{both[i].name}.alive",
+        approvals_path(state),
+        hold_over,
+      ),
     )
   }
 }
@@ -168,7 +185,7 @@ fn run_until_stopped(both: [Distributor], license_path: Path, state: Path, hold_
 // Returns a ledger without the holds that have ended since a worker last saved it.
 fn current_ledger(state: Path, id: DistributorId, today: Date) -> ledgers.Ledger {
   var ledger = ledgers.load(ledger_path(state, id.name))
-  ledger.release(today)
+  ledger.release(approvals.load(approvals_path(state)), today)
   ledger
 }
 
@@ -184,6 +201,17 @@ fn print_status(state: Path) {
   }
 
   io.write_stdout(status.describe_holds(held))
+}
+
+fn approve(state: Path, code: Str) {
+  claim never uses network
+  claim never uses files except [files.read, approvals.approve]
+
+  check_ledgers_exist(state)
+  today = time.date(Clock.now())
+  held =
+    DistributorId.all.flat_map(id => approvals.held_in(id.name, current_ledger(state, id, today)))
+  approvals.approve(approvals_path(state), held, code)
 }
 
 fn move(state: Path, id: DistributorId, address: Address) {
@@ -218,6 +246,9 @@ fn main() -> u8 {
     :init => init(state) catch e { return io.report(1, "takedown: {e}") }
     :run(Run { licenses, hold_over }) => return run(licenses.path(), state, hold_over)
     :status => print_status(state) catch e { return io.report(1, "takedown: {e}") }
+    :approve(Approve { code }) => approve(state, code) catch e {
+      return io.report(1, "takedown: {e}")
+    }
     :moved(Moved { distributor, to }) => {
       address = addresses.parse(to.setting()) else return io.report(
         2,

@@ -8,6 +8,7 @@ import tasks
 import time
 import uuid { Uuid }
 import ./alerts { Alerts }
+import ./approvals
 import ./distributors { Distributor }
 import ./entries { Call, Entry }
 import ./holds { HoldOver }
@@ -79,9 +80,9 @@ pub fn Worker.load(distributor: Distributor, license_path: Path, ledger_path: Pa
 pub fn Worker.save(edit self) { @ledger.save(@ledger_path) }
 
 // Works until the task is canceled.
-pub fn Worker.run(edit self, alive_path: Path, hold_over: HoldOver) {
+pub fn Worker.run(edit self, alive_path: Path, approvals_path: Path, hold_over: HoldOver) {
   // What was loaded, and its address, have to be durable before any call relies on them.
-  claim before Worker.plan(_, _) { io.save returned _ or not old @ledger.has_changes }
+  claim before Worker.plan(_, _, _) { io.save returned _ or not old @ledger.has_changes }
   claim before Worker.make_due_calls(_) { io.save returned _ or not old @ledger.has_changes }
 
   claim never uses ledgers.load
@@ -100,7 +101,7 @@ pub fn Worker.run(edit self, alive_path: Path, hold_over: HoldOver) {
   loop {
     invariant has_all_unsettled(@ledger)
 
-    @plan(hold_over)
+    @plan(approvals_path, hold_over)
     prove has_all_unsettled(@ledger)          // Half a round at a time is a much shorter search.
     give_sign_of_life(alive_path) catch _ {}  // Monitoring will see that the file is stale.
     @make_due_calls()
@@ -116,7 +117,7 @@ pub fn give_sign_of_life(path: Path) {
   file_details.set_metadata(file, modified: system.FileTime.of(Clock.now()))
 }
 
-fn Worker.plan(edit self, hold_over: HoldOver) {
+fn Worker.plan(edit self, approvals_path: Path, hold_over: HoldOver) {
   // Each round reads the licenses, reviews the ledger if they're valid, and then saves it.
   claim LicenseFile.refresh called and Ledger.save called
   claim Ledger.review called == (@file.reading is :valid(_))
@@ -132,7 +133,8 @@ fn Worker.plan(edit self, hold_over: HoldOver) {
   claim carries_over(old @ledger.by_listing, @ledger.by_listing)
   claim before Ledger.save(ledger, _) { carries_over(old @ledger.by_listing, ledger.by_listing) }
 
-  @ledger.release(time.date(Clock.now()))
+  (approved, approvals_failure) = @read_approvals(approvals_path)
+  @ledger.release(approved, time.date(Clock.now()))
   @file.refresh()
   if @file.reading is :valid(current) { @ledger.review(current, Clock.now(), hold_over) }
   @pacer.retain(listing => @ledger.by_listing[listing].notice is not none)
@@ -143,8 +145,16 @@ fn Worker.plan(edit self, hold_over: HoldOver) {
 
   @alerts.check_licenses(@file.reading)
   @alerts.check_save(save_failure)
+  @alerts.check_approvals(approvals_failure)
   @alerts.check_overdue(@ledger)
   @alerts.check_holds(@ledger)
+}
+
+// If they can't be read, this says why. The holds then stay, and all other work goes on.
+fn Worker.read_approvals(self, path: Path) -> (Set<Uuid>, LogLine?) {
+  if @ledger.hold_count() == 0 { return (Set(), none) }
+  approved = approvals.load(path) catch e { return (Set(), "{e}") }
+  (approved, none)
 }
 
 // After a failure, the notices that were saved earlier can still be followed up.
