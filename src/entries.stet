@@ -58,7 +58,7 @@ pub fn Entry.set_standing(edit self, standing: Standing) -> Bool {
 }
 
 // A held listing stays as it is, whether or not it's on sale.
-pub fn Entry.needs_change(self, is_covered: Bool) -> Bool {
+fn Entry.needs_change(self, is_covered: Bool) -> Bool {
   not @is_held() and is_covered != @is_on_sale
 }
 

@@ -107,6 +107,25 @@ pub fn Licenses.end_of_cover(self, listing: Listing, day: Date) -> Date? {
   end
 }
 
+// Returns the first later day on which the listing's cover begins or has ended.
+pub fn Licenses.next_change(self, listing: Listing, day: Date) -> Date? {
+  claim if result is some(next) {
+    day < next and @covers(listing, next) != @covers(listing, day)
+  }
+
+  claim every other: Date {
+    if day <= other and not (result is some(next) and next <= other) {
+      @covers(listing, other) == @covers(listing, day)
+    }
+  }
+
+  if @end_of_cover(listing, day) is some(end) { return end.plus_days(1) }
+  licenses = try @by_recording.get(listing.recording)
+  licenses.first_where(
+    license => day < license.first_day and license.countries.has(listing.country)
+  )?.first_day
+}
+
 // Adds each listing that's licensed on this day, or was before it, unless it's there already.
 pub fn Licenses.add_begun<V: Owned + Copy>(self, day: Date, edit tracked: Map<Listing, V>, new: V) {
   claim every listing: Listing {

@@ -2,6 +2,7 @@
 // takedown run --licenses FILE --state FOLDER [--hold-over N]
 // takedown status --state FOLDER
 // takedown approve --state FOLDER --code CODE
+// takedown preview --state FOLDER --licenses FILE --until DAY [--hold-over N]
 // takedown moved --state FOLDER --distributor NAME --to URL
 //
 // Has two distributors withdraw recordings as their licenses expire, and reinstate them when
@@ -21,6 +22,8 @@ import ./approvals { HeldListing }
 import ./distributors { Distributor }
 import ./holds { HoldOver }
 import ./ledgers
+import ./license_files { LicenseFile }
+import ./previews { Preview }
 import ./status
 import ./worker { Worker }
 
@@ -67,11 +70,12 @@ data Options {
 }
 
 type Command =
-  | init              // make the state folder, before the first run
-  | run(Run)          // watch the licenses and call the distributors, until stopped
-  | status            // count the listings, and list the open notices and the holds
-  | approve(Approve)  // release the holds that status showed with this code
-  | moved(Moved)      // record that a distributor has a new address
+  | init                // make the state folder, before the first run
+  | run(Run)            // watch the licenses and call the distributors, until stopped
+  | status              // count the listings, and list the open notices and the holds
+  | approve(Approve)    // release the holds that status showed with this code
+  | preview(LookAhead)  // print what a worker would do with a file of licenses
+  | moved(Moved)        // record that a distributor has a new address
 
 data Run {
   licenses: cli.File,                             // the JSON file of licenses and renewals
@@ -82,6 +86,12 @@ data Approve {
   code: Text,  // from the last line of status
 }
 
+data LookAhead {
+  licenses: cli.File,                             // the JSON file to try
+  until: Date,                                    // the last day to show
+  hold_over: HoldOver = holds.default_hold_over,  // as for run
+}
+
 data Moved {
   distributor: DistributorId,  // the one that has moved
   to: cli.Setting,             // its new address
@@ -90,6 +100,11 @@ data Moved {
 Options is cli.Cli { state as "--state FOLDER", command as "COMMAND" }
 Run is cli.Cli { licenses as "--licenses FILE", hold_over as "--hold-over N" }
 Approve is cli.Cli { code as "--code CODE" }
+
+LookAhead is cli.Cli {
+  licenses as "--licenses FILE", until as "--until DAY", hold_over as "--hold-over N"
+}
+
 Moved is cli.Cli { distributor as "--distributor", to as "--to URL" }
 
 fn ledger_path(state: Path, distributor: Str) -> Path { "{state}/{distributor}.ledger" }
@@ -214,6 +229,30 @@ fn approve(state: Path, code: Str) {
   approvals.approve(approvals_path(state), held, code)
 }
 
+fn preview(state: Path, options: LookAhead) -> u8 {
+  claim never uses network
+  claim never uses files except [files.read]
+
+  now = Clock.now()
+  if options.until < time.date(now) { return io.report(2, "takedown: --until is in the past") }
+  print_preview(state, options, now) catch e { return io.report(1, "takedown: {e}") }
+  0
+}
+
+fn print_preview(state: Path, options: LookAhead, now: Moment) {
+  check_ledgers_exist(state)
+  var file = LicenseFile.new(options.licenses.path()), both = Preview.new(now, options.until)
+  file.refresh()
+  match file.reading {
+    :unreadable(why) => fail error.other("the license file can't be read: {why}")
+    :valid(licenses) => for id in DistributorId.all {
+      both.add(id.name, current_ledger(state, id, time.date(now)), licenses, options.hold_over)
+    }
+  }
+
+  io.write_stdout(both.describe())
+}
+
 fn move(state: Path, id: DistributorId, address: Address) {
   // What's saved is what was read from that file under the lock, apart from its address.
   claim before ledgers.load(_) { io.lock returned _ }
@@ -249,6 +288,7 @@ fn main() -> u8 {
     :approve(Approve { code }) => approve(state, code) catch e {
       return io.report(1, "takedown: {e}")
     }
+    :preview(look_ahead) => return preview(state, look_ahead)
     :moved(Moved { distributor, to }) => {
       address = addresses.parse(to.setting()) else return io.report(
         2,

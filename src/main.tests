@@ -866,6 +866,7 @@ test "whichever ledgers are missing, each command names just those, and creates 
     command = each(
       "run --licenses licenses.json",
       "status",
+      "preview --licenses licenses.json --until 2091-01-01",
       "approve --code abc123",
       "moved --distributor a --to https://a2.example",
     )
@@ -1650,12 +1651,135 @@ test "damaged approvals release nothing and delay no expiry, and can be removed"
     write_licenses([numbered(4), numbered(5), numbered(6, "2027-02-28")])
     expect_withdrawn([6])
     expect count_logged(since, "the approvals can't be read") == 2
-    for command in ["status --state state", approval(code)] {
+    for command in ["status --state state", approval(code), preview_until("2091-01-01")] {
       expect refusal_of(command).contains(`"state/approvals" is damaged`)
     }
 
     remove_file("state/approvals")
     approve_shown()
     expect_withdrawn([1, 2, 3, 6])
+  })
+}
+
+// ## Previews
+
+fn preview_until(day: Str) -> Text {
+  "preview --state state --licenses licenses.json --until {day}"
+}
+
+// Returns the lines of a preview, which has to succeed and change nothing.
+fn previewed(day: Str, hold_over: Int? = none) -> List<Text> {
+  before = main_host().edit_disk(disk => copy disk.files)
+  option = if hold_over is some(limit) { " --hold-over {limit}" } else { "" }
+  result = run_command(preview_until(day) + option)
+  expect result.exit_code == 0 and result.stderr == ""
+  expect main_host().edit_disk(disk => copy disk.files) == before
+  result.stdout.lines().map(line => copy line)
+}
+
+test "preview needs no settings, and shows each day's notices through any day" {
+  scenarios.run(main, autostart: false, () => {
+    expect run_command("init --state state") == CommandResult {}
+    write_licenses([
+      license("GBAYE2700002", "US JP", "2020-01-01", "2021-12-31"),
+      license("GBAYE2700002", "US", "2091-01-01", "9999-12-31"),
+      license("GBAYE2700001", "GB FR DE", "2020-01-01", "2090-12-31"),
+      license("GBAYE2700001", "GB", "2091-01-01", "2091-01-01"),
+      license("GBAYE2700001", "FR", "2091-01-02", "9999-12-31"),
+      license("GBAYE2700003", "NZ", "2090-06-01", "2095-06-30"),
+    ])
+    lines: List<Text> = [
+      "now a: withdraw GBAYE2700002 in JP US",
+      "now b: withdraw GBAYE2700002 in JP US",
+      "2091-01-01 a: withdraw GBAYE2700001 in DE FR",
+      "2091-01-01 a: reinstate GBAYE2700002 in US",
+      "2091-01-01 b: withdraw GBAYE2700001 in DE FR",
+      "2091-01-01 b: reinstate GBAYE2700002 in US",
+      "2091-01-02 a: reinstate GBAYE2700001 in FR",
+      "2091-01-02 a: withdraw GBAYE2700001 in GB",
+      "2091-01-02 b: reinstate GBAYE2700001 in FR",
+      "2091-01-02 b: withdraw GBAYE2700001 in GB",
+      "2095-07-01 a: withdraw GBAYE2700003 in NZ",
+      "2095-07-01 b: withdraw GBAYE2700003 in NZ",
+    ]
+    expect previewed("2090-12-31", hold_over: 0) == lines[..2]
+    expect previewed("2091-01-01") == lines[..6]
+    expect previewed("9999-12-31") == lines
+
+    write_licenses([license(song, "", "2020-01-01", "2090-12-31")])
+    expect refusal_of(preview_until("2091-01-01")).contains("no licenses")
+    expect refusal_of(preview_until("2020-01-01"), exit_code: 2).contains("--until")
+    expect is_refused("abc123")
+    expect status_text() == "a: 0 on sale, 0 withdrawn, 0 open\nb: 0 on sale, 0 withdrawn, 0 open\n"
+  })
+}
+
+test "preview takes today, and refuses a past or bad day, a bad limit or a missing file" {
+  with_licenses([renewal("DE")], () => {
+    expect previewed("2027-03-01") == []
+    for day in ["2027-02-28", "2091-02-30", "soon", "2091-01-01 --hold-over -1"] {
+      _ = refusal_of(preview_until(day), exit_code: 2)
+    }
+
+    remove_file("licenses.json")
+    expect refusal_of(preview_until("2091-01-01")).contains("no such file")
+  })
+}
+
+test "a cut that's made while the worker is stopped is previewed, held, and undone with no call" {
+  with_five_seen(since => {
+    main_host().send_sigterm()
+    write_licenses([numbered(3, "2027-02-28"), numbered(4), numbered(5)])
+    starts = ["now a: hold", "now b: hold", "2091-01-01 a: withdraw", "2091-01-01 b: withdraw"]
+    expect previewed("2091-01-01", hold_over: 2) == starts.flat_map(
+      start => List.filled_by(
+        if start.starts_with("now") { 3 } else { 5 },
+        i => "{start} GBAYE270000{i + 1} in DE",
+      )
+    )
+    expect previewed("2027-03-01")[0] == "now a: withdraw GBAYE2700001 in DE"
+
+    main_host().start()
+    expect_withdrawn([])
+    expect since.was_logged(held_alert("a", 3)) and since.was_logged(held_alert("b", 3))
+    expect status_text().count("5 on sale") == 2 and status_text().count("held") == 6
+
+    restore_all()
+    wait(3s)
+    expect count_logged(since, "RESOLVED") == 2 and since.outgoing_calls("").is_empty()
+  })
+}
+
+test "preview starts from the saved holds and approvals, whatever its limit" {
+  with_three_held(_ => {
+    expect previewed("2027-03-01").count(line => line.contains("hold")) == 6
+    main_host().kill()
+    approve_shown()
+    lines = previewed("2027-03-01", hold_over: 0)
+    expect lines.size == 6 and lines.all(line => line.contains("withdraw"))
+  })
+}
+
+test "preview ignores an open notice" {
+  with_licenses([expired("DE")], () => {
+    stop_with_withdrawals_pending()
+    expect previewed("2027-03-01") == ["a", "b"].map(name => "now {name}: withdraw {song} in DE")
+    renew_germany()
+    expect previewed("2027-03-01") == []
+  })
+}
+
+test "in a preview, a hold ends when its listing is covered again, and may otherwise never end" {
+  with_licenses([license(song, "DE FR", "2020-01-01", "9999-12-31")], () => {
+    start_holding_over(0)
+    wait(3s)
+    main_host().kill()
+    write_licenses([license(song, "DE", "2030-01-01", "2030-12-31")])
+    expect previewed("9999-12-31", hold_over: 0) == [
+      "now a: hold {song} in DE FR",
+      "now b: hold {song} in DE FR",
+      "2031-01-01 a: withdraw {song} in DE",
+      "2031-01-01 b: withdraw {song} in DE",
+    ]
   })
 }
