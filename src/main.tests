@@ -1783,3 +1783,147 @@ test "in a preview, a hold ends when its listing is covered again, and may other
     ]
   })
 }
+
+// ## Generated stories of holds, against a plain model that goes a day at a time
+
+const markets: List<Text> = ["DE", "FR", "US"]
+type MarketIndex = Int where 0 <= it <= 2
+type Limit = Int where 0 <= it <= 1
+data Grant { market: MarketIndex, first: Day, extra_days: Day }
+type Grants = List<Grant> where it.size <= 4
+
+type Event = export(Grants) | export_while_stopped(Grants) | restore | midnight | approve
+type Events = List<Event> where it.size <= 6
+
+data Place {
+  is_tracked: Bool = false,
+  is_on_sale: Bool = true,
+  is_held: Bool = false,
+  end: Int? = none,
+}
+
+data Label { limit: Limit, places: List<Place>, grants: Grants = [], today: Int = 0 }
+
+fn march(day: Int) -> Text { "2027-03-0{1 + day}" }
+
+fn Label.covers(self, market: Int, day: Int) -> Bool {
+  @grants.any(
+    grant => grant.market == market and grant.first <= day <= grant.first + grant.extra_days
+  )
+}
+
+fn Label.read_licenses(edit self) {
+  var cut = List<Int>()
+  for market in 0..markets.size {
+    var end = @today - 1
+    while @covers(market, end + 1) { end += 1 }
+    edit place = @places[market]
+    if end >= @today {
+      place = Place { is_tracked: true, end }
+    } else if place.end is some(last) and @today <= last {
+      if not place.is_held { cut.push(market) }
+    } else if place.is_tracked
+        or @grants.any(grant => grant.market == market and grant.first <= @today) {
+      place = Place { is_tracked: true, is_on_sale: false }
+    }
+  }
+
+  is_held = cut.size > @limit or @places.any(place => place.is_held)
+  for market in cut {
+    if is_held {
+      @places[market].is_held = true
+    } else {
+      @places[market] = Place { is_tracked: true, is_on_sale: false }
+    }
+  }
+}
+
+fn Label.export(edit self, grants: Grants) {
+  @grants = grants
+  listed = grants.map(
+    grant => license(
+      song,
+      markets[grant.market],
+      march(grant.first),
+      march(grant.first + grant.extra_days),
+    )
+  )
+  write_licenses(listed + [numbered(2)])
+}
+
+fn Label.play(edit self, event: Event) {
+  match event {
+    :export(grants) => @export(grants)
+    :export_while_stopped(grants) => {
+      main_host().power_loss()
+      @export(grants)
+      main_host().start()
+    }
+    :restore => @export([0, 1].map(market => Grant { market, first: 0, extra_days: 2 }))
+    :midnight => {
+      @today += 1
+      move_clock(24h)
+    }
+    :approve => {
+      if @places.any(place => place.is_held) { approve_shown() }
+      for edit place in @places {
+        if place.is_held { place.end = none }
+      }
+    }
+  }
+
+  @read_licenses()
+  wait(1m)
+  shown = status_text()
+  for market, place in @places {
+    for name in ["a", "b"] {
+      expect Peers.withdrawn.has("{name} {song} {markets[market]}") != place.is_on_sale
+      expect shown.contains("held {name}: {song} in {markets[market]}") == place.is_held
+    }
+  }
+}
+
+// Describes the changes in the stores as a preview would.
+fn lines_for(day: Str, changes: [Text]) -> List<Text> {
+  ["a", "b"].flat_map(name => ["hold", "reinstate", "withdraw"].filter_map(action => {
+    countries = markets.filter(country => changes.has("{action} {name} {song} {country}"))
+    if countries.is_empty() { return none }
+    "{day} {name}: {action} {song} in {countries.join(" ")}"
+  }))
+}
+
+test "the worker holds what the model does, and then does just what a preview said" (
+  limit: Limit,
+  events: Events,
+  last_export: Grants,
+) {
+  with_licenses([numbered(2)], () => {
+    var label = Label { limit, places: List.filled(markets.size, Place {}) }
+    start_holding_over(limit)
+    label.play(:restore)
+    for event in events { label.play(event) }
+
+    main_host().kill()
+    label.export(last_export)
+    foretold = previewed(march(6), hold_over: limit)
+
+    var seen = Peers.history.size
+    main_host().start()
+    label.play(:export(last_export))
+    var changes = copy Peers.history[seen..]
+    for market, place in label.places {
+      if place.is_held {
+        changes.append(["a", "b"].map(name => "hold {name} {song} {markets[market]}"))
+      }
+    }
+
+    var lines = lines_for("now", changes)
+    while label.today < 6 {
+      seen = Peers.history.size
+      label.play(:midnight)
+      lines.append(lines_for(march(label.today), Peers.history[seen..]))
+    }
+
+    expect lines == foretold
+  })
+}
