@@ -133,8 +133,7 @@ fn Worker.plan(edit self, approvals_path: Path, hold_over: HoldOver) {
   claim carries_over(old @ledger.by_listing, @ledger.by_listing)
   claim before Ledger.save(ledger, _) { carries_over(old @ledger.by_listing, ledger.by_listing) }
 
-  (approved, approvals_failure) = @read_approvals(approvals_path)
-  @ledger.release(approved, time.date(Clock.now()))
+  approvals_failure = release_holds(edit @ledger, approvals_path)
   @file.refresh()
   if @file.reading is :valid(current) { @ledger.review(current, Clock.now(), hold_over) }
   @pacer.retain(listing => @ledger.by_listing[listing].notice is not none)
@@ -150,11 +149,17 @@ fn Worker.plan(edit self, approvals_path: Path, hold_over: HoldOver) {
   @alerts.check_holds(@ledger)
 }
 
-// If they can't be read, this says why. The holds then stay, and all other work goes on.
-fn Worker.read_approvals(self, path: Path) -> (Set<Uuid>, LogLine?) {
-  if @ledger.hold_count() == 0 { return (Set(), none) }
-  approved = approvals.load(path) catch e { return (Set(), "{e}") }
-  (approved, none)
+// If the approvals can't be read, this says why. Their holds then stay, and other work goes on.
+fn release_holds(edit ledger: Ledger, approvals_path: Path) -> LogLine? {
+  if ledger.hold_count() == 0 { return none }
+  var failure: LogLine? = none
+  approved = approvals.load(approvals_path) catch e {
+    failure = "{e}"
+    Set<Uuid>()
+  }
+
+  ledger.release(approved, time.date(Clock.now()))
+  failure
 }
 
 // After a failure, the notices that were saved earlier can still be followed up.
