@@ -67,6 +67,13 @@ fn no_such_holds() -> error.Error {
 
 // Approves these holds, if this is their code.
 pub fn approve(path: Path, held: [HeldListing], code: Str) {
+  claim before io.update(to) {
+    to == path and not held.is_empty() and code == code_for(held)
+  }
+
+  claim never uses files except [io.update]
+  claim if succeeds { io.update returned _ }
+
   if held.is_empty() or code != code_for(held) { fail no_such_holds() }
   io.update(path, had => {
     earlier = if had is some(contents) { batches_in(path, contents) } else { Set<Uuid>() }

@@ -10,6 +10,14 @@ pub type Standing =
   | covered(end: Date)
   | held(Hold)
 
+pub spec fn Standing.end(self) -> Date? {
+  match self {
+    :no_end => none
+    :covered(end) => end
+    :held(hold) => hold.end
+  }
+}
+
 // The most listings that one reading can cut short without their being held.
 pub type HoldOver = Int where it >= 0, "must be a whole number from 0"
 

@@ -7,7 +7,7 @@ import uuid { Uuid }
 import ./addresses { Address }
 import ./checksums
 import ./entries { Entry, Outcome }
-import ./holds { HoldOver }
+import ./holds { Hold, HoldOver, Standing }
 import ./licenses { Licenses }
 import ./listings { Listing }
 import ./protocol
@@ -35,6 +35,11 @@ pub unique type Ledger {
       @entry(listing).is_on_sale == entry.is_on_sale
         and if entry.awaited_id() is not none { @entry(listing).notice == entry.notice }
     }
+  }
+
+  // Nothing else begins or ends a hold.
+  claim every method except [review, update_standings, hold_every_cut, release] {
+    every listing, entry in old @by_listing { @entry(listing).standing == entry.standing }
   }
 
   // No new notice is left waiting for a save that would be skipped.
@@ -163,39 +168,208 @@ pub fn Ledger.review(edit self, licenses: Licenses, now: Moment, hold_over: Hold
     }
   }
 
+  claim follows_hold_rules(old @by_listing, @by_listing, licenses, time.date(now), hold_over)
+
+  // No expiry is delayed: a listing with no end, or past it, gets its withdrawal whatever is held.
+  claim every listing, entry in @by_listing {
+    if entry.is_on_sale and not licenses.covers(listing, time.date(now)) {
+      entry.notice is not none
+        or ((old self).entry(listing).standing.end() is some(end) and time.date(now) <= end)
+    }
+  }
+
   today = time.date(now)
   tracked_before = @by_listing.size
   licenses.add_begun(today, edit @by_listing, Entry.new())
   if @by_listing.size != tracked_before { @has_changes = true }
-  @update_standings(licenses, today, hold_over)
 
-  for _, edit entry in @by_listing {
+  // A listing that's newly tracked has no end, so it can't be cut short.
+  spec added = @by_listing.entry_list()[tracked_before..]
+  prove @by_listing.entry_list() == (old @by_listing).entry_list() + added
+  prove count_newly_cut(added, licenses, today) == 0
+  prove count_newly_cut(@by_listing.entry_list(), licenses, today)
+    == count_newly_cut((old @by_listing).entry_list(), licenses, today)
+  @update_standings(licenses, today, hold_over)
+  prove follows_hold_rules(old @by_listing, @by_listing, licenses, today, hold_over)
+
+  spec observed = @by_listing
+  for listing, edit entry in @by_listing {
+    invariant every other, value in @by_listing {
+      value.standing == observed[other].standing
+        and if _rest.has(other) {
+          value == observed[other]
+        } else {
+          is_review((old self).entry(other), value, licenses.covers(other, today), now)
+        }
+    }
+
     is_covered = entry.standing is :covered(_)
+    prove is_covered == licenses.covers(listing, today)
     if entry.review(is_covered, now, () => uuid.v4(Random.bytes(16))) { @has_changes = true }
+    prove is_review((old self).entry(listing), entry, is_covered, now)
   }
 }
 
 // Holding every cut, and then releasing them if they're few, saves looking each listing up twice.
 fn Ledger.update_standings(edit self, licenses: Licenses, today: Date, hold_over: HoldOver) {
+  claim every listing: Listing { @by_listing.has(listing) == (old @by_listing).has(listing) }
+  claim every listing, entry in @by_listing {
+    entry == protocol.with_standing((old self).entry(listing), entry.standing)
+      and (entry.standing is :covered(_)) == licenses.covers(listing, today)
+  }
+
+  claim follows_hold_rules(old @by_listing, @by_listing, licenses, today, hold_over)
+
   batch = uuid.v4(Random.bytes(16))
+  (newly_cut, has_older_hold) = @hold_every_cut(licenses, today, batch)
+  prove every listing, before in old @by_listing {
+    if is_cut_short(listing, before, licenses, today) and not before.is_held() { newly_cut > 0 }
+  }
+
+  prove every _, entry in @by_listing {
+    if entry.standing is :held(hold) { has_older_hold or hold.batch == batch }
+  }
+
+  if has_older_hold or newly_cut == 0 or newly_cut > hold_over { return }
+  spec observed = @by_listing
+  new_batch = Set.of([batch])
+  prove new_batch.has(batch)
+  @release(new_batch, today)
+  prove every listing, entry in observed {
+    @by_listing.get(listing) is some(after)
+      and if entry.is_held() { after.standing is :no_end } else { after.standing == entry.standing }
+  }
+}
+
+// Returns how many listings are newly cut short, and whether any earlier hold goes on.
+fn Ledger.hold_every_cut(edit self, licenses: Licenses, today: Date, batch: Uuid) -> (Int, Bool) {
+  claim every listing: Listing { @by_listing.has(listing) == (old @by_listing).has(listing) }
+  claim every listing, before in old @by_listing {
+    is_observed(listing, before, @entry(listing), licenses, today, batch)
+  }
+
+  claim result.0 == count_newly_cut((old @by_listing).entry_list(), licenses, today)
+  claim result.1 == any listing, before in old @by_listing {
+    is_cut_short(listing, before, licenses, today) and before.is_held()
+  }
+
+  spec rows = @by_listing.entry_list()
+  spec var done = 0
   var newly_cut = 0, has_older_hold = false
   for listing, edit entry in @by_listing {
+    invariant every other, before in old @by_listing {
+      if _rest.has(other) {
+        @by_listing[other] == before
+      } else {
+        is_observed(other, before, @by_listing[other], licenses, today, batch)
+      }
+    }
+
+    invariant 0 <= done and done + _rest.size() == rows.size
+    invariant newly_cut == count_newly_cut(rows[..done], licenses, today)
+    invariant has_older_hold == any other, before in old @by_listing {
+      not _rest.has(other) and is_cut_short(other, before, licenses, today) and before.is_held()
+    }
+
+    spec before = entry
+    prove rows[done].key == listing and rows[done].value == before
     standing = entry.standing.observed(licenses.end_of_cover(listing, today), today, batch)
+    prove (standing is :held(_)) == is_cut_short(listing, before, licenses, today)
     if standing is :held(_) {
       if entry.is_held() { has_older_hold = true } else { newly_cut += 1 }
     }
 
     if entry.set_standing(standing) { @has_changes = true }
+    prove is_observed(listing, before, entry, licenses, today, batch)
+    proof count_one_more(rows, done, licenses, today)
+    spec done += 1
   }
 
-  if has_older_hold or newly_cut == 0 or newly_cut > hold_over { return }
-  for _, edit entry in @by_listing {
-    if entry.is_held() { _ = entry.set_standing(:no_end) }
+  (newly_cut, has_older_hold)
+}
+
+// No listing joins an earlier batch, so an approval can't reach a hold that came after it.
+spec fn is_observed(
+  listing: Listing,
+  before: Entry,
+  after: Entry,
+  licenses: Licenses,
+  today: Date,
+  batch: Uuid,
+) -> Bool {
+  opaque
+  after.is_on_sale == before.is_on_sale
+    and after.notice == before.notice
+    and if licenses.covers(listing, today) {
+      after.standing is :covered(end) and licenses.end_of_cover(listing, today) == end
+    } else if not is_cut_short(listing, before, licenses, today) {
+      after.standing is :no_end
+    } else if before.standing is :covered(end) {
+      after.standing == :held(Hold { end, batch })
+    } else {
+      after.standing == before.standing
+    }
+}
+
+proof fn count_one_more(
+  rows: [MapEntry<Listing, Entry>],
+  at: Int,
+  licenses: Licenses,
+  today: Date,
+) {
+  require 0 <= at < rows.size
+  claim count_newly_cut(rows[..at + 1], licenses, today)
+    == count_newly_cut(rows[..at], licenses, today) + Int(
+      is_cut_short(rows[at].key, rows[at].value, licenses, today) and not rows[at].value.is_held()
+    )
+}
+
+spec fn is_cut_short(listing: Listing, entry: Entry, licenses: Licenses, today: Date) -> Bool {
+  not licenses.covers(listing, today) and entry.standing.end() is some(end) and today <= end
+}
+
+spec fn count_newly_cut(rows: [MapEntry<Listing, Entry>], licenses: Licenses, today: Date) -> Int {
+  rows.count(row => is_cut_short(row.key, row.value, licenses, today) and not row.value.is_held())
+}
+
+spec fn follows_hold_rules(
+  was: Map<Listing, Entry>,
+  now: Map<Listing, Entry>,
+  licenses: Licenses,
+  today: Date,
+  hold_over: Int,
+) -> Bool {
+  newly_cut = count_newly_cut(was.entry_list(), licenses, today)
+  has_older_hold = any listing, entry in was {
+    is_cut_short(listing, entry, licenses, today) and entry.is_held()
+  }
+
+  every listing, before in was {
+    now.get(listing) is some(after)
+      and if licenses.covers(listing, today) {
+        after.standing is :covered(end) and licenses.end_of_cover(listing, today) == end
+      } else if is_cut_short(listing, before, licenses, today)
+          and (has_older_hold or newly_cut > hold_over) {
+            after.is_held()
+              and after.standing.end() == before.standing.end()
+              and if before.is_held() { after.standing == before.standing }
+          } else {
+            after.standing is :no_end
+          }
   }
 }
 
 // Ends the holds that are over whatever the licenses say.
 pub fn Ledger.release(edit self, approved: Set<Uuid>, today: Date) {
+  claim every listing, entry in old @by_listing {
+    @entry(listing)
+      == if entry.standing is :held(hold) and (approved.has(hold.batch) or hold.end < today) {
+        protocol.with_standing(entry, :no_end)
+      } else {
+        entry
+      }
+  }
+
   for _, edit entry in @by_listing {
     if entry.set_standing(entry.standing.released(approved, today)) { @has_changes = true }
   }

@@ -31,9 +31,41 @@ pub fn Licenses.new(all: [License]) -> Licenses {
     result.has_begun(listing, day) == any license in all { starts_by(license, listing, day) }
   }
 
+  claim if (any license in all { not license.countries.is_empty() }) { result.has_any() }
+
   var by_recording = all.group_by(license => license.recording)
-  for _, edit licenses in by_recording { licenses.sort_by(license => license.first_day) }
+  prove is_grouping(by_recording, all)
+  sort_each(edit by_recording)
+  prove is_grouping(by_recording, all)
   Licenses { by_recording }
+}
+
+spec fn is_grouping(by_recording: Map<Recording, List<License>>, all: [License]) -> Bool {
+  (every license in all {
+    by_recording.get(license.recording) is some(licenses) and is_among(license, licenses)
+  })
+    and every recording, licenses in by_recording {
+      every license in licenses { license.recording == recording and is_among(license, all) }
+    }
+}
+
+spec fn is_among(license: License, licenses: [License]) -> Bool {
+  any other in licenses { identical(other, license) }
+}
+
+fn sort_each(edit by_recording: Map<Recording, List<License>>) {
+  claim every _, licenses in by_recording { is_in_order(licenses) }
+  claim every recording, licenses in by_recording {
+    (old by_recording).get(recording) is some(unsorted)
+      and every license in licenses { is_among(license, unsorted) }
+  }
+
+  claim every recording, unsorted in old by_recording {
+    by_recording.get(recording) is some(licenses)
+      and every license in unsorted { is_among(license, licenses) }
+  }
+
+  for _, edit licenses in by_recording { licenses.sort_by(license => license.first_day) }
 }
 
 spec fn grants(license: License, listing: Listing, day: Date) -> Bool {
@@ -91,7 +123,19 @@ pub fn Licenses.end_of_cover(self, listing: Listing, day: Date) -> Date? {
 
   licenses = try @by_recording.get(listing.recording)
   var end: Date? = none
-  for license in licenses {
+  for at, license in licenses {
+    invariant if end is some(last) {
+      day <= last and every other: Date {
+        if day <= other <= last { @covers(listing, other) }
+      }
+    }
+
+    invariant every earlier in licenses[..at] {
+      not earlier.countries.has(listing.country)
+        or earlier.last_day < day
+        or (end is some(last) and earlier.last_day <= last)
+    }
+
     if license.last_day < day or (end is some(last) and license.last_day <= last) { continue }
     if not license.countries.has(listing.country) { continue }
     is_joined = if end is some(last) {
@@ -133,6 +177,7 @@ pub fn Licenses.add_begun<V: Owned + Copy>(self, day: Date, edit tracked: Map<Li
   }
 
   claim every listing, value in tracked { identical(value, (old tracked).get(listing) else new) }
+  claim adds_at_end(old tracked, tracked, new)
   claim if tracked.size == (old tracked).size { identical(tracked, old tracked) }
 
   for recording, licenses in @by_recording {
@@ -141,6 +186,8 @@ pub fn Licenses.add_begun<V: Owned + Copy>(self, day: Date, edit tracked: Map<Li
         == ((old tracked).has(listing)
           or (@has_begun(listing, day) and not _rest.has(listing.recording)))
     }
+
+    invariant adds_at_end(old tracked, tracked, new)
 
     spec before_recording = tracked
     for at, license in licenses {
@@ -151,6 +198,8 @@ pub fn Licenses.add_begun<V: Owned + Copy>(self, day: Date, edit tracked: Map<Li
               earlier.first_day <= day and earlier.countries.has(listing.country)
             }))
       }
+
+      invariant adds_at_end(old tracked, tracked, new)
 
       if license.first_day > day { continue }
       spec before_license = tracked
@@ -163,9 +212,17 @@ pub fn Licenses.add_begun<V: Owned + Copy>(self, day: Date, edit tracked: Map<Li
                 and not _rest.has(listing.country)))
         }
 
+        invariant adds_at_end(old tracked, tracked, new)
+
         listing = Listing { recording, country }
         if not tracked.has(listing) { tracked[listing] = new }
       }
     }
   }
+}
+
+spec fn adds_at_end<V: Owned + Copy>(was: Map<Listing, V>, now: Map<Listing, V>, new: V) -> Bool {
+  was.size <= now.size
+    and identical(now.entry_list()[..was.size], was.entry_list()[..])
+    and every row in now.entry_list()[was.size..] { identical(row.value, new) }
 }

@@ -58,6 +58,12 @@ claim never uses ledgers.Ledger.set_address except [Worker.load, move]
 // Only a person approves a hold.
 claim never uses approvals.approve except [approve]
 
+claim never uses ledgers.Ledger.release except [
+  ledgers.Ledger.review,
+  worker.release_holds,
+  current_ledger,
+]
+
 // A sign of life only comes from the loop that does the work.
 claim never uses worker.give_sign_of_life except [Worker.run]
 

@@ -130,16 +130,17 @@ fn Worker.plan(edit self, approvals_path: Path, hold_over: HoldOver) {
 
   claim after Ledger.review(_, _, _, _) returned _ { Ledger.save called }
 
-  claim carries_over(old @ledger.by_listing, @ledger.by_listing)
-  claim before Ledger.save(ledger, _) { carries_over(old @ledger.by_listing, ledger.by_listing) }
+  claim keeps_awaited(old @ledger.by_listing, @ledger.by_listing)
+  claim before Ledger.save(ledger, _) { keeps_awaited(old @ledger.by_listing, ledger.by_listing) }
 
   approvals_failure = release_holds(edit @ledger, approvals_path)
   @file.refresh()
   if @file.reading is :valid(current) { @ledger.review(current, Clock.now(), hold_over) }
+  prove keeps_awaited(old @ledger.by_listing, @ledger.by_listing)
   @pacer.retain(listing => @ledger.by_listing[listing].notice is not none)
-  prove carries_over(old @ledger.by_listing, @ledger.by_listing)
+  prove keeps_awaited(old @ledger.by_listing, @ledger.by_listing)
   save_failure = @try_save()
-  prove carries_over(old @ledger.by_listing, @ledger.by_listing)
+  prove keeps_awaited(old @ledger.by_listing, @ledger.by_listing)
   if tasks.is_canceled() { return }  // That fails the file calls, through no fault of the files.
 
   @alerts.check_licenses(@file.reading)
@@ -151,6 +152,16 @@ fn Worker.plan(edit self, approvals_path: Path, hold_over: HoldOver) {
 
 // If the approvals can't be read, this says why. Their holds then stay, and other work goes on.
 fn release_holds(edit ledger: Ledger, approvals_path: Path) -> LogLine? {
+  claim before Ledger.release(_, batches, today) {
+    (batches.is_empty() or approvals.load(approvals_path) returned batches)
+      and last Clock.now returned now
+      and today == time.date(now)
+  }
+
+  claim every listing, entry in old ledger.by_listing {
+    ledger.entry(listing).notice == entry.notice
+  }
+
   if ledger.hold_count() == 0 { return none }
   var failure: LogLine? = none
   approved = approvals.load(approvals_path) catch e {
@@ -273,6 +284,12 @@ pub fn make_call(
     entry.notice is some(notice) and notice.id == id and notice.progress is not :unsaved
   }
 
+  // Nothing is sent for a held listing, and a notice for it that may be on its way is canceled.
+  claim if entry.standing is :held(_) {
+    Distributor.send never called
+      and if entry.awaited_id() is some(id) { Distributor.cancel(_, id) called }
+  }
+
   // The call is the one that the model would make.
   claim before Distributor.send(_, id, action, _) {
     is_next(entry, :send, id) and action == entry.action()
@@ -361,5 +378,12 @@ spec fn has_all_unsettled(ledger: Ledger) -> Bool {
 spec fn carries_over(was: Map<Listing, Entry>, now: Map<Listing, Entry>) -> Bool {
   every listing, entry in was {
     if entry.awaited_id() is some(id) { now.get(listing)?.awaited_id() == id or was_settled(id) }
+  }
+}
+
+// Says that each notice that was awaited still is.
+spec fn keeps_awaited(was: Map<Listing, Entry>, now: Map<Listing, Entry>) -> Bool {
+  every listing, entry in was {
+    if entry.awaited_id() is some(id) { now.get(listing)?.awaited_id() == id }
   }
 }
