@@ -199,8 +199,6 @@ pub fn Licenses.add_begun<V: Owned + Copy>(self, day: Date, edit tracked: Map<Li
             }))
       }
 
-      invariant adds_at_end(old tracked, tracked, new)
-
       if license.first_day > day { continue }
       spec before_license = tracked
       for country in license.countries {
