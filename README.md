@@ -16,9 +16,8 @@ recording where its license has expired, polls until it's gone, and reinstates i
 A recording is an ISRC and a country is an ISO 3166 code. Days are in UTC, and both are included. A
 renewal is another entry, or a later `last_day`. You can edit the file while the worker runs.
 
-A file with no licenses counts as unreadable, so it withdraws nothing. That's the only check on an
-export's size: deleting only some licenses withdraws their recordings with no alert, even if just
-one license is left.
+A file with no licenses, or none that lists a country, counts as unreadable, so it withdraws nothing.
+If a file loses many licenses before their time, the withdrawals are [held](#if-listings-are-held).
 
 ```sh
 tmp/main init --state state   # once, before the first run
@@ -38,7 +37,56 @@ Up to 16 calls go to each distributor at once, with a timeout of 10 seconds. Pol
 about 5 seconds apart and slow to about 5 minutes, and they never give up. A million listings (a
 listing is one recording in one country) take about 550 MB and a fifth of a core when idle, if each
 recording has one license for 20 countries. The cost grows with the file: with a license for each
-country it's about 1 GB and most of a core, and with ten years of renewals kept, about 2.4 GB.
+country it's about 1.1 GB and most of a core, and with ten years of renewals kept, about 2.4 GB.
+
+## Seeing what a file will do
+```sh
+tmp/main preview --state state --licenses new.json --until 2091-01-01
+```
+```
+now a: hold GBAYE2700001 in DE FR
+2091-01-01 a: withdraw GBAYE2700001 in DE FR
+```
+
+That's what a worker given the file would `hold`, `reinstate` or `withdraw`, from now through that
+day, if nobody approved and each notice took effect at once. It starts from each listing's last
+confirmed state, ignoring open notices, with the saved ends, holds and approvals. Give it the same
+`--hold-over` as the worker. It exits with 1 for an unreadable file, and with 2 for a bad N, or a bad
+or past day. A million listings take a few seconds, however distant the day.
+
+## If listings are held
+Whenever the worker sees a listing covered, it remembers its *end*: the last day of that unbroken
+cover, joining licenses that overlap or adjoin. A listing that's found uncovered on or before its end
+is *cut short*. If one reading of the file newly cuts short more than 100 at a distributor (or N, with
+`run --hold-over N`), they're all *held* there, and so are any that are cut while one is held.
+
+A held listing is neither withdrawn nor reinstated, and the worker asks to cancel any notice for it
+that may be on its way. All other work goes on. Holds survive restarts, whatever N is then. You get
+an alert, and `status` ends with the holds and a code:
+
+```
+held a: GBAYE2700001 in DE, was licensed through 2090-12-31
+held b: GBAYE2700001 in DE, was licensed through 2090-12-31
+approve with 5d41402abc4b2a76
+```
+
+1. If the file is wrong, mend it. Each hold ends when its listing is covered again.
+2. Run `status` again. If all that it still lists should be withdrawn, approve with its code:
+   `tmp/main approve --state state --code 5d41402abc4b2a76`. A running worker acts on that in its next
+   round, and a stopped one at its next start.
+3. If that says "no such holds" and exits with 1, the holds have changed or ended. Nothing was
+   approved, so go back to step 2.
+
+If you do nothing, each listing is withdrawn once its end has passed. Like `preview`, `approve` works
+beside a running worker, calls nobody and needs no settings. It saves to the file `approvals` in the
+state folder, which the worker has to be able to read. If that's damaged, remove it and approve again.
+
+Holding has limits, so preview each export:
+- Small cuts pass. N or fewer in one reading are withdrawn with no alert, however often that happens.
+- Losing a renewal that hasn't begun passes, and so does an earlier `last_day` that's today or later.
+  The listing is still covered, so it takes the earlier end, and expires then as usual.
+- A listing has no end until the worker has seen it covered. So nothing is held at the first reading
+  with a new ledger, or one from an earlier release.
 
 ## If a distributor's address changes
 A ledger with no address, new or from an earlier release, takes its distributor's at the next `run`,
@@ -78,11 +126,13 @@ Have your monitoring watch standard error for lines with `ALERT`. One is written
 - a distributor has answered no call for 15 minutes
 - a notice has been open for a day
 - the license file can't be read, or the state can't be saved, for 10 seconds
+- listings are held, at once and with their number
+- the approvals can't be read for 10 seconds, while listings are held
 - a distributor rejects a notice, which is tried again an hour later
 - a notice comes back canceled though this run never asked for that. It's replaced at the pace of a
   retry, and reported at most hourly for each listing at each distributor
 
-The first three are repeated hourly, and end with a `RESOLVED` line.
+The first five are repeated hourly, and end with a `RESOLVED` line.
 
 A worker that's stuck, on a hung disk or on output that nobody reads, can't write an alert. So **have
 your monitoring watch both a.alive and b.alive** in the state folder too, and tell a person if either
@@ -99,10 +149,27 @@ waits for its reader, and if it's restarted meanwhile, it prints the missing lin
   round, since each round reads the file's bytes, and never falls back on older ones. Until then,
   the rest of a round's notices can still go out. How the JSON is parsed into licenses is only
   tested.
-- A file with no licenses counts as unreadable, and never causes a withdrawal.
+- A file with no licenses, or none that lists a country, counts as unreadable, and never causes a
+  withdrawal.
 - Each round that can read the licenses tracks every listing whose license has begun, and adds no
   other. It drops an unsent withdrawal that has been renewed, and leaves a notice open for every
-  tracked listing that doesn't match its licenses. No listing is ever dropped.
+  tracked listing that doesn't match its licenses and isn't held. No listing is ever dropped.
+
+**Holds**
+- Each round that can read the licenses gives every covered listing that was already tracked the last
+  day of its unbroken cover as its end. It holds just those that are cut short, and just if more than
+  N are new or an earlier hold goes on. That N is the one from the command line, and a listing's
+  first end, are only tested.
+- No notice is sent for a held listing. Any call about one asks to cancel its notice.
+- Whatever is held, that round leaves a withdrawal open for each uncovered listing that's on sale and
+  is past its end, or has none.
+- Outside that review, a hold only ends if it's past its end or its batch has been approved. A batch
+  is the holds from one reading at one distributor.
+- `approve` writes nothing unless it's given the code of the holds that it found, and the batches
+  that it adds are just theirs. That `status` shows the same holds, that other holds get another
+  code, and that each batch gets a new random id, are only tested.
+- `preview` writes no file, and neither command uses the network. That a preview agrees with the
+  worker is only tested.
 
 **The calls**
 - A request has its own notice's id, and a PUT has that notice's action, recording and country. The
@@ -133,9 +200,9 @@ waits for its reader, and if it's restarted meanwhile, it prints the missing lin
   making the call that the entry asks for, and recording each call's outcome before the next review
   or save. Those are separate claims, in src/ledgers.stet and src/worker.stet, and no single claim
   joins them to the model's.
-- From any state, two rounds make a listing match its licenses, if its saves succeed and the
-  distributor carries out or cancels each notice when it's called. That the calls come due is only
-  tested.
+- From any state, two rounds make a listing that isn't held match its licenses, if its saves succeed
+  and the distributor carries out or cancels each notice when it's called. That the calls come due
+  is only tested.
 
 The proofs take these for granted:
 - A distributor keeps API.md's promise, and each ledger is given its own distributor's address.
@@ -152,9 +219,10 @@ up the other, the alerts, the signs of life, the lock, the exit codes and `statu
 command is refused, and that it then changes nothing. The tests run the whole program
 against fake distributors, with kills, power cuts, disk errors and lost or late calls. One generates
 stories of those and of renewals, and checks each notice and the end result against a plain list of
-licenses. test/run.py runs the built program over real sockets with 100,000 listings, test/pipe.py
-gives it a pipe for a license file, and test/stuck.py leaves its output unread.
+licenses. Another checks holds and approvals against a plain model, and a preview against what the
+worker then does. test/run.py and test/holds.py run the built program over real sockets with 100,000
+listings, test/pipe.py gives it a pipe for a license file, and test/stuck.py leaves its output unread.
 
 ## What's checked as it runs
-Each license's ISRC, countries and days as the file is read, a ledger's checksum as it's loaded, and
-that an outcome is only recorded for an open notice.
+Each license's ISRC, countries and days as the file is read, the checksum of a ledger or the
+approvals as it's loaded, and that an outcome is only recorded for an open notice.
