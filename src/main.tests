@@ -1784,6 +1784,23 @@ test "in a preview, a hold ends when its listing is covered again, and may other
   })
 }
 
+test "in a preview, a held listing that's off sale is reinstated when it's covered again" {
+  with_five_seen(_ => {
+    keep_only([2, 3, 4, 5])
+    expect_withdrawn([1])
+    Peers.is_stuck = true
+    restore_all()
+    wait(3s)
+    main_host().kill()
+
+    day = each("2030-01-01", "2090-12-31", "2091-01-01", "2091-01-02")
+    write_licenses([license(song, "DE", day, "9999-12-31")])
+    expect previewed("9999-12-31", hold_over: 2)
+        .filter(line => line.contains("a: ") and line.contains(song))
+      == ["now a: hold {song} in DE", "{day} a: reinstate {song} in DE"]
+  })
+}
+
 // ## Generated stories of holds, against a plain model that goes a day at a time
 
 const markets: List<Text> = ["DE", "FR", "US"]
