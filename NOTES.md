@@ -1,29 +1,33 @@
 # Notes
 
 ## Open questions
-- **Should an export that shortens many licenses to end today, or soon after, be held?**
-  It isn't. Those listings are still covered, so they take the new end, and then expire as usual.
-- **If one reading ends every hold and cuts a few other listings short, are those held?** They aren't,
-  unless there are more than N. Only a hold that outlasts the reading makes new cuts wait with it.
+- **Should a faulty license keep its own recording on sale?** The ticket doesn't say. It does, wherever
+  it may cover the recording, since ignoring a mistyped renewal would break rule 1. A part that has a
+  mistake could mean anything, so a license for `UK` keeps every country on sale between its days.
 
 ## Rules that must always hold
 1. A withdrawal is never sent for a country where a current license covers the recording, and a
-   reinstatement is never sent where none does.
+   reinstatement is never sent where none does. Nor is a listing withdrawn that a faulty license may
+   cover.
 2. A renewal cancels a withdrawal that hasn't been sent yet.
 3. A late takedown never removes a reinstated recording: nothing new is sent for a recording in a
    country until the distributor has settled the notice before it.
 4. A request that got no answer is treated as one that may have arrived, or may still arrive.
 5. Stopping, crashing or losing power loses no pending work.
 6. Once the distributors answer, each recording ends up on sale just where it's licensed, apart from
-   the listings that are held.
+   the listings that are held, or that only a faulty license may cover.
 7. A distributor that stops answering doesn't hold up the other, and a person is told about it.
 8. Only `init` starts an empty ledger, and no command discards pending work.
 9. Every call goes to the address saved in its notice's ledger.
-10. A file with no licenses never causes a withdrawal. Nor does one whose licenses list no countries.
+10. A file with no licenses never causes a withdrawal. Nor does one where no sound license lists a
+    country.
 11. No withdrawal or reinstatement is sent for a held listing.
 12. An approval releases only the holds that its code was shown with.
 13. A hold never delays an ordinary expiry, however many fall on one day.
 14. `preview` changes nothing, and agrees with what the worker would do.
+15. In a readable file, a faulty license never delays another recording's ordinary expiry or renewal.
+16. Nothing is reinstated on the strength of a faulty license.
+17. `preview` never exits with 0 for a file that has a faulty license.
 
 ## Other rules
 - A listing is tracked from the first day of its first license, and is taken to be on sale then. So
@@ -32,9 +36,15 @@
 - In a gap between two licenses the recording is withdrawn, and it's reinstated when the next begins.
 - A renewal asks the distributor to cancel a withdrawal that may have been sent. If that's too late,
   the recording is off sale until the withdrawal has settled and the reinstatement is done.
-- One mistake makes the whole license file unreadable, including an unknown field, a country such as
-  `UK`, or an ISRC with hyphens or small letters. Notices that were already sent are still polled.
-  A pipe or a device counts as unreadable too. Expiries wait until the file is mended.
+- While the license file is unreadable, notices that were already sent are still polled, and expiries
+  wait. A pipe or a device counts as unreadable too.
+- A listing that only a faulty license may cover isn't cut short, so it doesn't count toward N. It
+  keeps its end, or takes that license's last day if that's earlier. If it was held, it stays held,
+  and an approval doesn't withdraw it. If it's too late to cancel its notice, it stays as that leaves it.
+- If a file has "no licenses", its faulty ones are still described, by the alert and by `preview`.
+  While it's unreadable for another reason, the alert about them is neither repeated nor resolved.
+- A restart repeats the alert about faulty licenses, but writes no RESOLVED if they were mended while
+  the worker was stopped. A mistyped country or day is shown up to its first 40 bytes.
 - `run` exits with 1 if the state is damaged, can't be read or saved at the start, or is in use by
   another worker, and with 2 for a bad option or setting. It doesn't exit for an unreadable license
   file. It's ended by SIGPIPE if its standard output is closed.
@@ -49,6 +59,7 @@
 - Unread output or a hung disk stops both distributors' work, so both .alive files stop together.
 - A listing that's cut short while its reinstatement is open counts, and can be held, like any other.
   If it's too late to cancel a held listing's notice, the listing stays as that notice leaves it.
+- If one reading ends every hold and cuts N or fewer other listings short, those aren't held.
 - A hold that's approved or past its end is gone at once for `status`, `approve` and `preview`, even
   if the worker is stopped. A running worker drops it even while the license file is unreadable.
 - A code stands for a set of holds. If one more is added and then ends, the earlier code works again.
