@@ -5,6 +5,7 @@ import ./alarms { Alarm }
 import ./entries { Action }
 import ./ledgers { Ledger }
 import ./license_files { Reading }
+import ./licenses { Refusal }
 import ./listings { Listing }
 import ./pacing { Attempt }
 
@@ -32,7 +33,8 @@ pub fn Alerts.new(distributor: Str, ledger: Ledger) -> Alerts {
 pub fn Alerts.check_licenses(edit self, reading: Reading) {
   problem: LogLine? = match reading {
     :valid(_) => none
-    :unreadable(why) => "no notices are being sent, since the license file can't be read: {why}"
+    :unreadable(Refusal { why, .. }) =>
+      "no notices are being sent, since the license file can't be read: {why}"
   }
 
   report(@distributor, edit @licenses, problem, "the license file can be read again")

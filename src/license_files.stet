@@ -1,18 +1,27 @@
 // Watches the license file.
 import io
 import time
+import ./drafts { Fault }
 import ./entries { Coverage }
-import ./licenses { Licenses }
+import ./licenses { Licenses, Refusal }
 import ./listings { Listing }
 
 // An older version never stands in for one that can't be read, which may hold a renewal.
-pub type Reading = valid(Licenses) | unreadable(LogLine)
+pub type Reading = valid(Licenses) | unreadable(Refusal)
+
+// Returns the faulty licenses that were found, in the file's order.
+pub fn Reading.faults(self) -> [Fault] {
+  match self {
+    :valid(_) => []
+    :unreadable(refusal) => refusal.faults
+  }
+}
 
 pub type LicenseFile {
   path: Path,
   stat: io.Stat? = none,
   contents: List<u8>? = none,
-  pub readonly reading: Reading = :unreadable("it hasn't been read yet"),
+  pub readonly reading: Reading = :unreadable(Refusal { why: "it hasn't been read yet" }),
 }
   claim if @contents is some(contents) {
     is_read_from(@reading, contents)
@@ -50,13 +59,13 @@ pub fn LicenseFile.refresh(edit self) {
   }
 
   (stat, contents) = read_regular_file(@path) catch e {
-    self = LicenseFile { path: @path, reading: :unreadable("{e}") }
+    self = LicenseFile { path: @path, reading: :unreadable(Refusal { why: "{e}" }) }
     return
   }
 
   @stat = stat
   if @contents == contents { return }
-  @reading = Reading.valid(licenses.parse(contents)) catch e { Reading.unreadable("{e}") }
+  @reading = Reading.valid(licenses.parse(contents)) catch e { Reading.unreadable(e) }
   @contents = contents
 }
 

@@ -50,5 +50,5 @@ test "a folder in place of the file is called a folder" {
   io.make_folders("licenses.json")
   var file = LicenseFile.new("licenses.json")
   file.refresh()
-  expect file.reading is :unreadable(why) and "{why}".contains("it's a folder")
+  expect file.reading is :unreadable(refusal) and "{refusal.why}".contains("it's a folder")
 }

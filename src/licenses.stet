@@ -1,7 +1,7 @@
 // The label's licenses, and what they cover on a given day.
-import error
 import json { Json }
 import time { Date }
+import ./drafts { Draft, Fault }
 import ./listings { Country, Listing, Recording }
 
 // A renewal is just another license. Both of its days are included.
@@ -10,7 +10,7 @@ pub data License { recording: Recording, countries: Set<Country>, first_day: Dat
 
 // The file is one JSON object, and not a license on each line, so that a half-written file can
 // never pass for a whole one that lacks its renewals.
-data Document { licenses: List<License> }
+data Document { licenses: List<Draft> }
 Document is Json
 
 pub type Licenses { by_recording: Map<Recording, List<License>> }
@@ -93,13 +93,29 @@ pub spec fn Licenses.has_begun(self, listing: Listing, day: Date) -> Bool {
   }
 }
 
-// A file with no licenses, or none that lists a country, is taken for an export that went wrong.
+// Why a file is unreadable, and its faulty licenses if they could be told apart.
+pub data Refusal { why: LogLine, faults: List<Fault> = [] }
+
+// A file where no sound license lists a country is taken for an export that went wrong.
 pub fn parse(contents: [u8]) -> Licenses {
   claim if succeeds { result.has_any() }
 
-  all = json.decode_strict<Document>(contents).licenses
-  if all.all(license => license.countries.is_empty()) { fail error.other("it has no licenses") }
-  Licenses.new(all)
+  document = json.decode_strict<Document>(contents) catch e { fail Refusal { why: "{e}" } }
+
+  var sound = List<License>(), faults = List<Fault>()
+  for place, draft in take document.licenses {
+    sound.push(draft.to_license() catch mistake {
+      faults.push(Fault { place, recording: draft.recording, mistake })
+      continue
+    })
+  }
+
+  if sound.all(license => license.countries.is_empty()) {
+    fail Refusal { why: "it has no licenses", faults }
+  }
+
+  if not faults.is_empty() { fail Refusal { why: "it has faulty licenses", faults } }
+  Licenses.new(sound)
 }
 
 pub fn Licenses.covers(self, listing: Listing, day: Date) -> Bool {

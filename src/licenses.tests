@@ -1,8 +1,13 @@
 import ./samples { date, file_of, license, other_song, song, song_in }
 
 fn problem(contents: Str) -> Text {
-  _ = parse(contents) catch e { return "{e}" }
+  _ = parse(contents) catch e { return "{e.why}" }
   "none"
+}
+
+fn described(listed: [Text]) -> List<Text> {
+  _ = parse(file_of(listed)) catch e { return e.faults.map(fault => "{fault}") }
+  []
 }
 
 test "a license covers its own countries, from its first day through its last" {
@@ -37,16 +42,46 @@ test "a listing has begun once any of its licenses has" {
   expect begun.keys() == [song_in("DE"), song_in("FR")]
 }
 
-test "a mistake that could hide a renewal is refused" {
-  good = file_of([license(song, "GB", "2027-01-01", "2027-12-31")])
-  expect problem(good) == "none"
-  expect problem(good.replace(`"GB"`, `"UK"`)).contains("ISO 3166")
-  expect problem(good.replace(`"GB"`, `"gb"`)).contains("ISO 3166")
-  expect problem(good.replace(song, "GB-AYE-27-00001")).contains("ISRC")
-  expect problem(good.replace(song, "gbaye2700001")).contains("ISRC")
-  expect problem(good.replace("2027-12-31", "2026-12-31")).contains("last_day is before first_day")
-  expect problem(good.replace("2027-12-31", "2027-02-30")).contains("last_day")
-  expect problem(good.replace(`"last_day"`, `"renewed":true,"last_day"`)).contains("isn't allowed")
+const good = license(song, "GB", "2027-01-01", "2027-12-31")
+
+test "a faulty license is described by its place, its recording and a mistake" {
+  (right, wrong, mistake) = each(
+    (`"GB"`, `"UK"`, `"UK" isn't a country code`),
+    (`"GB"`, `"DE","gb"`, `"gb" isn't a country code`),
+    (`"GB"`, `""`, `"" isn't a country code`),
+    (`"GB"`, `"G\nB"`, `"G\x0aB" isn't a country code`),
+    (`"GB"`, `"GB","DE","GB"`, `"GB" is listed twice`),
+    ("2027-01-01", "01/01/2027", `"01/01/2027" isn't a date`),
+    ("2027-12-31", "2027-02-30", `"2027-02-30" isn't a date`),
+    ("2027-12-31", "2026-12-31", "its last day is before its first"),
+  )
+  expect described([good, good.replace(right, wrong)]) == ["faulty licenses[1], {song}: {mistake}"]
+}
+
+test "a long mistake is shown in part" {
+  expect described([license(song, "x" + "é".repeat(5000), "2027-01-01", "2027-12-31")])
+    == ["faulty licenses[0], {song}: \"x{"é".repeat(19)}...\" isn't a country code"]
+}
+
+test "any other mistake makes the file unreadable and is the reason, even after a faulty license's" {
+  faulty = good.replace(`"GB"`, `"UK"`)
+  (right, wrong, reason) = each(
+    (song[..], "GB-AYE-27-00001", "ISRC"),
+    (song[..], "gbaye2700001", "ISRC"),
+    (`"last_day"`, `"renewed":true,"last_day"`, "isn't allowed"),
+    (`,"last_day":"2027-12-31"`, "", "last_day"),
+    (`"2027-12-31"`, "null", "last_day"),
+    (`"2027-12-31"`, "20271231", "last_day"),
+    (`"]`, `",null]`, "countries[1]"),
+    (`"]`, `",44]`, "countries[1]"),
+  )
+  listed = [each(good, faulty), good, each(good, faulty).replace(right, wrong)]
+  expect problem(file_of(listed)).contains(reason) and described(listed) == []
+}
+
+test "a file where no sound license lists a country has no licenses, and its faults are kept" {
+  listed = [good.replace(`"GB"`, `"UK","DE"`), good.replace(`"GB"`, "")]
+  expect problem(file_of(listed)).contains("no licenses") and described(listed).size == 1
 }
 
 test "an ISRC with a slip in it is refused" {
@@ -56,11 +91,11 @@ test "an ISRC with a slip in it is refused" {
 
 // Each of these would otherwise withdraw recordings that are licensed.
 test "a list that's missing, null or given twice isn't taken for an empty one" {
-  good = file_of([license(song, "GB", "2027-01-01", "2027-12-31")])
+  whole = file_of([good])
   expect problem("\{\}").contains("licenses")
   expect problem(`{"licenses":null}`).contains("licenses")
-  expect problem(good.replace(`}]}`, `}],"licenses":[]}`)).contains("twice")
-  expect problem(good.replace(`"countries":["GB"],`, "")).contains("countries")
+  expect problem(whole.replace(`}]}`, `}],"licenses":[]}`)).contains("twice")
+  expect problem(whole.replace(`"countries":["GB"],`, "")).contains("countries")
 }
 
 test "a file that's cut off anywhere is refused" {

@@ -241,22 +241,25 @@ fn preview(state: Path, options: LookAhead) -> u8 {
 
   now = Clock.now()
   if options.until < time.date(now) { return io.report(2, "takedown: --until is in the past") }
-  print_preview(state, options, now) catch e { return io.report(1, "takedown: {e}") }
-  0
+  print_preview(state, options, now) catch e { io.report(1, "takedown: {e}") }
 }
 
-fn print_preview(state: Path, options: LookAhead, now: Moment) {
+// Returns the exit code, which is 1 for a file that's unreadable or has a faulty license.
+fn print_preview(state: Path, options: LookAhead, now: Moment) -> u8 {
   check_ledgers_exist(state)
   var file = LicenseFile.new(options.licenses.path()), both = Preview.new(now, options.until)
   file.refresh()
   match file.reading {
-    :unreadable(why) => fail error.other("the license file can't be read: {why}")
+    :unreadable(refusal) => Log.line("takedown: the license file can't be read: {refusal.why}")
     :valid(licenses) => for id in DistributorId.all {
       both.add(id.name, current_ledger(state, id, time.date(now)), licenses, options.hold_over)
     }
   }
 
   io.write_stdout(both.describe())
+  faults = file.reading.faults()
+  for fault in faults { Log.line("{fault}") }
+  if file.reading is :valid(_) and faults.is_empty() { 0 } else { 1 }
 }
 
 fn move(state: Path, id: DistributorId, address: Address) {

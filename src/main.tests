@@ -1944,3 +1944,29 @@ test "the worker holds what the model does, and then does just what a preview sa
     expect lines == foretold
   })
 }
+
+// ## Faulty licenses
+
+fn misspelled(number: Int) -> Text {
+  license("GBAYE27{number.zero_pad(5)}", "UK DE", "2020-01-01", "2090-12-31")
+}
+
+fn description(place: Int, number: Int) -> Text {
+  "faulty licenses[{place}], GBAYE27{number.zero_pad(5)}: \"UK\" isn't a country code"
+}
+
+test "preview gives the reason that a file is unreadable, and its faulty licenses if it has no others" {
+  with_licenses([misspelled(9), license(song, "", "2020-01-01", "2021-12-31")], () => {
+    expect refusal_of(preview_until("2091-01-01"))
+      == "takedown: the license file can't be read: it has no licenses\n{description(0, 9)}\n"
+
+    (worse, reason) = each(
+      (license("GB-AYE-27-00002", "US", "2020-01-01", "2090-12-31"), "ISRC"),
+      (misspelled(8).replace(`"2090-12-31"`, "null"), "last_day"),
+    )
+    write_licenses([expired("FR DE"), misspelled(9), worse])
+    message = refusal_of(preview_until("2091-01-01"))
+    expect message.contains("can't be read") and message.contains(reason)
+    expect message.lines().size == 1
+  })
+}
