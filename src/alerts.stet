@@ -2,6 +2,7 @@
 import system
 import uuid { Uuid }
 import ./alarms { Alarm }
+import ./drafts { Fault }
 import ./entries { Action }
 import ./ledgers { Ledger }
 import ./license_files { Reading }
@@ -11,6 +12,7 @@ import ./pacing { Attempt }
 
 const overdue_after = 24h
 const cancel_alert_interval = 1h
+const max_faults_shown = 10
 
 pub type Alerts {
   distributor: Text,
@@ -20,6 +22,8 @@ pub type Alerts {
   licenses: Alarm = Alarm.new(10s),  // An editor may take a moment to write the file.
   disk: Alarm = Alarm.new(10s),
   approvals: Alarm = Alarm.new(10s),
+  faults: Alarm = Alarm.new(0s),
+  last_faults: LogLine? = none,  // what was last said of them
   holds: Alarm = Alarm.new(0s),
   held_batches: Set<Uuid>,                // as of the last check, or as the last run left them
   asked_to_cancel: Set<Listing> = Set(),  // where this run may have asked to cancel the open notice
@@ -38,6 +42,23 @@ pub fn Alerts.check_licenses(edit self, reading: Reading) {
   }
 
   report(@distributor, edit @licenses, problem, "the license file can be read again")
+}
+
+pub fn Alerts.check_faults(edit self, reading: Reading) {
+  problem = summarize(reading.faults())
+  if problem is none and reading is :unreadable(_) { return }  // They may still be there.
+
+  // A line that has changed doesn't wait for the hour.
+  if problem is not none and problem != @last_faults { @faults = Alarm.new(0s) }
+  report(@distributor, edit @faults, problem, "no license is faulty")
+  @last_faults = problem
+}
+
+fn summarize(faults: [Fault]) -> LogLine? {
+  if faults.is_empty() { return none }
+  var line: LogLine = "licenses to mend: {faults.size}"
+  for fault in faults.first_items(max_faults_shown) { line.add("; {fault}") }
+  line
 }
 
 pub fn Alerts.check_save(edit self, failure: LogLine?) {

@@ -1970,3 +1970,65 @@ test "preview gives the reason that a file is unreadable, and its faulty license
     expect message.lines().size == 1
   })
 }
+
+// Returns what each distributor has said of faulty licenses, which has to be the same.
+fn said_of_faults(since: Checkpoint) -> List<Text> {
+  said = ["a", "b"].map(name => since.log_lines().filter_map(line => {
+    if line.ends_with(" RESOLVED {name}: no license is faulty") { return "RESOLVED" }
+    copy try line.cut_text(" ALERT {name}: licenses to mend: ").1
+  }))
+
+  expect said[0] == said[1]
+  said[0]
+}
+
+// Returns what's said in the 3 seconds after the file is replaced.
+fn said_after(listed: [Text]) -> List<Text> {
+  since = checkpoint()
+  write_licenses(listed)
+  wait(3s)
+  said_of_faults(since)
+}
+
+test "faulty licenses are reported at once, hourly, and whenever the line would change" {
+  twelve = List.filled_by(12, i => misspelled(30 - i))
+  ten = List.filled_by(10, i => description(i, 30 - i)).join("; ")
+  with_licenses(twelve + [renewal("DE")], () => {
+    since = checkpoint()
+    start_worker()
+    wait(1s)
+    expect said_of_faults(since) == ["12; {ten}"]
+    wait(59m)
+    expect said_after(twelve[..11] + [misspelled(50), renewal("FR DE")]) == []
+    wait(1m)
+    expect said_of_faults(since) == ["12; {ten}", "12; {ten}"]
+
+    expect said_after(twelve[..11] + [renewal("FR DE")]) == ["11; {ten}"]
+    expect said_after([misspelled(9), renewal("FR DE")]) == ["1; {description(0, 9)}"]
+    expect said_after([renewal("FR DE"), misspelled(9)]) == ["1; {description(1, 9)}"]
+    expect said_after([renewal("FR DE")]) == ["RESOLVED"]
+    expect said_after([renewal("FR DE"), misspelled(9)]) == ["1; {description(1, 9)}"]
+  })
+}
+
+test "an unreadable file neither resolves nor repeats the alert about faulty licenses" {
+  listed = [misspelled(9), renewal("DE")]
+  with_licenses(listed, () => {
+    since = checkpoint()
+    start_worker()
+    wait(1s)
+    write_file("licenses.json", each(`{"licenses":[`, `{"licenses":[]}`))
+    wait(1m)
+    expect said_after(listed) == [] and said_of_faults(since).size == 1
+    expect said_after([renewal("DE")]) == ["RESOLVED"]
+  })
+}
+
+test "the alert describes ten faulty licenses however long their mistakes, even with no sound one" {
+  with_licenses([], () => {
+    start_worker()
+    garbled = license(song, "DE", "2020-01-01", "\n".repeat(2000))
+    said = said_after(List.filled(10, garbled))
+    expect said.size == 1 and said[0].count("isn't a date") == 10
+  })
+}

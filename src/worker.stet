@@ -144,6 +144,7 @@ fn Worker.plan(edit self, approvals_path: Path, hold_over: HoldOver) {
   if tasks.is_canceled() { return }  // That fails the file calls, through no fault of the files.
 
   @alerts.check_licenses(@file.reading)
+  @alerts.check_faults(@file.reading)
   @alerts.check_save(save_failure)
   @alerts.check_approvals(approvals_failure)
   @alerts.check_overdue(@ledger)
