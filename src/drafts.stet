@@ -5,6 +5,8 @@ import ./licenses { License }
 import ./listings { Country, Recording }
 
 const max_bytes_shown = 40
+const earliest_day = Date { year: 0, month: 1, day: 1 }
+const latest_day = Date { year: 9999, month: 12, day: 31 }
 
 // Whatever doesn't fit this makes the whole file unreadable.
 pub data Draft { recording: Recording, countries: List<Text>, first_day: Text, last_day: Text }
@@ -12,8 +14,15 @@ pub Draft is Json
 
 pub type Mistake = not_a_country(Text) | listed_twice(Text) | not_a_date(Text) | days_reversed
 
-// A faulty license, and one of its mistakes. `place` is its index in the file.
-pub data Fault { place: Int, recording: Recording, mistake: Mistake }
+// A faulty license, one of its mistakes, and the most that it could have been meant to cover.
+pub data Fault {
+  place: Int,  // its index in the file
+  recording: Recording,
+  mistake: Mistake,
+  countries: Set<Country>?,  // none if they could be any
+  first_day: Date,
+  last_day: Date,
+}
 
 // Fails with one of its mistakes if it's faulty.
 pub fn Draft.to_license(self) -> License {
@@ -21,6 +30,19 @@ pub fn Draft.to_license(self) -> License {
   (first_day, last_day) = (read_day(@first_day), read_day(@last_day))
   if last_day < first_day { fail Mistake.days_reversed }
   License { recording: @recording, countries, first_day, last_day }
+}
+
+// Nothing is corrected, so a part that has a mistake could mean anything.
+pub fn Draft.to_fault(self, place: Int, mistake: Mistake) -> Fault {
+  countries: Set<Country>? = read_countries(@countries) catch _ { none }
+  var first_day = Date.parse(@first_day) else earliest_day
+  var last_day = Date.parse(@last_day) else latest_day
+  if last_day < first_day { (first_day, last_day) = (earliest_day, latest_day) }
+  Fault { place, recording: @recording, mistake, countries, first_day, last_day }
+}
+
+pub fn Fault.may_cover(self, country: Country, day: Date) -> Bool {
+  @first_day <= day <= @last_day and (@countries?.has(country) else true)
 }
 
 fn read_countries(codes: [Text]) -> Set<Country> {

@@ -13,7 +13,11 @@ pub data License { recording: Recording, countries: Set<Country>, first_day: Dat
 data Document { licenses: List<Draft> }
 Document is Json
 
-pub type Licenses { by_recording: Map<Recording, List<License>> }
+pub type Licenses {
+  by_recording: Map<Recording, List<License>>,  // the sound ones
+  faults_by_recording: Map<Recording, List<Fault>>,
+  pub readonly faults: List<Fault>,  // in the file's order
+}
   claim every _, licenses in @by_recording { is_in_order(licenses) }
 
 spec fn is_in_order(licenses: [License]) -> Bool {
@@ -22,7 +26,7 @@ spec fn is_in_order(licenses: [License]) -> Bool {
   }
 }
 
-pub fn Licenses.new(all: [License]) -> Licenses {
+pub fn Licenses.new(all: [License], take faults: List<Fault>) -> Licenses {
   claim every listing: Listing, day: Date {
     result.covers(listing, day) == any license in all { grants(license, listing, day) }
   }
@@ -37,7 +41,7 @@ pub fn Licenses.new(all: [License]) -> Licenses {
   prove is_grouping(by_recording, all)
   sort_each(edit by_recording)
   prove is_grouping(by_recording, all)
-  Licenses { by_recording }
+  Licenses { by_recording, faults_by_recording: faults.group_by(fault => fault.recording), faults }
 }
 
 spec fn is_grouping(by_recording: Map<Recording, List<License>>, all: [License]) -> Bool {
@@ -105,7 +109,7 @@ pub fn parse(contents: [u8]) -> Licenses {
   var sound = List<License>(), faults = List<Fault>()
   for place, draft in take document.licenses {
     sound.push(draft.to_license() catch mistake {
-      faults.push(Fault { place, recording: draft.recording, mistake })
+      faults.push(draft.to_fault(place, mistake))
       continue
     })
   }
@@ -115,7 +119,7 @@ pub fn parse(contents: [u8]) -> Licenses {
   }
 
   if not faults.is_empty() { fail Refusal { why: "it has faulty licenses", faults } }
-  Licenses.new(sound)
+  Licenses.new(sound, faults)
 }
 
 pub fn Licenses.covers(self, listing: Listing, day: Date) -> Bool {
@@ -124,6 +128,23 @@ pub fn Licenses.covers(self, listing: Listing, day: Date) -> Bool {
     license => license.first_day <= day <= license.last_day
       and license.countries.has(listing.country)
   )
+}
+
+// A listing is in doubt if no sound license covers it, but a faulty one may. If so, this returns
+// the last day of the longest of those.
+pub fn Licenses.end_of_doubt(self, listing: Listing, day: Date) -> Date? {
+  faults = try @faults_by_recording.get(listing.recording)
+  if @covers(listing, day) { return none }
+  var end: Date? = none
+  for fault in faults {
+    if fault.may_cover(listing.country, day) { end = max(fault.last_day, end else day) }
+  }
+
+  end
+}
+
+pub fn Licenses.is_in_doubt(self, listing: Listing, day: Date) -> Bool {
+  @end_of_doubt(listing, day) is not none
 }
 
 // Returns the last day of the unbroken cover that this day is in, if it's covered.

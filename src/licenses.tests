@@ -127,3 +127,45 @@ test "a cover's end joins licenses that overlap or adjoin, in any order, and sto
   expect licenses.end_of_cover(song_in("DE"), date("2029-01-02")) == date("9999-12-31")
   expect licenses.end_of_cover(song_in("US"), date("2027-02-01")) is none
 }
+
+// Returns the licenses of a song that's soundly licensed in Japan, and has these faulty ones.
+fn with_faulty(listed: [Text]) -> Licenses {
+  sound = parse(file_of([license(song, "JP", "2020-01-01", "2090-12-31")]))
+  faults =
+    json.decode<Document>(file_of(listed)).licenses.map(draft => draft.to_fault(0, :days_reversed))
+  Licenses.new(sound.by_recording[song], faults)
+}
+
+test "a faulty license covers nothing, and leaves in doubt all that its mistakes could have meant" {
+  // The last three are the countries in doubt before, during and after 2027.
+  (countries, first_day, last_day, doubted) = each(
+    ("UK DE", "2027-01-01", "2027-12-31", ["", "DE GB", ""]),
+    ("DE DE", "2027-01-01", "2027-12-31", ["", "DE GB", ""]),
+    ("DE", "01/01/2027", "2027-12-31", ["DE", "DE", ""]),
+    ("DE JP", "2027-01-01", "2027-02-30", ["", "DE", "DE"]),
+    ("DE", "2027-12-31", "2027-01-01", ["DE", "DE", "DE"]),
+    ("UK", "", "", ["DE GB", "DE GB", "DE GB"]),
+    ("", "", "", ["", "", ""]),
+  )
+  licenses = with_faulty([license(song, countries, first_day, last_day)])
+  for (text, period) in [
+    ("2026-12-31", 0),
+    ("2027-01-01", 1),
+    ("2027-12-31", 1),
+    ("2028-01-01", 2),
+  ] {
+    day = date(text)
+    for country in ["DE", "GB", "JP"] {
+      expect licenses.is_in_doubt(song_in(country), day) == doubted[period].contains(country)
+      expect licenses.covers(song_in(country), day) == (country == "JP")
+      expect not licenses.is_in_doubt(Listing { recording: other_song, country }, day)
+    }
+  }
+}
+
+test "a doubt lasts as long as the longest faulty license that may cover the day" {
+  licenses = with_faulty(
+    ["2027-03-01", "2029-12-31", "2028-12-31"].map(last => license(song, "UK", "2027-01-01", last))
+  )
+  expect licenses.end_of_doubt(song_in("GB"), date("2027-03-01")) == date("2029-12-31")
+}
