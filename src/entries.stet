@@ -28,7 +28,12 @@ pub type Entry {
 
 pub Entry is Bytes
 
-pub type Coverage = covered | uncovered | unknown  // It's unknown while the file can't be read.
+pub type Coverage =
+  | covered
+  | uncovered
+  | doubtful  // Only a faulty license may cover it, so it's left as it is.
+  | unknown   // The file can't be read.
+
 pub type Call = send | poll | cancel
 
 // How a call ended. With `no_answer`, the request may have arrived, or may still arrive.
@@ -119,13 +124,13 @@ pub fn Entry.next_call(self, coverage: Coverage) -> Call? {
     result is not none
   }
 
-  // A held listing's notice is never sent, and is canceled if it may be on its way.
-  claim if @standing is :held(_) {
+  // A held or doubtful listing's notice is never sent, and is canceled if it may be on its way.
+  claim if @standing is :held(_) or coverage is :doubtful {
     if @awaited_id() is none { result is none } else { result == :cancel }
   }
 
   // Any other that's wanted is sent until the distributor has it, and one that isn't is canceled.
-  claim if @notice is some(notice) and coverage is not :unknown and not @is_held() {
+  claim if @notice is some(notice) and coverage is :covered | :uncovered and not @is_held() {
     if (coverage is :covered) != @is_on_sale {
       (result == :send) == (notice.progress is :unsent | :in_doubt) and result != :cancel
     } else {
@@ -146,6 +151,7 @@ table call_for(progress: Progress, is_held: Bool, action: Action, coverage: Cove
   :unsent or :in_doubt | false | :reinstate | :covered   => :send
   :unsent              | _     | _          | _          => none
   _                    | true  | _          | _          => :cancel
+  _                    | _     | _          | :doubtful  => :cancel
   _                    | _     | :withdraw  | :covered   => :cancel
   _                    | _     | :reinstate | :uncovered => :cancel
   _                    | _     | _          | _          => :poll

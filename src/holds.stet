@@ -6,8 +6,8 @@ import uuid { Uuid }
 pub data Hold { end: Date, batch: Uuid }
 
 pub type Standing =
-  | no_end  // It hasn't been seen covered, or the usual rules have applied since.
-  | covered(end: Date)
+  | no_end              // It hasn't been seen covered, or the usual rules have applied since.
+  | covered(end: Date)  // It's covered, or has been in doubt since it last was.
   | held(Hold)
 
 pub spec fn Standing.end(self) -> Date? {
@@ -32,11 +32,14 @@ pub fn Standing.released(self, approved: Set<Uuid>, today: Date) -> Standing {
   }
 }
 
-// Returns the standing after a reading. `end` is that of today's cover, if there is any. A listing
-// that's cut short is held, and it's for the ledger to release it if few others are.
-pub fn Standing.observed(self, end: Date?, today: Date, batch: Uuid) -> Standing {
+// Returns the standing after a reading, given the end of today's cover or doubt, if there is any. A
+// listing that's cut short is held, and it's for the ledger to release it if few others are.
+pub fn Standing.observed(self, end: Date?, doubt_end: Date?, today: Date, batch: Uuid) -> Standing {
   if end is some(last) { return :covered(last) }
   match self {
+    // It keeps its end, so that it's cut short if the faulty license is deleted. But if that just
+    // runs out, it's an ordinary expiry.
+    :covered(last) if today <= last and doubt_end is some(limit) => :covered(min(last, limit))
     :covered(last) if today <= last => :held(Hold { end: last, batch })
     :held(hold) if today <= hold.end => self
     else => :no_end

@@ -203,8 +203,14 @@ pub fn Ledger.review(edit self, licenses: Licenses, now: Moment, hold_over: Hold
         }
     }
 
-    is_covered = entry.standing is :covered(_)
-    prove is_covered == licenses.covers(listing, today)
+    // A listing that's in doubt is taken to be just as it should be.
+    is_covered = if licenses.is_in_doubt(listing, today) {
+      entry.is_on_sale
+    } else {
+      entry.standing is :covered(_)
+    }
+
+    prove is_covered == belongs_on_sale(listing, entry, licenses, today)
     if entry.review(is_covered, now, () => uuid.v4(Random.bytes(16))) { @has_changes = true }
     prove is_review((old self).entry(listing), entry, is_covered, now)
   }
@@ -273,7 +279,12 @@ fn Ledger.hold_every_cut(edit self, licenses: Licenses, today: Date, batch: Uuid
 
     spec before = entry
     prove rows[done].key == listing and rows[done].value == before
-    standing = entry.standing.observed(licenses.end_of_cover(listing, today), today, batch)
+    standing = entry.standing.observed(
+      licenses.end_of_cover(listing, today),
+      licenses.end_of_doubt(listing, today),
+      today,
+      batch,
+    )
     prove (standing is :held(_)) == is_cut_short(listing, before, licenses, today)
     if standing is :held(_) {
       if entry.is_held() { has_older_hold = true } else { newly_cut += 1 }
@@ -322,6 +333,10 @@ proof fn count_one_more(
     == count_newly_cut(rows[..at], licenses, today) + Int(
       is_cut_short(rows[at].key, rows[at].value, licenses, today) and not rows[at].value.is_held()
     )
+}
+
+spec fn belongs_on_sale(listing: Listing, entry: Entry, licenses: Licenses, today: Date) -> Bool {
+  licenses.covers(listing, today) or (entry.is_on_sale and licenses.is_in_doubt(listing, today))
 }
 
 spec fn is_cut_short(listing: Listing, entry: Entry, licenses: Licenses, today: Date) -> Bool {

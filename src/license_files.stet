@@ -12,7 +12,7 @@ pub type Reading = valid(Licenses) | unreadable(Refusal)
 // Returns the faulty licenses that were found, in the file's order.
 pub fn Reading.faults(self) -> [Fault] {
   match self {
-    :valid(_) => []
+    :valid(current) => current.faults
     :unreadable(refusal) => refusal.faults
   }
 }
@@ -80,7 +80,9 @@ fn read_regular_file(path: Path) -> (io.Stat, List<u8>) {
 // Says whether the listing is covered as of the last refresh.
 pub fn LicenseFile.coverage(self, listing: Listing, now: Moment) -> Coverage {
   :valid(current) = @reading else return :unknown
-  if current.covers(listing, time.date(now)) { :covered } else { :uncovered }
+  today = time.date(now)
+  if current.covers(listing, today) { return :covered }
+  if current.is_in_doubt(listing, today) { :doubtful } else { :uncovered }
 }
 
 // Says whether it's covered at this very moment, which is unknown if the file has changed since the

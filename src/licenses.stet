@@ -118,7 +118,6 @@ pub fn parse(contents: [u8]) -> Licenses {
     fail Refusal { why: "it has no licenses", faults }
   }
 
-  if not faults.is_empty() { fail Refusal { why: "it has faulty licenses", faults } }
   Licenses.new(sound, faults)
 }
 

@@ -6,8 +6,8 @@ fn problem(contents: Str) -> Text {
 }
 
 fn described(listed: [Text]) -> List<Text> {
-  _ = parse(file_of(listed)) catch e { return e.faults.map(fault => "{fault}") }
-  []
+  faults = parse(file_of(listed)).faults catch e { e.faults }
+  faults.map(fault => "{fault}")
 }
 
 test "a license covers its own countries, from its first day through its last" {
@@ -130,10 +130,7 @@ test "a cover's end joins licenses that overlap or adjoin, in any order, and sto
 
 // Returns the licenses of a song that's soundly licensed in Japan, and has these faulty ones.
 fn with_faulty(listed: [Text]) -> Licenses {
-  sound = parse(file_of([license(song, "JP", "2020-01-01", "2090-12-31")]))
-  faults =
-    json.decode<Document>(file_of(listed)).licenses.map(draft => draft.to_fault(0, :days_reversed))
-  Licenses.new(sound.by_recording[song], faults)
+  parse(file_of(listed + [license(song, "JP", "2020-01-01", "2090-12-31")]))
 }
 
 test "a faulty license covers nothing, and leaves in doubt all that its mistakes could have meant" {
