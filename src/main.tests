@@ -1667,12 +1667,14 @@ fn preview_until(day: Str) -> Text {
   "preview --state state --licenses licenses.json --until {day}"
 }
 
-// Returns the lines of a preview, which has to succeed and change nothing.
-fn previewed(day: Str, hold_over: Int? = none) -> List<Text> {
+// Returns the lines of a preview, which has to change nothing, and to succeed unless it describes
+// these faulty licenses.
+fn previewed(day: Str, hold_over: Int? = none, faults: List<Text> = []) -> List<Text> {
   before = main_host().edit_disk(disk => copy disk.files)
   option = if hold_over is some(limit) { " --hold-over {limit}" } else { "" }
   result = run_command(preview_until(day) + option)
-  expect result.exit_code == 0 and result.stderr == ""
+  expect result.exit_code == if faults.is_empty() { 0 } else { 1 }
+  expect result.stderr == faults.map(fault => "{fault}\n").join("")
   expect main_host().edit_disk(disk => copy disk.files) == before
   result.stdout.lines().map(line => copy line)
 }
@@ -1806,7 +1808,8 @@ test "in a preview, a held listing that's off sale is reinstated when it's cover
 const markets: List<Text> = ["DE", "FR", "US"]
 type MarketIndex = Int where 0 <= it <= 2
 type Limit = Int where 0 <= it <= 1
-data Grant { market: MarketIndex, first: Day, extra_days: Day }
+type Slip = no_slip | bad_country | bad_last_day
+data Grant { market: MarketIndex, first: Day, extra_days: Day, slip: Slip = :no_slip }
 type Grants = List<Grant> where it.size <= 4
 
 type Event = export(Grants) | export_while_stopped(Grants) | restore | midnight | approve
@@ -1819,14 +1822,51 @@ data Place {
   end: Int? = none,
 }
 
-data Label { limit: Limit, places: List<Place>, grants: Grants = [], today: Int = 0 }
+data Label {
+  limit: Limit,
+  has_slips: Bool,
+  places: List<Place>,
+  grants: Grants = [],
+  today: Int = 0,
+}
 
 fn march(day: Int) -> Text { "2027-03-0{1 + day}" }
 
 fn Label.covers(self, market: Int, day: Int) -> Bool {
   @grants.any(
-    grant => grant.market == market and grant.first <= day <= grant.first + grant.extra_days
+    grant => grant.slip is :no_slip
+      and grant.market == market
+      and grant.first <= day <= grant.first + grant.extra_days
   )
+}
+
+// Returns the last day of each faulty license that may cover the market today.
+fn Label.doubts(self, market: Int) -> List<Int> {
+  @grants.filter_map(grant => {
+    last = match grant.slip {
+      :bad_country => grant.first + grant.extra_days
+      :bad_last_day if grant.market == market => 1000
+      else => return none
+    }
+
+    if grant.first <= @today <= last { last } else { none }
+  })
+}
+
+fn Label.faults(self) -> List<Text> {
+  var faults = List<Text>()
+  for place, grant in @grants {
+    if grant.slip is :no_slip { continue }
+    mistake = if grant.slip is :bad_country {
+      `"UK" isn't a country code`
+    } else {
+      `"soon" isn't a date`
+    }
+
+    faults.push("faulty licenses[{place}], {song}: {mistake}")
+  }
+
+  faults
 }
 
 fn Label.read_licenses(edit self) {
@@ -1834,14 +1874,18 @@ fn Label.read_licenses(edit self) {
   for market in 0..markets.size {
     var end = @today - 1
     while @covers(market, end + 1) { end += 1 }
+    doubt_end = @doubts(market).max()
     edit place = @places[market]
     if end >= @today {
       place = Place { is_tracked: true, end }
     } else if place.end is some(last) and @today <= last {
-      if not place.is_held { cut.push(market) }
+      if place.is_held { continue }
+      if doubt_end is some(limit) { place.end = min(last, limit) } else { cut.push(market) }
     } else if place.is_tracked
-        or @grants.any(grant => grant.market == market and grant.first <= @today) {
-      place = Place { is_tracked: true, is_on_sale: false }
+        or @grants.any(
+          grant => grant.slip is :no_slip and grant.market == market and grant.first <= @today
+        ) {
+      place = Place { is_tracked: true, is_on_sale: place.is_on_sale and doubt_end is not none }
     }
   }
 
@@ -1856,13 +1900,13 @@ fn Label.read_licenses(edit self) {
 }
 
 fn Label.export(edit self, grants: Grants) {
-  @grants = grants
-  listed = grants.map(
+  @grants = if @has_slips { grants } else { grants.map(grant => Grant { ..grant, slip: :no_slip }) }
+  listed = @grants.map(
     grant => license(
       song,
-      markets[grant.market],
+      markets[grant.market] + if grant.slip is :bad_country { " UK" } else { "" },
       march(grant.first),
-      march(grant.first + grant.extra_days),
+      if grant.slip is :bad_last_day { "soon" } else { march(grant.first + grant.extra_days) },
     )
   )
   write_licenses(listed + [numbered(2)])
@@ -1913,16 +1957,17 @@ test "the worker holds what the model does, and then does just what a preview sa
   limit: Limit,
   events: Events,
   last_export: Grants,
+  has_slips: Bool,
 ) {
   with_licenses([numbered(2)], () => {
-    var label = Label { limit, places: List.filled(markets.size, Place {}) }
+    var label = Label { limit, has_slips, places: List.filled(markets.size, Place {}) }
     start_holding_over(limit)
     label.play(:restore)
     for event in events { label.play(event) }
 
     main_host().kill()
     label.export(last_export)
-    foretold = previewed(march(6), hold_over: limit)
+    foretold = previewed(march(6), hold_over: limit, faults: label.faults())
 
     var seen = Peers.history.size
     main_host().start()
@@ -2133,5 +2178,65 @@ test "a faulty license doesn't end a hold, and an approval doesn't override it" 
     expect status_text().count("held") == 6
     approve_shown()
     expect_withdrawn([2, 3])
+  })
+}
+
+fn at_both(day: Str, steps: [Str]) -> List<Text> {
+  ["a", "b"].flat_map(name => steps.map(step => "{day} {name}: {step}"))
+}
+
+test "preview prints its usual lines beside a faulty license, and succeeds once that's mended" {
+  listed = [
+    license(song, "FR DE", "2020-01-01", "2021-12-31"),
+    license("GBAYE2700009", "UK DE", "2020-01-01", "2021-12-31"),
+    license(song, "FR", "2091-01-01", "9999-12-31"),
+    license("GBAYE2700002", "US", "2020-01-01", "2090-12-31"),
+  ]
+  with_licenses(listed, () => {
+    expect previewed("2091-01-01", faults: [description(1, 9)])
+      == at_both("now", ["withdraw {song} in DE FR"])
+        + at_both("2091-01-01", ["reinstate {song} in FR", "withdraw GBAYE2700002 in US"])
+
+    write_licenses(listed.map(one => one.replace("UK", "GB")))
+    expect previewed("2090-12-31")
+      == at_both("now", ["withdraw {song} in DE FR", "withdraw GBAYE2700009 in DE GB"])
+  })
+}
+
+test "preview describes every faulty license, in the file's order" {
+  listed = [
+    license("GBAYE2700005", "JP JP", "2020-01-01", "2021-12-31"),
+    license("GBAYE2700006", "NZ", "2020-01-01", "2090-02-30"),
+    license(song, "FR DE", "2020-01-01", "2021-12-31"),
+    license("GBAYE2700007", "US", "2021-01-02", "2021-01-01"),
+    license("GBAYE2700008", "de", "01/01/2020", "2021-12-31"),
+  ]
+  with_licenses(listed, () => {
+    faults: List<Text> = [
+      `faulty licenses[0], GBAYE2700005: "JP" is listed twice`,
+      `faulty licenses[1], GBAYE2700006: "2090-02-30" isn't a date`,
+      `faulty licenses[3], GBAYE2700007: its last day is before its first`,
+      `faulty licenses[4], GBAYE2700008: "de" isn't a country code`,
+    ]
+    expect previewed("9999-12-31", faults: faults) == at_both("now", ["withdraw {song} in DE FR"])
+
+    write_licenses(List.filled_by(12, i => misspelled(30 - i)) + [renewal("DE")])
+    expect previewed("2027-03-01", faults: List.filled_by(12, i => description(i, 30 - i))) == []
+  })
+}
+
+test "a listing that's in doubt expires when its faulty license does, even before its saved end" {
+  with_licenses([numbered(1), numbered(2)], () => {
+    start_holding_over(0)
+    wait(3s)
+    write_licenses([license(song, "UK", "2020-01-01", "2027-03-01"), numbered(2)])
+    expect_withdrawn([])
+    main_host().kill()
+    expect previewed("2090-12-31", hold_over: 0, faults: [description(0, 1)])
+      == at_both("2027-03-02", ["withdraw {song} in DE"])
+
+    main_host().start()
+    move_clock(24h)
+    expect_withdrawn([1])
   })
 }
