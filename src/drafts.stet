@@ -26,6 +26,9 @@ pub data Fault {
 
 // Fails with one of its mistakes if it's faulty.
 pub fn Draft.to_license(self) -> License {
+  claim succeeds == @is_sound()
+  claim if succeeds { @is_read_as(result) }
+
   countries = read_countries(@countries)
   (first_day, last_day) = (read_day(@first_day), read_day(@last_day))
   if last_day < first_day { fail Mistake.days_reversed }
@@ -34,6 +37,11 @@ pub fn Draft.to_license(self) -> License {
 
 // Nothing is corrected, so a part that has a mistake could mean anything.
 pub fn Draft.to_fault(self, place: Int, mistake: Mistake) -> Fault {
+  claim result.place == place and result.recording == @recording
+  claim every country: Country, day: Date {
+    result.may_cover(country, day) == @could_mean(country, day)
+  }
+
   countries: Set<Country>? = read_countries(@countries) catch _ { none }
   var first_day = Date.parse(@first_day) else earliest_day
   var last_day = Date.parse(@last_day) else latest_day
@@ -46,8 +54,17 @@ pub fn Fault.may_cover(self, country: Country, day: Date) -> Bool {
 }
 
 fn read_countries(codes: [Text]) -> Set<Country> {
+  claim succeeds == are_countries(codes)
+  claim if succeeds { result.size == codes.size }
+  claim if succeeds {
+    every country: Country { result.has(country) == codes.has(country) }
+  }
+
   var countries = Set<Country>()
-  for code in codes {
+  for at, code in codes {
+    invariant are_countries(codes[..at]) and countries.size == at
+    invariant every country: Country { countries.has(country) == codes[..at].has(country) }
+
     country = Country.of(code) else fail Mistake.not_a_country(code)
     if not countries.add(country) { fail Mistake.listed_twice(code) }
   }
@@ -74,4 +91,37 @@ fn quote(text: Str) -> LogLine {
   quoted_line(
     if text.size > max_bytes_shown { "{text.first_bytes(max_bytes_shown)}..." } else { text }
   )
+}
+
+// ## Terms for the claims
+
+spec fn are_countries(codes: [Text]) -> Bool {
+  every at, code in codes { Country.of(code) is not none and not codes[..at].has(code) }
+}
+
+pub spec fn Draft.is_sound(self) -> Bool {
+  opaque
+  are_countries(@countries)
+    and Date.parse(@first_day) is some(first)
+    and Date.parse(@last_day) is some(last)
+    and first <= last
+}
+
+pub spec fn Draft.is_read_as(self, license: License) -> Bool {
+  license.recording == @recording
+    and license.countries.is_empty() == @countries.is_empty()
+    and (every country: Country { license.countries.has(country) == @countries.has(country) })
+    and every country: Country, day: Date {
+      @could_mean(country, day)
+        == (license.countries.has(country) and license.first_day <= day <= license.last_day)
+    }
+}
+
+// Says that only a part with no mistake rules this out. For a sound license, it's what that covers.
+pub spec fn Draft.could_mean(self, country: Country, day: Date) -> Bool {
+  opaque
+  (first, last) = (Date.parse(@first_day), Date.parse(@last_day))
+  is_reversed = first is some(from) and last is some(to) and to < from
+  is_outside = (first is some(from) and day < from) or (last is some(to) and to < day)
+  (is_reversed or not is_outside) and (@countries.has(country) or not are_countries(@countries))
 }

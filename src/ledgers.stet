@@ -151,12 +151,17 @@ pub fn Ledger.review(edit self, licenses: Licenses, now: Moment, hold_over: Hold
 
   // Each of them takes the model's steps.
   claim every listing, entry in @by_listing {
-    is_review((old self).entry(listing), entry, licenses.covers(listing, time.date(now)), now)
+    is_review(
+      (old self).entry(listing),
+      entry,
+      belongs_on_sale(listing, entry, licenses, time.date(now)),
+      now,
+    )
   }
 
   // No tracked listing is overlooked.
   claim every listing, entry in @by_listing {
-    entry.is_on_sale == licenses.covers(listing, time.date(now))
+    entry.is_on_sale == belongs_on_sale(listing, entry, licenses, time.date(now))
       or entry.notice is not none
       or entry.is_held()
   }
@@ -164,7 +169,9 @@ pub fn Ledger.review(edit self, licenses: Licenses, now: Moment, hold_over: Hold
   // No unsent notice outlives its reason.
   claim every listing, entry in @by_listing {
     if entry.notice is some(notice) and notice.progress is :unsaved | :unsent {
-      entry.is_on_sale != licenses.covers(listing, time.date(now)) and not entry.is_held()
+      entry.is_on_sale != licenses.covers(listing, time.date(now))
+        and not entry.is_held()
+        and not licenses.is_in_doubt(listing, time.date(now))
     }
   }
 
@@ -172,9 +179,16 @@ pub fn Ledger.review(edit self, licenses: Licenses, now: Moment, hold_over: Hold
 
   // No expiry is delayed: a listing with no end, or past it, gets its withdrawal whatever is held.
   claim every listing, entry in @by_listing {
-    if entry.is_on_sale and not licenses.covers(listing, time.date(now)) {
+    if entry.is_on_sale and not belongs_on_sale(listing, entry, licenses, time.date(now)) {
       entry.notice is not none
         or ((old self).entry(listing).standing.end() is some(end) and time.date(now) <= end)
+    }
+  }
+
+  // Nor is a renewal, whatever is held or faulty.
+  claim every listing, entry in @by_listing {
+    if not entry.is_on_sale and licenses.covers(listing, time.date(now)) {
+      entry.notice is not none
     }
   }
 
@@ -199,7 +213,12 @@ pub fn Ledger.review(edit self, licenses: Licenses, now: Moment, hold_over: Hold
         and if _rest.has(other) {
           value == observed[other]
         } else {
-          is_review((old self).entry(other), value, licenses.covers(other, today), now)
+          is_review(
+            (old self).entry(other),
+            value,
+            belongs_on_sale(other, value, licenses, today),
+            now,
+          )
         }
     }
 
@@ -221,7 +240,8 @@ fn Ledger.update_standings(edit self, licenses: Licenses, today: Date, hold_over
   claim every listing: Listing { @by_listing.has(listing) == (old @by_listing).has(listing) }
   claim every listing, entry in @by_listing {
     entry == protocol.with_standing((old self).entry(listing), entry.standing)
-      and (entry.standing is :covered(_)) == licenses.covers(listing, today)
+      and (licenses.is_in_doubt(listing, today)
+        or (entry.standing is :covered(_)) == licenses.covers(listing, today))
   }
 
   claim follows_hold_rules(old @by_listing, @by_listing, licenses, today, hold_over)
@@ -314,7 +334,7 @@ spec fn is_observed(
     and if licenses.covers(listing, today) {
       after.standing is :covered(end) and licenses.end_of_cover(listing, today) == end
     } else if not is_cut_short(listing, before, licenses, today) {
-      after.standing is :no_end
+      after.standing == lapsed_standing(listing, before, licenses, today)
     } else if before.standing is :covered(end) {
       after.standing == :held(Hold { end, batch })
     } else {
@@ -340,7 +360,26 @@ spec fn belongs_on_sale(listing: Listing, entry: Entry, licenses: Licenses, toda
 }
 
 spec fn is_cut_short(listing: Listing, entry: Entry, licenses: Licenses, today: Date) -> Bool {
-  not licenses.covers(listing, today) and entry.standing.end() is some(end) and today <= end
+  not licenses.covers(listing, today)
+    and (entry.is_held() or not licenses.is_in_doubt(listing, today))
+    and entry.standing.end() is some(end)
+    and today <= end
+}
+
+// Of the listings that are neither covered nor held, only one that's in doubt keeps an end.
+spec fn lapsed_standing(
+  listing: Listing,
+  entry: Entry,
+  licenses: Licenses,
+  today: Date,
+) -> Standing {
+  if entry.standing is :covered(end)
+      and today <= end
+      and licenses.end_of_doubt(listing, today) is some(limit) {
+    :covered(min(end, limit))
+  } else {
+    :no_end
+  }
 }
 
 spec fn count_newly_cut(rows: [MapEntry<Listing, Entry>], licenses: Licenses, today: Date) -> Int {
@@ -369,7 +408,7 @@ spec fn follows_hold_rules(
               and after.standing.end() == before.standing.end()
               and if before.is_held() { after.standing == before.standing }
           } else {
-            after.standing is :no_end
+            after.standing == lapsed_standing(listing, before, licenses, today)
           }
   }
 }

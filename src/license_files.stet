@@ -95,6 +95,7 @@ pub fn LicenseFile.coverage_now(self, listing: Listing) -> Coverage {
     last Clock.now returned now
       and @reading is :valid(current)
       and (result is :covered) == current.covers(listing, time.date(now))
+      and (result is :doubtful) == current.is_in_doubt(listing, time.date(now))
   }
 
   // A withdrawal needs this answer, so a file with no licenses never causes one.

@@ -37,6 +37,13 @@ pub fn Licenses.new(all: [License], take faults: List<Fault>) -> Licenses {
 
   claim if (any license in all { not license.countries.is_empty() }) { result.has_any() }
 
+  claim identical(result.faults, faults)
+  claim every listing: Listing, day: Date {
+    result.may_cover(listing, day) == any fault in faults {
+      fault.recording == listing.recording and fault.may_cover(listing.country, day)
+    }
+  }
+
   var by_recording = all.group_by(license => license.recording)
   prove is_grouping(by_recording, all)
   sort_each(edit by_recording)
@@ -90,6 +97,12 @@ pub spec fn Licenses.has_any(self) -> Bool {
   }
 }
 
+// Says whether a faulty license may cover the listing.
+pub spec fn Licenses.may_cover(self, listing: Listing, day: Date) -> Bool {
+  @faults_by_recording.get(listing.recording) is some(faults)
+    and any fault in faults { fault.may_cover(listing.country, day) }
+}
+
 // Says whether the listing is licensed on this day, or was before it.
 pub spec fn Licenses.has_begun(self, listing: Listing, day: Date) -> Bool {
   @by_recording.get(listing.recording) is some(licenses) and any license in licenses {
@@ -106,12 +119,47 @@ pub fn parse(contents: [u8]) -> Licenses {
 
   document = json.decode_strict<Document>(contents) catch e { fail Refusal { why: "{e}" } }
 
-  var sound = List<License>(), faults = List<Fault>()
-  for place, draft in take document.licenses {
-    sound.push(draft.to_license() catch mistake {
-      faults.push(draft.to_fault(place, mistake))
-      continue
-    })
+  from_drafts(document.licenses)
+}
+
+fn from_drafts(written: [Draft]) -> Licenses {
+  claim succeeds == any draft in written { draft.is_sound() and not draft.countries.is_empty() }
+  claim if succeeds { result.has_any() }
+  claim if succeeds {
+    result.faults.is_empty() == every draft in written { draft.is_sound() }
+  }
+
+  // Only a sound license covers a listing, or starts to track it.
+  claim if succeeds {
+    every listing: Listing, day: Date {
+      result.covers(listing, day)
+        == any draft in written { draft.is_sound() and may_grant(draft, listing, day) }
+    }
+  }
+
+  claim if succeeds {
+    every listing: Listing, day: Date {
+      if result.has_begun(listing, day) {
+        any draft in written {
+          draft.is_sound()
+            and draft.recording == listing.recording
+            and draft.countries.has(listing.country)
+        }
+      }
+    }
+  }
+
+  // No mistake makes a licensed listing look uncovered, or casts doubt on another recording.
+  claim if succeeds {
+    every listing: Listing, day: Date {
+      (result.covers(listing, day) or result.is_in_doubt(listing, day))
+        == any draft in written { may_grant(draft, listing, day) }
+    }
+  }
+
+  (sound, faults) = sort_out(written)
+  prove if not faults.is_empty() {
+    any draft in written { not draft.is_sound() and is_fault_of(draft, faults[0]) }
   }
 
   if sound.all(license => license.countries.is_empty()) {
@@ -119,6 +167,48 @@ pub fn parse(contents: [u8]) -> Licenses {
   }
 
   Licenses.new(sound, faults)
+}
+
+fn sort_out(written: [Draft]) -> (List<License>, List<Fault>) {
+  claim is_sorted_out(written, result.0, result.1)
+
+  var sound = List<License>(), faults = List<Fault>()
+  for place, draft in written {
+    invariant is_sorted_out(written[..place], sound, faults)
+
+    sound.push(draft.to_license() catch mistake {
+      faults.push(draft.to_fault(place, mistake))
+      continue
+    })
+  }
+
+  (sound, faults)
+}
+
+spec fn is_sorted_out(written: [Draft], sound: [License], faults: [Fault]) -> Bool {
+  (every license in sound {
+    any draft in written { draft.is_sound() and draft.is_read_as(license) }
+  })
+    and (every fault in faults {
+      any draft in written { not draft.is_sound() and is_fault_of(draft, fault) }
+    })
+    and every draft in written {
+      if draft.is_sound() {
+        any license in sound { draft.is_read_as(license) }
+      } else {
+        any fault in faults { is_fault_of(draft, fault) }
+      }
+    }
+}
+
+spec fn is_fault_of(draft: Draft, fault: Fault) -> Bool {
+  fault.recording == draft.recording and every country: Country, day: Date {
+    fault.may_cover(country, day) == draft.could_mean(country, day)
+  }
+}
+
+spec fn may_grant(draft: Draft, listing: Listing, day: Date) -> Bool {
+  draft.recording == listing.recording and draft.could_mean(listing.country, day)
 }
 
 pub fn Licenses.covers(self, listing: Listing, day: Date) -> Bool {
@@ -132,10 +222,17 @@ pub fn Licenses.covers(self, listing: Listing, day: Date) -> Bool {
 // A listing is in doubt if no sound license covers it, but a faulty one may. If so, this returns
 // the last day of the longest of those.
 pub fn Licenses.end_of_doubt(self, listing: Listing, day: Date) -> Date? {
+  claim (result is not none) == (@may_cover(listing, day) and not @covers(listing, day))
+  claim if result is some(end) { day <= end }
+
   faults = try @faults_by_recording.get(listing.recording)
   if @covers(listing, day) { return none }
   var end: Date? = none
-  for fault in faults {
+  for at, fault in faults {
+    invariant (end is not none)
+      == any earlier in faults[..at] { earlier.may_cover(listing.country, day) }
+    invariant if end is some(last) { day <= last }
+
     if fault.may_cover(listing.country, day) { end = max(fault.last_day, end else day) }
   }
 

@@ -239,6 +239,13 @@ fn preview(state: Path, options: LookAhead) -> u8 {
   claim never uses network
   claim never uses files except [files.read]
 
+  // It only succeeds with a readable file that has no faulty license.
+  claim if result == 0 {
+    any LicenseFile.refresh(file) returned _ {
+      file.reading is :valid(current) and current.faults.is_empty()
+    }
+  }
+
   now = Clock.now()
   if options.until < time.date(now) { return io.report(2, "takedown: --until is in the past") }
   print_preview(state, options, now) catch e { io.report(1, "takedown: {e}") }
