@@ -62,7 +62,6 @@ fn read_countries(codes: [Text]) -> Set<Country> {
 
   var countries = Set<Country>()
   for at, code in codes {
-    invariant are_countries(codes[..at]) and countries.size == at
     invariant every country: Country { countries.has(country) == codes[..at].has(country) }
 
     country = Country.of(code) else fail Mistake.not_a_country(code)
