@@ -16,8 +16,8 @@ recording where its license has expired, polls until it's gone, and reinstates i
 A recording is an ISRC and a country is an ISO 3166 code. Days are in UTC, and both are included. A
 renewal is another entry, or a later `last_day`. You can edit the file while the worker runs.
 
-A file with no licenses, or none that lists a country, counts as unreadable, so it withdraws nothing.
-If a file loses many licenses before their time, the withdrawals are [held](#if-listings-are-held).
+A typo in a country or a day only affects [its own recording](#if-the-file-has-mistakes). If a file
+loses many licenses before their time, the withdrawals are [held](#if-listings-are-held).
 
 ```sh
 tmp/main init --state state   # once, before the first run
@@ -51,14 +51,45 @@ now a: hold GBAYE2700001 in DE FR
 That's what a worker given the file would `hold`, `reinstate` or `withdraw`, from now through that
 day, if nobody approved and each notice took effect at once. It starts from each listing's last
 confirmed state, ignoring open notices, with the saved ends, holds and approvals. Give it the same
-`--hold-over` as the worker. It exits with 1 for an unreadable file, and with 2 for a bad N, or a bad
-or past day. A million listings take a few seconds, however distant the day.
+`--hold-over` as the worker. It exits with 1 for an unreadable file or a faulty license, and with 2 for
+a bad N, or a bad or past day. A million listings take a few seconds, however distant the day.
+
+## If the file has mistakes
+A license is *faulty* if its only mistakes are among these, and *sound* if it has none:
+- a country's text isn't an accepted code, or is listed twice
+- a day's text isn't a date
+- its last day is before its first
+
+The worker reports it and carries on. Its alert gives their number and the first ten. `preview` prints
+its usual lines, and then describes them all on standard error. Places count from 0:
+
+```
+faulty licenses[500], GBAYE2700009: "UK" isn't a country code
+```
+
+A faulty license isn't corrected. It starts no tracking and reinstates nothing, even in its
+well-spelled countries. But it may be a real renewal, so a listing that it may cover, and that no sound
+license does, is *in doubt*. **A listing in doubt stays as it is, on sale or off, until you mend or
+delete that license,** or its last day has passed. The worker asks to cancel any notice for it.
+
+| The mistake is in | It may cover its recording |
+|-|-|
+| the countries | in any country, between its days |
+| the first day | in its countries, through its last day |
+| the last day | in its countries, from its first day on |
+| the order of the days | in its countries, on any day |
+
+Any other mistake makes the whole file unreadable, and **stops every withdrawal and reinstatement**
+until it's mended. That includes broken JSON, a recording that isn't an ISRC (as with hyphens or small
+letters), a country or a day that isn't text, and a field that's missing, null, unknown or given twice.
+So does a file where no sound license lists a country, which has "no licenses".
 
 ## If listings are held
 Whenever the worker sees a listing covered, it remembers its *end*: the last day of that unbroken
 cover, joining licenses that overlap or adjoin. A listing that's found uncovered on or before its end
-is *cut short*. If one reading of the file newly cuts short more than 100 at a distributor (or N, with
-`run --hold-over N`), they're all *held* there, and so are any that are cut while one is held.
+is *cut short*, unless it's in doubt. If one reading of the file newly cuts short more than 100 at a
+distributor (or N, with `run --hold-over N`), they're all *held* there, and so are any that are cut
+while one is held.
 
 A held listing is neither withdrawn nor reinstated, and the worker asks to cancel any notice for it
 that may be on its way. All other work goes on. Holds survive restarts, whatever N is then. You get
@@ -127,12 +158,13 @@ Have your monitoring watch standard error for lines with `ALERT`. One is written
 - a notice has been open for a day
 - the license file can't be read, or the state can't be saved, for 10 seconds
 - listings are held, at once and with their number
+- licenses are faulty, at once and whenever the line would change
 - the approvals can't be read for 10 seconds, while listings are held
 - a distributor rejects a notice, which is tried again an hour later
 - a notice comes back canceled though this run never asked for that. It's replaced at the pace of a
   retry, and reported at most hourly for each listing at each distributor
 
-The first five are repeated hourly, and end with a `RESOLVED` line.
+The first six are repeated hourly, and end with a `RESOLVED` line.
 
 A worker that's stuck, on a hung disk or on output that nobody reads, can't write an alert. So **have
 your monitoring watch both a.alive and b.alive** in the state folder too, and tell a person if either
@@ -143,17 +175,24 @@ waits for its reader, and if it's restarted meanwhile, it prints the missing lin
 
 ## What's proved
 **The licenses**
-- A withdrawal is only sent if no license covers that recording in that country, and a reinstatement
-  only if one does. That's by the licenses as last read, the clock just before the call, and a check
-  that the file's size and time haven't changed. An edit that changes neither is seen at the next
-  round, since each round reads the file's bytes, and never falls back on older ones. Until then,
-  the rest of a round's notices can still go out. How the JSON is parsed into licenses is only
-  tested.
-- A file with no licenses, or none that lists a country, counts as unreadable, and never causes a
-  withdrawal.
-- Each round that can read the licenses tracks every listing whose license has begun, and adds no
-  other. It drops an unsent withdrawal that has been renewed, and leaves a notice open for every
-  tracked listing that doesn't match its licenses and isn't held. No listing is ever dropped.
+- A withdrawal is only sent if no license covers that recording in that country, and no faulty one
+  may. A reinstatement is only sent if a sound one does. That's by the licenses as last read, the
+  clock just before the call, and a check that the file's size and time haven't changed. An edit that
+  changes neither is seen at the next round, since each round reads the file's bytes, and never falls
+  back on older ones. Until then, the rest of a round's notices can still go out. How the JSON is
+  parsed into each license's texts, and which mistakes that refuses, are only tested.
+- A file where no sound license lists a country counts as unreadable, and never causes a withdrawal.
+- Each round that can read the licenses tracks every listing whose sound license has begun, and adds
+  no other. It drops an unsent withdrawal that has been renewed, and leaves a notice open for every
+  tracked listing that doesn't match its licenses and isn't held or in doubt. No listing is ever
+  dropped.
+
+**Faulty licenses**
+- A license is faulty just if it has one of the three kinds of mistake, and it then leaves in doubt
+  just what the table above says. So it never keeps another recording's expiry or renewal from being
+  opened.
+- `preview` never exits with 0 for a file that has one. Their descriptions, number and order are only
+  tested, and so is the end that a listing in doubt keeps.
 
 **Holds**
 - Each round that can read the licenses gives every covered listing that was already tracked the last
@@ -162,7 +201,7 @@ waits for its reader, and if it's restarted meanwhile, it prints the missing lin
   first end, are only tested.
 - No notice is sent for a held listing. Any call about one asks to cancel its notice.
 - Whatever is held, that round leaves a withdrawal open for each uncovered listing that's on sale and
-  is past its end, or has none.
+  is past its end, or has none, unless it's in doubt.
 - Outside that review, a hold only ends if it's past its end or its batch has been approved. A batch
   is the holds from one reading at one distributor.
 - `approve` writes nothing unless it's given the code of the holds that it found, and the batches
@@ -200,9 +239,9 @@ waits for its reader, and if it's restarted meanwhile, it prints the missing lin
   making the call that the entry asks for, and recording each call's outcome before the next review
   or save. Those are separate claims, in src/ledgers.stet and src/worker.stet, and no single claim
   joins them to the model's.
-- From any state, two rounds make a listing that isn't held match its licenses, if its saves succeed
-  and the distributor carries out or cancels each notice when it's called. That the calls come due
-  is only tested.
+- From any state, two rounds make a listing that isn't held or in doubt match its licenses, if its
+  saves succeed and the distributor carries out or cancels each notice when it's called. That the
+  calls come due is only tested.
 
 The proofs take these for granted:
 - A distributor keeps API.md's promise, and each ledger is given its own distributor's address.
@@ -219,9 +258,10 @@ up the other, the alerts, the signs of life, the lock, the exit codes and `statu
 command is refused, and that it then changes nothing. The tests run the whole program
 against fake distributors, with kills, power cuts, disk errors and lost or late calls. One generates
 stories of those and of renewals, and checks each notice and the end result against a plain list of
-licenses. Another checks holds and approvals against a plain model, and a preview against what the
-worker then does. test/run.py and test/holds.py run the built program over real sockets with 100,000
-listings, test/pipe.py gives it a pipe for a license file, and test/stuck.py leaves its output unread.
+licenses. Another checks holds, approvals and faulty licenses against a plain model, and a preview
+against what the worker then does. test/run.py, test/holds.py and test/faults.py run the built program
+over real sockets with 100,000 listings, test/pipe.py gives it a pipe for a license file, and
+test/stuck.py leaves its output unread.
 
 ## What's checked as it runs
 Each license's ISRC, countries and days as the file is read, the checksum of a ledger or the
