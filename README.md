@@ -70,7 +70,8 @@ faulty licenses[500], GBAYE2700009: "UK" isn't a country code
 A faulty license isn't corrected. It starts no tracking and reinstates nothing, even in its
 well-spelled countries. But it may be a real renewal, so a listing that it may cover, and that no sound
 license does, is *in doubt*. **A listing in doubt stays as it is, on sale or off, until you mend or
-delete that license,** or its last day has passed. The worker asks to cancel any notice for it.
+delete that license,** or it can no longer cover the day. If its last day isn't a date or its days
+are reversed, the doubt never ends by itself. The worker asks to cancel any notice for such a listing.
 
 | The mistake is in | It may cover its recording |
 |-|-|
@@ -174,52 +175,57 @@ unreadable license file. Failing to update it stops no work. No line of output i
 waits for its reader, and if it's restarted meanwhile, it prints the missing lines then.
 
 ## What's proved
+The worker goes in *rounds*: it reads the license file, opens the notices that are needed, saves them
+and makes its calls. A notice is *open* until it's settled, or dropped unsent. The rules below say
+what's opened and what may be sent. **That a notice does go out, and when, is only tested.** So is
+reading the JSON into each license's texts, with the mistakes that this refuses, and passing the
+command line's files and N to the worker.
+
 **The licenses**
 - A withdrawal is only sent if no license covers that recording in that country, and no faulty one
-  may. A reinstatement is only sent if a sound one does. That's by the licenses as last read, the
-  clock just before the call, and a check that the file's size and time haven't changed. An edit that
-  changes neither is seen at the next round, since each round reads the file's bytes, and never falls
-  back on older ones. Until then, the rest of a round's notices can still go out. How the JSON is
-  parsed into each license's texts, and which mistakes that refuses, are only tested.
+  may. A reinstatement is only sent if a sound one does.
+- That's judged just before each call, by the clock and the round's reading of the file. If the file's
+  size or time has changed since, the notice waits. An edit that changes neither is seen at the next
+  round, and until then notices can still go out. An older file never stands in for an unreadable one.
 - A file where no sound license lists a country counts as unreadable, and never causes a withdrawal.
-- Each round that can read the licenses tracks every listing whose sound license has begun, and adds
-  no other. It drops an unsent withdrawal that has been renewed, and leaves a notice open for every
-  tracked listing that doesn't match its licenses and isn't held or in doubt. No listing is ever
-  dropped.
+- Each round that can read the file starts tracking just the listings whose sound license has begun.
+  No listing is ever dropped.
+- That round drops an unsent withdrawal that has been renewed. It leaves a notice open for every
+  tracked listing that doesn't match its licenses, unless that's held or in doubt.
 
 **Faulty licenses**
-- A license is faulty just if it has one of the three kinds of mistake, and it then leaves in doubt
-  just what the table above says. So it never keeps another recording's expiry or renewal from being
-  opened.
-- `preview` never exits with 0 for a file that has one. Their descriptions, number and order are only
-  tested, and so is the end that a listing in doubt keeps.
+- A license is faulty just if it has one of the three kinds of mistake, and it leaves in doubt just
+  what the table above says. No proof checks the list of accepted country codes.
+- In a readable file, it never keeps another recording's withdrawal or reinstatement from being opened.
+- `preview` never exits with 0 for a file that has one. It's proved to choose another code, and only
+  tested to exit with it.
+- Their descriptions, number and order are only tested, and so is the end that a listing in doubt keeps.
 
 **Holds**
-- Each round that can read the licenses gives every covered listing that was already tracked the last
-  day of its unbroken cover as its end. It holds just those that are cut short, and just if more than
-  N are new or an earlier hold goes on. That N is the one from the command line, and a listing's
-  first end, are only tested.
+- Each round that can read the file gives every covered listing its end: the last day of its unbroken
+  cover. A listing's very first end is only tested.
+- That round holds the listings that are cut short, and no others, just if more than N are new or an
+  earlier hold goes on.
+- A hold delays no ordinary expiry. That round leaves a withdrawal open for each uncovered listing
+  that's on sale and is past its end, or has none, unless it's in doubt.
 - No notice is sent for a held listing. Any call about one asks to cancel its notice.
-- Whatever is held, that round leaves a withdrawal open for each uncovered listing that's on sale and
-  is past its end, or has none, unless it's in doubt.
-- Outside that review, a hold only ends if it's past its end or its batch has been approved. A batch
-  is the holds from one reading at one distributor.
-- `approve` writes nothing unless it's given the code of the holds that it found, and the batches
-  that it adds are just theirs. That `status` shows the same holds, that other holds get another
-  code, and that each batch gets a new random id, are only tested.
-- `preview` writes no file, and neither command uses the network. That a preview agrees with the
-  worker is only tested.
+- A hold only ends when its listing is covered again, its end has passed, or it's approved.
+- `approve` writes nothing unless it's given the code of the holds that it finds. That it then approves
+  just those, that `status` shows the same ones, and that other holds get another code, are only tested.
+- `preview` writes no file, and neither it nor `approve` uses the network. That a preview agrees with
+  the worker is only tested.
 
 **The calls**
-- A request has its own notice's id, and a PUT has that notice's action, recording and country. The
-  spelling of the paths and the JSON fields, and the token, are only tested.
-- A request is made by a client for the host of a URL whose address is the one saved in its ledger.
-  That the client uses the URL's path too, and that an address is just its URL without trailing
-  slashes, are only tested.
+- A PUT has its notice's action, and the recording and country that were just checked against the
+  licenses. That those are the notice's own recording and country is only tested. So are the paths, with
+  the notice's id in them, the names of the JSON fields, and the token.
+- Every call goes to the host of the URL that was matched with its ledger's saved address. How they're
+  matched, and that the call uses the URL's path too, are only tested.
 - A notice that may have been sent is only closed by a 2xx answer that has its id and says that it's
   settled. Timeouts and error statuses close nothing. Until then it's in every ledger that the
   worker saves, and no other notice is sent for its listing.
-- A response that's no answer has its `Retry-After` read. That the worker then waits is only tested.
+- If a response is no answer, its `Retry-After` is read, unless it broke off in a way that hides the
+  header (API.md). That the worker then waits is only tested.
 
 **The saved state**
 - Each round saves whatever has changed, or tries again in the next. No notice is sent before it's
@@ -227,26 +233,26 @@ waits for its reader, and if it's restarted meanwhile, it prints the missing lin
 - A saved ledger is read back as it was, with its unsent notices taken as possibly sent. Noticing
   damage, and reading a ledger from an earlier release, are only tested.
 - A missing file is never taken for an empty ledger. Only `init` starts one, and it replaces no file.
-- `moved` saves the listings and notices that it read. `run` never changes a saved address.
+- `moved` keeps every listing and notice. `run` never changes a saved address.
 
 **Late takedowns**
-- No reinstatement is opened while a withdrawal could still take effect, or the other way round. No
-  restart loses a notice that could. And when a listing has no open notice, the worker is right
-  about whether it's on sale. This holds for any order of renewals, restarts, failed saves and lost
-  or late requests. It's proved of the real rules for one listing, against a model of the disk, the
-  network and a distributor (src/protocol.stet).
-- The real loop is proved to take that model's steps for every listing: loading, reviewing, saving,
-  making the call that the entry asks for, and recording each call's outcome before the next review
-  or save. Those are separate claims, in src/ledgers.stet and src/worker.stet, and no single claim
-  joins them to the model's.
-- From any state, two rounds make a listing that isn't held or in doubt match its licenses, if its
-  saves succeed and the distributor carries out or cancels each notice when it's called. That the
-  calls come due is only tested.
+
+These are proved of the worker's rules for one listing, in a model of the disk, the network and a
+distributor (src/protocol.stet). They hold for any order of renewals, restarts, failed saves and lost
+or late requests. The worker is proved to take each of the model's steps, but no single proof joins
+the two.
+- No reinstatement is opened while a withdrawal could still take effect, or the other way round.
+- No restart loses a notice that could still take effect.
+- When a listing has no open notice, the worker is right about whether it's on sale.
+- No listing is ever at a dead end. Unless it's held or in doubt, two rounds make it match its licenses,
+  if the file is readable and unchanged, the saves succeed, and each call is made and is answered with
+  `done` or, for a cancellation, `canceled`.
 
 The proofs take these for granted:
 - A distributor keeps API.md's promise, and each ledger is given its own distributor's address.
 - A listing is on sale when it's first tracked, and only this worker changes that.
-- A save is atomic and lasts once it has succeeded, and nothing else changes or removes a ledger.
+- A save is atomic and lasts once it has succeeded, and nothing else changes or removes a ledger. So
+  never remove the file `lock` from the state folder, since that lets a second worker start.
 - A request that the HTTP client reports as not sent never left.
 - Notices never share an id. That each gets a new random one is only tested.
 
