@@ -2240,3 +2240,19 @@ test "a listing that's in doubt expires when its faulty license does, even befor
     expect_withdrawn([1])
   })
 }
+
+// ## One worker at a time
+
+test "removing the lock file doesn't let a second worker send its own withdrawal" {
+  with_licenses([renewal("DE")], () => {
+    start_worker()
+    wait(3s)
+    remove_file("state/lock")
+    second = start_command(run_arguments)
+    expect second.wait_for_exit(5s) == 1
+
+    write_licenses([expired("DE")])
+    expect_withdrawn([1])
+    expect Peers.notices.size == 2
+  })
+}
