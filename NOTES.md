@@ -28,6 +28,7 @@
 15. In a readable file, a faulty license never delays another recording's ordinary expiry or renewal.
 16. Nothing is reinstated on the strength of a faulty license.
 17. `preview` never exits with 0 for a file that has a faulty license.
+18. Only one worker at a time uses a state folder.
 
 ## Other rules
 - A listing is tracked from the first day of its first license, and is taken to be on sale then. So
@@ -50,8 +51,7 @@
   file. It's ended by SIGPIPE if its standard output is closed.
 - A ledger has a checksum, so one changed byte counts as damage. One from the first release has none,
   and gets it at the next start. Once this release has run on a ledger, no earlier one can read it.
-- `init` is also refused while a worker is using the folder. If it's cut short it may leave just
-  a.ledger, and b.ledger then counts as lost.
+- If `init` is cut short it may leave just a.ledger, and b.ledger then counts as lost.
 - A restart begins the waits for retries and alerts again, apart from a notice's day, and forgets a
   `Retry-After`. It may also print a settled notice's line a second time.
 - A run counts as having asked to cancel a notice if that request may have arrived, even with no

@@ -33,6 +33,10 @@ folder, which is its only record of what's withdrawn or on its way. To see what'
 tmp/main status --state state
 ```
 
+While a worker runs, `run`, `moved` and `init` on its folder exit with 1. The lock is on the folder
+itself and ends with the process, so there's never a stale one to clear. The file `lock` is there to
+keep out a worker of an earlier release. Don't replace the folder itself while a worker runs.
+
 Up to 16 calls go to each distributor at once, with a timeout of 10 seconds. Polls and retries start
 about 5 seconds apart and slow to about 5 minutes, and they never give up. A million listings (a
 listing is one recording in one country) take about 550 MB and a fifth of a core when idle, if each
@@ -251,8 +255,7 @@ the two.
 The proofs take these for granted:
 - A distributor keeps API.md's promise, and each ledger is given its own distributor's address.
 - A listing is on sale when it's first tracked, and only this worker changes that.
-- A save is atomic and lasts once it has succeeded, and nothing else changes or removes a ledger. So
-  never remove the file `lock` from the state folder, since that lets a second worker start.
+- A save is atomic and lasts once it has succeeded, and nothing else changes or removes a ledger.
 - A request that the HTTP client reports as not sent never left.
 - Notices never share an id. That each gets a new random one is only tested.
 

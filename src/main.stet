@@ -129,8 +129,10 @@ fn check_ledgers_exist(state: Path) {
   fail error.other("can't find {names}. Check --state, and only use `init` for a first start")
 }
 
-fn lock(state: Path) -> io.Lock {
-  io.lock("{state}/lock", 0s) catch io.Error { reason: :busy, .. } {
+// The lock is on the folder, since anyone can remove a file in it. Earlier releases only lock the
+// file, so that's taken too. It comes second, so that a command that's refused doesn't make it.
+fn lock(state: Path) -> (io.Lock, io.Lock) {
+  (io.lock("{state}/", 0s), io.lock("{state}/lock", 0s)) catch io.Error { reason: :busy, .. } {
     fail error.other("another worker is using {state.display()}")
   }
 }
