@@ -1,9 +1,7 @@
 # Notes
 
 ## Open questions
-- **Should a faulty license keep its own recording on sale?** The ticket doesn't say. It does, wherever
-  it may cover the recording, since ignoring a mistyped renewal would break rule 1. A part that has a
-  mistake could mean anything, so a license for `UK` keeps every country on sale between its days.
+None.
 
 ## Rules that must always hold
 1. A withdrawal is never sent for a country where a current license covers the recording, and a
