@@ -984,6 +984,16 @@ test "whichever addresses are set, the worker only runs with those of its first 
   })
 }
 
+test "a setting that ends in two slashes is called at its saved address" {
+  with_licenses([expired("DE")], () => {
+    since = checkpoint()
+    worker = start_command(run_against("a", "b", "/v2//"))
+    wait(1s)
+    expect since.outgoing_calls("PUT /v2/notices/").size == 1
+    worker.signal(:kill)
+  })
+}
+
 test "a new ledger takes no address from a run that the other ledger refuses" {
   with_licenses([expired("DE")], () => {
     new = each("state/a.ledger", "state/b.ledger")
