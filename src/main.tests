@@ -7,8 +7,10 @@ import server/scenarios {
   move_clock, peer_address, read_file, read_file_bytes, remove_file, run_command, start_command,
   set_disk_fault, set_peer, set_peer_behavior, wait, write_file,
 }
+import system { FakeEnv }
+import uuid { Uuid }
 import ./fakes { FakeDistributors, Quota }
-import ./samples { date, file_of, license, song }
+import ./samples { date, file_of, license, song, song_in }
 
 with scenarios, Peers = FakeDistributors {}
 
@@ -992,6 +994,26 @@ test "a setting that ends in two slashes is called at its saved address" {
     expect since.outgoing_calls("PUT /v2/notices/").size == 1
     worker.signal(:kill)
   })
+}
+
+test "however a setting is spelled, each call goes to the address that's saved" {
+  base = each("https://a.example", "https://a.example:8443", "wss://a.example")
+    + each("", "/v2", "//v2", "/api//v2", "/a%2Fb")
+  query = each("", "?key=k")
+  setting = base + query + "/".repeat(each(0..5))
+  var http = web.FakeHttp {}
+  with Env = FakeEnv { vars: Map.of_pairs([("URL", setting), ("TOKEN", "token")]) },
+      Http = edit http {
+    (distributor, id) = (connect_to("a", "URL", "TOKEN"), Uuid { high: 0, low: 1 })
+    _ = distributor.send(id, :withdraw, song_in("DE"))
+    _ = distributor.poll(id)
+    _ = distributor.cancel(id)
+    expect distributor.address() == base.replace("wss", "https") + query
+  }
+
+  notice = "{base.replace("wss", "https")}/notices/00000000-0000-0000-0000-000000000001"
+  expect http.sent.map(request => copy request.url)
+    == [notice + query, notice + query, notice + "/cancel" + query]
 }
 
 test "a new ledger takes no address from a run that the other ledger refuses" {
