@@ -50,6 +50,7 @@ None.
 - A ledger has a checksum, so one changed byte counts as damage. One from the first release has none,
   and gets it at the next start. Once this release has run on a ledger, no earlier one can read it.
 - If `init` is cut short it may leave just a.ledger, and b.ledger then counts as lost.
+- Slashes at the end of a URL's query aren't part of its address either, so write those as `%2F`.
 - A restart begins the waits for retries and alerts again, apart from a notice's day, and forgets a
   `Retry-After`. It may also print a settled notice's line a second time.
 - A run counts as having asked to cancel a notice if that request may have arrived, even with no

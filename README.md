@@ -127,8 +127,9 @@ Holding has limits, so preview each export:
 ## If a distributor's address changes
 A ledger with no address, new or from an earlier release, takes its distributor's at the next `run`,
 so check the settings before that one. From then on, a different address makes `run` exit with 1,
-having called nobody and changed nothing. A and B can't have the same address. Addresses are compared
-as text, ignoring trailing slashes. Tokens may change freely, and are never saved or printed.
+having called nobody and changed nothing. A and B can't have the same address. An address is its
+setting without any trailing slashes. That's what is saved, compared as text, and called. Tokens may
+change freely, and are never saved or printed.
 
 For a real move, stop the worker, run this, and then change the setting:
 

@@ -1,4 +1,3 @@
-import settings
 import system { FakeEnv }
 import web
 import ./distributors { Distributor }
@@ -13,7 +12,7 @@ fn expect_same_as_run(text: Str) {
 }
 
 fn address_for_run() -> Address? {
-  url = try settings.url("URL")
+  url = from_env("URL")
   Distributor.new("a", url, web.bearer_from_env("TOKEN", url)).address()
 }
 

@@ -18,7 +18,7 @@ pub fn Distributor.new(name: Str, url: Url, take auth: web.Auth?) -> Distributor
   Distributor { name, url, api: web.Client { site: web.site(url), auth, timeout: call_timeout } }
 }
 
-pub fn Distributor.address(self) -> Address { addresses.of(@url) }
+pub fn Distributor.address(self) -> Address { Str(@url) }
 
 pub data Reply {
   outcome: Outcome,

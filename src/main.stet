@@ -148,7 +148,7 @@ fn init(state: Path) {
 }
 
 fn connect_to(name: Str, url_setting: Literal, token_setting: Literal) -> Distributor {
-  url = settings.url(url_setting) else fail settings.invalid(url_setting, "it isn't set")
+  url = addresses.from_env(url_setting)
   Distributor.new(name, url, web.bearer_from_env(token_setting, url))
 }
 
