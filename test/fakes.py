@@ -65,30 +65,27 @@ def recording(number):
     return f"GBAYE{number:07}"
 
 
-def write_licenses(recordings, countries, expired):
+# `more` has a number and a last day for each further license.
+def write_licenses(recordings, countries, expired, more=()):
+    last_days = [(number, "2000-12-31" if number < expired else "9999-12-31") for number in range(recordings)]
     licenses = [
-        {
-            "recording": recording(number),
-            "countries": countries,
-            "first_day": "2000-01-01",
-            "last_day": "2000-12-31" if number < expired else "9999-12-31",
-        }
-        for number in range(recordings)
+        {"recording": recording(number), "countries": countries, "first_day": "2000-01-01", "last_day": last_day}
+        for number, last_day in [*last_days, *more]
     ]
     with open("licenses.new", "w") as file:
         json.dump({"licenses": licenses}, file)
     os.rename("licenses.new", "licenses.json")
 
 
-def start(stdout=subprocess.DEVNULL):
+def start(stdout=subprocess.DEVNULL, stderr=None, options=()):
     settings = {
         "DISTRIBUTOR_A_URL": f"http://127.0.0.1:{PORT}",
         "DISTRIBUTOR_A_TOKEN": "token-a",
         "DISTRIBUTOR_B_URL": f"http://127.0.0.1:{PORT + 1}",
         "DISTRIBUTOR_B_TOKEN": "token-b",
     }
-    command = [PROGRAM, "run", "--licenses", "licenses.json", "--state", "state"]
-    return subprocess.Popen(command, env={**os.environ, **settings}, stdout=stdout)
+    command = [PROGRAM, "run", "--licenses", "licenses.json", "--state", "state", *options]
+    return subprocess.Popen(command, env={**os.environ, **settings}, stdout=stdout, stderr=stderr)
 
 
 def wait_until(worker, condition):

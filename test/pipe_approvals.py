@@ -1,0 +1,37 @@
+#!/usr/bin/env python3
+# A named pipe in place of the approvals has to be reported, and stop no other work.
+import os
+import subprocess
+
+from fakes import PORT, PROGRAM, Distributor, recording, start, wait_until, write_licenses
+
+
+def command(*words):
+    return subprocess.run([PROGRAM, *words, "--state", "state"], text=True, capture_output=True, timeout=30)
+
+
+distributors = [Distributor(PORT), Distributor(PORT + 1)]
+write_licenses(3, ["DE"], expired=0)
+command("init")
+worker = start(stderr=open("log", "w"), options=["--hold-over", "0"])
+try:
+    wait_until(worker, lambda: command("status").stdout.count(" 3 on sale") == 2)
+    write_licenses(2, ["DE"], expired=0)
+    wait_until(worker, lambda: command("status").stdout.count("\nheld ") == 2)
+    code = command("status").stdout.split()[-1]
+
+    os.mkfifo("state/approvals")
+    for words in ["status", f"approve --code {code}", "preview --licenses licenses.json --until 9999-12-31"]:
+        result = command(*words.split())
+        assert (result.returncode, result.stdout) == (1, "") and "state/approvals" in result.stderr, result
+
+    # A recording that's new, and has already expired.
+    write_licenses(2, ["DE"], expired=0, more=[(9, "2000-12-31")])
+    wait_until(worker, lambda: all(each.withdrawn == {(recording(9), "DE")} for each in distributors))
+    wait_until(worker, lambda: all(f"ALERT {name}: the approvals can't be read" in open("log").read() for name in "ab"))
+
+    os.remove("state/approvals")
+    assert command("status").stdout.split()[-1] == code
+    assert all(len(each.notices) == 1 for each in distributors)
+finally:
+    worker.kill()
