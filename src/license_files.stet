@@ -5,6 +5,7 @@ import ./drafts { Fault }
 import ./entries { Coverage }
 import ./licenses { Licenses, Refusal }
 import ./listings { Listing }
+import ./regular_files
 
 // An older version never stands in for one that can't be read, which may hold a renewal.
 pub type Reading = valid(Licenses) | unreadable(Refusal)
@@ -58,7 +59,7 @@ pub fn LicenseFile.refresh(edit self) {
     last io.stat(old @path) returned some(stat) and stat.kind is :file
   }
 
-  (stat, contents) = read_regular_file(@path) catch e {
+  (stat, contents) = regular_files.read(@path) catch e {
     self = LicenseFile { path: @path, reading: :unreadable(Refusal { why: "{e}" }) }
     return
   }
@@ -67,14 +68,6 @@ pub fn LicenseFile.refresh(edit self) {
   if @contents == contents { return }
   @reading = Reading.valid(licenses.parse(contents)) catch e { Reading.unreadable(e) }
   @contents = contents
-}
-
-// The stat comes first, so that an edit during the read makes it out of date.
-fn read_regular_file(path: Path) -> (io.Stat, List<u8>) {
-  stat = io.stat(path) else fail io.error(path, :missing)
-  if stat.kind is :folder { fail io.error(path, :is_folder) }
-  if stat.kind is not :file { fail io.error(path, :not_file) }
-  (stat, io.read(path))
 }
 
 // Says whether the listing is covered as of the last refresh.

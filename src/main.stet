@@ -24,6 +24,7 @@ import ./holds { HoldOver }
 import ./ledgers
 import ./license_files { LicenseFile }
 import ./previews { Preview }
+import ./regular_files
 import ./status
 import ./worker { Worker }
 
@@ -46,6 +47,9 @@ claim never uses files except [
   io.make_folders,
   io.lock,
 ]
+
+// No command can be left waiting on a pipe or a device that has taken a file's place.
+claim never uses io.read except [regular_files.read]
 
 claim before Worker.run(_, _, _, _) { io.lock returned _ }
 
