@@ -36,7 +36,8 @@ None.
 - A renewal asks the distributor to cancel a withdrawal that may have been sent. If that's too late,
   the recording is off sale until the withdrawal has settled and the reinstatement is done.
 - While the license file is unreadable, notices that were already sent are still polled, and expiries
-  wait. A pipe or a device counts as unreadable too.
+  wait.
+- A pipe or a device in place of the license file, a ledger or the approvals counts as unreadable.
 - A listing that only a faulty license may cover isn't cut short, so it doesn't count toward N. It
   keeps its end, or takes that license's last day if that's earlier. If it was held, it stays held,
   and an approval doesn't withdraw it. If it's too late to cancel its notice, it stays as that leaves it.

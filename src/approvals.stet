@@ -11,6 +11,7 @@ import ./checksums
 import ./holds { Hold }
 import ./ledgers { Ledger }
 import ./listings { Listing }
+import ./regular_files
 
 const code_bytes = 8
 
@@ -57,7 +58,7 @@ fn batches_in(path: Path, contents: [u8]) -> Set<Uuid> {
 
 // Returns every batch that has been approved. There's no file until the first approval.
 pub fn load(path: Path) -> Set<Uuid> {
-  contents = io.read(path) catch io.Error { reason: :missing, .. } { return Set() }
+  (_, contents) = regular_files.read(path) catch io.Error { reason: :missing, .. } { return Set() }
   batches_in(path, contents)
 }
 

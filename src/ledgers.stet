@@ -11,6 +11,7 @@ import ./holds { Hold, HoldOver, Standing }
 import ./licenses { Licenses }
 import ./listings { Listing }
 import ./protocol
+import ./regular_files
 
 // It can't be copied, so nothing can go back to an earlier one that lacks a notice.
 pub unique type Ledger {
@@ -96,7 +97,7 @@ pub fn load(path: Path) -> Ledger {
     }
   }
 
-  contents = io.read(path)
+  (_, contents) = regular_files.read(path)
   var saved = decode(contents) else fail error.other("{path.display()} is damaged")
   spec decoded = saved.by_listing
 

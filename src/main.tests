@@ -1078,6 +1078,13 @@ test "moved needs no settings, and refuses the other ledger's address or an unkn
   })
 }
 
+test "a move's trailing slashes aren't part of the address" {
+  with_licenses([], () => {
+    expect run_command(moved("a", "https://a.example/v2///")) == CommandResult {}
+    expect refusal_of(moved("b", "https://a.example/v2")).contains("a.example/v2")
+  })
+}
+
 test "after a move, the listings are kept, and an open notice is followed up at the new address" {
   with_licenses([expired("DE FR US"), renewal("DE US")], () => {
     start_worker()
@@ -1693,6 +1700,15 @@ test "damaged approvals release nothing and delay no expiry, and can be removed"
   })
 }
 
+test "a folder in place of the approvals is named, even with nothing held" {
+  with_licenses([expired("DE")], () => {
+    write_file("state/approvals/note", "approvals is a folder")
+    for command in ["status --state state", approval("abc123"), preview_until("2091-01-01")] {
+      expect refusal_of(command).contains("state/approvals")
+    }
+  })
+}
+
 // ## Previews
 
 fn preview_until(day: Str) -> Text {
@@ -2254,6 +2270,21 @@ test "preview describes every faulty license, in the file's order" {
 
     write_licenses(List.filled_by(12, i => misspelled(30 - i)) + [renewal("DE")])
     expect previewed("2027-03-01", faults: List.filled_by(12, i => description(i, 30 - i))) == []
+  })
+}
+
+test "a faulty license for one country keeps its recording on sale in another, and no other recording" {
+  listed = [
+    numbered(1, "2021-12-31"),
+    license(song, "JP JP", "2020-01-01", "2090-12-31"),
+    numbered(2, "2021-12-31"),
+  ]
+  with_licenses(listed, () => {
+    expect previewed("2091-01-01", faults: [
+      `faulty licenses[1], GBAYE2700001: "JP" is listed twice`,
+    ])
+      == at_both("now", ["withdraw GBAYE2700002 in DE"])
+        + at_both("2091-01-01", ["withdraw {song} in DE"])
   })
 }
 

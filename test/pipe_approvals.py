@@ -1,5 +1,6 @@
 #!/usr/bin/env python3
-# A named pipe in place of the approvals has to be reported, and stop no other work.
+# A named pipe in place of the approvals has to be reported, and stop no other work. One in place
+# of a ledger can't hang a command either.
 import os
 import subprocess
 
@@ -33,5 +34,10 @@ try:
     os.remove("state/approvals")
     assert command("status").stdout.split()[-1] == code
     assert all(len(each.notices) == 1 for each in distributors)
+
+    os.remove("state/b.ledger")
+    os.mkfifo("state/b.ledger")
+    result = command("status")
+    assert result.returncode == 1 and "state/b.ledger" in result.stderr, result
 finally:
     worker.kill()
