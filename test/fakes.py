@@ -1,8 +1,9 @@
-# What the scripts share: two distributors on real sockets, a catalog, and the built worker. PROGRAM
-# is its path, and PORT and the port after it are free.
+# What the scripts share: two distributors on real sockets, a catalog, a log and the built worker.
+# PROGRAM is its path, and PORT and the port after it are free.
 import http.server
 import json
 import os
+import resource
 import subprocess
 import threading
 import time
@@ -61,6 +62,27 @@ class Handler(http.server.BaseHTTPRequestHandler):
         pass
 
 
+# A log that can be stopped from growing, by a limit on the size of the worker's files. It starts out
+# larger than a ledger, so those can still be saved.
+class LogFile:
+    EARLIER = "earlier\n" * 100_000
+
+    def __init__(self, path):
+        self.file = open(path, "a")
+        self.file.write(self.EARLIER)
+        self.file.flush()
+
+    def leave_room(self, worker, room):
+        size = os.path.getsize(self.file.name) + room
+        resource.prlimit(worker.pid, resource.RLIMIT_FSIZE, (size, resource.RLIM_INFINITY))
+
+    def let_grow(self, worker):
+        resource.prlimit(worker.pid, resource.RLIMIT_FSIZE, (resource.RLIM_INFINITY, resource.RLIM_INFINITY))
+
+    def text(self):
+        return open(self.file.name).read()[len(self.EARLIER):]
+
+
 def recording(number):
     return f"GBAYE{number:07}"
 
@@ -88,8 +110,8 @@ def start(stdout=subprocess.DEVNULL, stderr=None, options=()):
     return subprocess.Popen(command, env={**os.environ, **settings}, stdout=stdout, stderr=stderr)
 
 
-def wait_until(worker, condition):
-    deadline = time.monotonic() + 300
+def wait_until(worker, condition, seconds=300):
+    deadline = time.monotonic() + seconds
     while not condition():
         assert worker.poll() is None, "the worker has exited"
         assert time.monotonic() < deadline, "the worker took too long"
