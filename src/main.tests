@@ -8,11 +8,13 @@ import server/scenarios {
   set_disk_fault, set_peer, set_peer_behavior, wait, write_file,
 }
 import system { FakeEnv }
+import unix { Stderr }
 import uuid { Uuid }
+import ./fake_logs { FakeLogs, Logs, ToError, ToOutput }
 import ./fakes { FakeDistributors, Quota }
 import ./samples { date, file_of, license, song, song_in }
 
-with scenarios, Peers = FakeDistributors {}
+with scenarios, Peers = FakeDistributors {}, Logs = FakeLogs {}
 
 const run_arguments = "run --licenses licenses.json --state state"
 
@@ -27,14 +29,16 @@ fn catalog(size: Size, last_day: Str) -> List<Text> {
 fn write_licenses(listed: [Text]) { write_file("licenses.json", file_of(listed)) }
 fn start_worker() { main_host().start_service(run_arguments) }
 
-fn with_licenses(listed: [Text], story: fn()) {
+fn with_licenses(listed: [Text], story: fn()) { with_program(main, listed, story) }
+
+fn with_program(program: concurrent fn() -> u8, listed: [Text], story: fn()) {
   variables: [Str] = [
     "DISTRIBUTOR_A_URL={peer_address("a")}",
     "DISTRIBUTOR_A_TOKEN=token-a",
     "DISTRIBUTOR_B_URL={peer_address("b")}",
     "DISTRIBUTOR_B_TOKEN=token-b",
   ]
-  scenarios.run(main, autostart: false, settings: variables, () => {
+  scenarios.run(program, autostart: false, settings: variables, () => {
     expect run_command("init --state state") == CommandResult {}
     write_licenses(listed)
     story()
@@ -482,6 +486,14 @@ fn set_both(trouble: Trouble) {
   for name in ["a", "b"] { set_peer(name, response, optional: true) }
 }
 
+fn stop_worker(stop: Stop) {
+  match stop {
+    :sigterm => main_host().send_sigterm()
+    :kill => main_host().kill()
+    :power_loss => main_host().power_loss()
+  }
+}
+
 fn Model.play(edit self, step: Step) {
   match step {
     :renew(terms) => {
@@ -501,12 +513,7 @@ fn Model.play(edit self, step: Step) {
       move_clock(24h)
     }
     :restart(stop) => {
-      match stop {
-        :sigterm => main_host().send_sigterm()
-        :kill => main_host().kill()
-        :power_loss => main_host().power_loss()
-      }
-
+      stop_worker(stop)
       set_disk_fault(:ok)  // The worker refuses to start on a full disk.
       main_host().start()
     }
@@ -2387,5 +2394,110 @@ test "a worker and one of an earlier release keep each other out" {
     start_worker()
     wait(3s)
     expect earlier_lock() is none
+  })
+}
+
+// ## Output that can't be written
+
+fn main_with_logs() -> u8 {
+  with Console, Stdout = ToOutput {}, Log, Stderr = ToError {} { main() }
+}
+
+// What the program prints and logs goes to Logs, and not to the scene.
+fn with_logs(listed: [Text], story: fn()) { with_program(main_with_logs, listed, story) }
+
+// Says that the output has a whole line for each notice that a distributor has settled.
+fn is_record_complete() -> Bool {
+  settled = Peers.notices.filter_map((_, notice) => {
+    [name, recording, country] = notice.place.words().list() else return none
+    "{name}: {notice.action} {recording} in {country}: {notice.status}"
+  })
+
+  printed = Logs.output.messages()
+  settled.all(line => printed.count(one => one == line) >= settled.count(one => one == line))
+}
+
+type Room = Int where 0 <= it <= 150  // in bytes, which is up to two lines
+
+type OutputStep =
+  | expire_another
+  | renew_the_last
+  | leave_room(Room)
+  | let_grow
+  | fill_disk
+  | restart(Stop)
+
+type OutputStory = List<(OutputStep, Seconds)> where it.size <= 8
+
+test "however its writes fail, and whenever the worker is restarted, each settled notice gets its line" (
+  first_room: Room,
+  story: OutputStory,
+) {
+  with_logs([numbered(1, "2027-02-28")], () => {
+    var listed: List<Text> = [numbered(1, "2027-02-28")], count = 1
+    Logs.output.room = first_room
+    start_worker()
+    for (step, seconds) in story {
+      wait(100ms + Duration.from_seconds(seconds))
+      match step {
+        :expire_another => {
+          count += 1
+          listed.push(numbered(count, "2027-02-28"))
+        }
+        :renew_the_last => listed.push(numbered(count))
+        :leave_room(room) => Logs.output.room = room
+        :let_grow => Logs.output.room = none
+        :fill_disk => set_disk_fault(:full, optional: true)
+        :restart(stop) => {
+          stop_worker(stop)
+
+          // Here a worker can't look at how its file ends, so test/full_output.py tries that.
+          Logs.output.text.add("\n")
+          set_disk_fault(:ok)
+          main_host().start()
+        }
+      }
+
+      if step is :expire_another | :renew_the_last { write_licenses(listed) }
+    }
+
+    wait(1m)
+    Logs.output.room = none
+    set_disk_fault(:ok)
+    wait(2m)
+    expect is_all_settled() and is_record_complete()
+  })
+}
+
+// Returns the ALERT and RESOLVED lines of one distributor, without its name or any details.
+fn alerts_of(name: Str) -> List<Text> {
+  Logs.error.messages().filter_map(message => {
+    (label, rest) = message.cut_text(" {name}: ")
+    "{label} {(try rest).cut(':').0}"
+  })
+}
+
+test "output that has failed for 10 seconds is reported, then hourly, and then resolved" {
+  with_logs([expired("DE")], () => {
+    Peers.rejects = true  // So each distributor settles its notice at once.
+    Logs.output.room = each(0, 30)
+    start_worker()
+
+    var said: List<Text> = ["ALERT the notice to withdraw {song} in DE was rejected"]
+    for (time, is_due) in [(9s, false), (3s, true), (59m, false), (1m, true)] {
+      wait(time)
+      if is_due {
+        said.push("ALERT work is waiting, since standard output can't be written")
+      }
+
+      expect alerts_of("a") == said and alerts_of("b") == said
+    }
+
+    Peers.rejects = false
+    Logs.output.room = none
+    wait(1m)
+    said.push("RESOLVED standard output can be written again")
+    expect alerts_of("a") == said and alerts_of("b") == said
+    expect withdrawn() == "a DE, b DE" and is_record_complete()
   })
 }
