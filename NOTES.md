@@ -27,6 +27,7 @@ None.
 16. Nothing is reinstated on the strength of a faulty license.
 17. `preview` never exits with 0 for a file that has a faulty license.
 18. Only one worker at a time uses a state folder.
+19. Every settled notice gets its line of output, however writes fail meanwhile.
 
 ## Other rules
 - A listing is tracked from the first day of its first license, and is taken to be on sale then. So
@@ -56,7 +57,11 @@ None.
   `Retry-After`. It may also print a settled notice's line a second time.
 - A run counts as having asked to cancel a notice if that request may have arrived, even with no
   answer. It doesn't if the request never left, or was about an earlier notice for the listing.
-- Unread output or a hung disk stops both distributors' work, so both .alive files stop together.
+- A hung disk or an unread standard error stops both distributors' work, so both .alive files stop
+  together. Standard output that's unread or failing only stops a distributor that has a line for it.
+  Unread output gets no alert.
+- A line that waited keeps the time when it arose. After a restart, a settled notice's line comes
+  when its distributor answers again, and has that time.
 - A listing that's cut short while its reinstatement is open counts, and can be held, like any other.
   If it's too late to cancel a held listing's notice, the listing stays as that notice leaves it.
 - If one reading ends every hold and cuts N or fewer other listings short, those aren't held.

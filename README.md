@@ -163,6 +163,7 @@ Have your monitoring watch standard error for lines with `ALERT`. One is written
 - a distributor has answered no call for 15 minutes
 - a notice has been open for a day
 - the license file can't be read, or the state can't be saved, for 10 seconds
+- a line can't be written to standard output for 10 seconds
 - listings are held, at once and with their number
 - licenses are faulty, at once and whenever the line would change
 - the approvals can't be read for 10 seconds, while listings are held
@@ -170,14 +171,22 @@ Have your monitoring watch standard error for lines with `ALERT`. One is written
 - a notice comes back canceled though this run never asked for that. It's replaced at the pace of a
   retry, and reported at most hourly for each listing at each distributor
 
-The first six are repeated hourly, and end with a `RESOLVED` line.
+The first seven are repeated hourly, and end with a `RESOLVED` line.
 
 A worker that's stuck, on a hung disk or on output that nobody reads, can't write an alert. So **have
 your monitoring watch both a.alive and b.alive** in the state folder too, and tell a person if either
 is missing or hasn't been modified for two minutes. Each is updated at least once a minute while its
 distributor's work goes on, even when that's idle, or waiting out an outage, a `Retry-After` or an
-unreadable license file. Failing to update it stops no work. No line of output is dropped: the worker
-waits for its reader, and if it's restarted meanwhile, it prints the missing lines then.
+unreadable license file. Failing to update it stops no work.
+
+## If a log can't be written
+No line of output is dropped. If standard output is unread or can't be written, as on a full disk,
+a distributor's work waits until its lines are out. If the worker is restarted meanwhile, it prints
+the missing lines then, and may repeat some. A closed pipe ends the worker.
+
+A write that breaks off leaves part of a line, and the whole line follows on a line of its own. The
+worker reads a log file's last byte to tell. If it may not read the file, a failure can leave an
+empty line, and a restart's first line can be joined to a broken one.
 
 ## What's proved
 The worker goes in *rounds*: it reads the license file, opens the notices that are needed, saves them

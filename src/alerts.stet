@@ -22,6 +22,7 @@ pub type Alerts {
   licenses: Alarm = Alarm.new(10s),  // An editor may take a moment to write the file.
   disk: Alarm = Alarm.new(10s),
   approvals: Alarm = Alarm.new(10s),
+  output: Alarm = Alarm.new(10s),
   faults: Alarm = Alarm.new(0s),
   last_faults: LogLine? = none,  // what was last said of them
   holds: Alarm = Alarm.new(0s),
@@ -74,6 +75,16 @@ pub fn Alerts.check_save(edit self, failure: LogLine?) {
 pub fn Alerts.check_approvals(edit self, failure: LogLine?) {
   problem: LogLine? = if failure is some(why) { "the approvals can't be read: {why}" } else { none }
   report(@distributor, edit @approvals, problem, "no approval is waiting to be read")
+}
+
+pub fn Alerts.check_output(edit self, failure: LogLine?) {
+  problem: LogLine? = if failure is some(why) {
+    "work is waiting, since standard output can't be written: {why}"
+  } else {
+    none
+  }
+
+  report(@distributor, edit @output, problem, "standard output can be written again")
 }
 
 // An answer ends a silence, and a failed call begins one. A round can do both, and after a

@@ -2501,3 +2501,16 @@ test "output that has failed for 10 seconds is reported, then hourly, and then r
     expect withdrawn() == "a DE, b DE" and is_record_complete()
   })
 }
+
+test "a closed pipe ends the worker, and a restart prints the line" {
+  with_licenses([expired("DE")], () => {
+    worker = start_command(run_arguments)
+    worker.close_output()
+    expect worker.wait_for_exit(1m) == 141
+
+    since = checkpoint()
+    start_worker()
+    wait(1m)
+    expect since.output().count("withdraw {song} in DE: done\n") == 2
+  })
+}

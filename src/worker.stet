@@ -15,10 +15,12 @@ import ./holds { HoldOver }
 import ./ledgers { Ledger }
 import ./license_files { LicenseFile }
 import ./listings { Listing }
+import ./outputs
 import ./pacing { Attempt, Pacer }
 import ./protocol
 
 const pause_between_rounds = 2s
+const pause_between_tries = 1s  // to print a line
 const max_calls_at_once = 16
 
 // No call starts later than this into a round, so that the licenses are soon read again.
@@ -40,6 +42,7 @@ pub type Worker {
   ledger_path: Path,
   alerts: Alerts,
   pacer: Pacer = Pacer.new(),
+  unprinted: List<Text> = [],  // a line for each notice that this round has settled
 }
   claim @ledger.address == @distributor.address()
   claim every method {
@@ -105,8 +108,33 @@ pub fn Worker.run(edit self, alive_path: Path, approvals_path: Path, hold_over: 
     prove has_all_unsettled(@ledger)          // Half a round at a time is a much shorter search.
     give_sign_of_life(alive_path) catch _ {}  // Monitoring will see that the file is stale.
     @make_due_calls()
-    if tasks.sleep(pause_between_rounds) is not :woke { return }
+    if not @print_settled() or tasks.sleep(pause_between_rounds) is not :woke { return }
   }
+}
+
+// Waits until every line is printed, or returns false if the task is canceled first. Until the next
+// save, their notices are still open on the disk, so a restart would ask again and print them.
+fn Worker.print_settled(edit self) -> Bool {
+  for line in replace(edit @unprinted, []) {
+    if not print_line(line, edit @alerts) { return false }
+  }
+
+  true
+}
+
+fn print_line(line: Str, edit alerts: Alerts) -> Bool {
+  loop {
+    match outputs.print(line) {
+      :done => break
+      :unread => {}
+      :failed(reason) => alerts.check_output("{reason}")
+    }
+
+    if tasks.sleep(pause_between_tries) is not :woke { return false }
+  }
+
+  alerts.check_output(none)
+  true
 }
 
 // Only the loop itself may call this, since a task of its own would go on while the work was stuck.
@@ -335,7 +363,7 @@ fn Worker.record(edit self, attempt: Attempt) {
   action = @ledger.by_listing[listing].action()
   @ledger.record(listing, reply.outcome)
   if reply.outcome is :answered(status) and status is :done | :canceled | :rejected {
-    Console.print("{Clock.now()} {@distributor.name}: {action} {listing}: {status}")
+    @unprinted.push("{Clock.now()} {@distributor.name}: {action} {listing}: {status}")
   }
 
   if reply.outcome is :answered(:rejected) { @alerts.rejected(action, listing, reply.detail) }
