@@ -2514,3 +2514,59 @@ test "a closed pipe ends the worker, and a restart prints the line" {
     expect since.output().count("withdraw {song} in DE: done\n") == 2
   })
 }
+
+// ## Alerts that can't be written
+
+// Waits for two rounds, and returns the distributors that gave a sign of life.
+fn looking_healthy() -> List<Text> {
+  before = ["a", "b"].map(name => (copy name, last_sign_of_life(name)))
+  wait(5s)
+  before.filter_map(((name, last)) => if last_sign_of_life(name) != last {
+    copy name
+  } else {
+    none
+  })
+}
+
+test "on a disk that's full for the state and the log, the worker doesn't look healthy" {
+  with_logs([renewal("DE")], () => {
+    start_worker()
+    wait(3s)
+    write_licenses([expired("DE")])
+    set_disk_fault(:full)
+    Logs.error.room = 0
+    wait(15s)
+    expect looking_healthy() == []
+
+    set_disk_fault(:ok)
+    Logs.error.room = none
+    wait(25s)
+    expect looking_healthy() == ["a", "b"]
+    for name in ["a", "b"] {
+      expect alerts_of(name) == [
+        "ALERT new notices are on hold, since they can't be saved",
+        "RESOLVED notices can be saved again",
+      ]
+    }
+  })
+}
+
+test "an alert and its end both wait, while another recording is withdrawn" {
+  with_logs([numbered(1), numbered(2)], () => {
+    start_worker()
+    wait(3s)
+    Logs.error.room = 0
+    write_licenses([numbered(1), misspelled(2)])
+    wait(3s)
+    write_licenses([numbered(1, "2027-02-28"), numbered(2)])
+    expect_withdrawn([1])
+    expect looking_healthy() == []
+
+    Logs.error.room = none
+    wait(25s)
+    expect looking_healthy() == ["a", "b"]
+    for name in ["a", "b"] {
+      expect alerts_of(name) == ["ALERT licenses to mend", "RESOLVED no license is faulty"]
+    }
+  })
+}
