@@ -2570,3 +2570,111 @@ test "an alert and its end both wait, while another recording is withdrawn" {
     }
   })
 }
+
+type LogStep = toggle_fault | toggle_cut | have_one_rejected | leave_room(Room) | let_grow
+type LogStory = List<LogStep> where it.size <= 8
+
+// What's wrong, and each label and message that this has called for at either distributor.
+data Troubles {
+  is_faulty: Bool = false,
+  is_cut: Bool = false,
+  rejected: Int = 0,
+  due: List<(Text, Text)> = [],
+}
+
+fn Troubles.play(edit self, step: LogStep) {
+  match step {
+    :toggle_fault => {
+      @is_faulty = not @is_faulty
+      @due.push(
+        if @is_faulty {
+          ("ALERT", "licenses to mend: 1; {description(0, 99)}")
+        } else {
+          ("RESOLVED", "no license is faulty")
+        }
+      )
+    }
+    :toggle_cut => {
+      @is_cut = not @is_cut
+      @due.push(
+        if @is_cut {
+          ("ALERT", "listings cut short, and held for approval: 1")
+        } else {
+          ("RESOLVED", "no listing is held")
+        }
+      )
+    }
+    :have_one_rejected => {
+      @rejected += 1
+      @due.push(
+        (
+          "ALERT",
+          "the notice to withdraw GBAYE270010{@rejected} in DE was rejected: \"legal hold\"",
+        )
+      )
+    }
+    :leave_room(room) => Logs.error.room = room
+    :let_grow => Logs.error.room = none
+  }
+
+  var listed: List<Text> = if @is_faulty { [misspelled(99), numbered(1)] } else { [numbered(1)] }
+  if not @is_cut { listed.push(numbered(2)) }
+  for n in 0..@rejected {
+    listed.push(license("GBAYE270010{n + 1}", "DE", "2020-01-01", "2020-12-31"))
+  }
+
+  write_licenses(listed)
+}
+
+test "however the log fails, each alert comes whole and in order, and nothing looks healthy until then" (
+  first_room: Room,
+  story: LogStory,
+) {
+  with_logs([numbered(1), numbered(2)], () => {
+    var troubles = Troubles {}
+    Peers.rejects = true
+    Logs.error.room = first_room
+    start_holding_over(0)
+    wait(3s)
+    for step in story + [LogStep.let_grow] {
+      troubles.play(step)
+      wait(10s)
+      healthy = looking_healthy()
+      for name in ["a", "b"] {
+        due = troubles.due.map(((label, message)) => "{label} {name}: {message}")
+        var written = Logs.error.messages().filter(message => due.has(message))
+        written.dedup()  // A line that only lacked its newline is written again.
+        expect written == due.first_items(written.size)
+        if Logs.error.room is none { expect written == due }
+        if written != due { expect not healthy.has(name) }
+        if Logs.error.room is none { expect healthy.has(name) }
+      }
+    }
+  })
+}
+
+test "only the distributor that has an alert waiting stops giving signs of life" {
+  with_logs([expired("DE")], () => {
+    Peers.cancels_unasked = true
+    Logs.error.room = 0
+    start_worker()
+    wait(10s)
+    expect looking_healthy() == ["b"]
+  })
+}
+
+test "an alert that's waiting doesn't also wait for standard output" {
+  with_logs([expired("DE")], () => {
+    Logs.output.room = 0
+    Logs.error.room = 0
+    start_worker()
+    wait(2m)
+    expect looking_healthy() == []
+
+    Logs.error.room = none
+    wait(30s)
+    for name in ["a", "b"] {
+      expect alerts_of(name) == ["ALERT work is waiting, since standard output can't be written"]
+    }
+  })
+}
