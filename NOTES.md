@@ -28,6 +28,7 @@ None.
 17. `preview` never exits with 0 for a file that has a faulty license.
 18. Only one worker at a time uses a state folder.
 19. Every settled notice gets its line of output, however writes fail meanwhile.
+20. A worker that can't write an alert doesn't look healthy.
 
 ## Other rules
 - A listing is tracked from the first day of its first license, and is taken to be on sale then. So
@@ -60,6 +61,7 @@ None.
 - A hung disk or an unread standard error stops both distributors' work, so both .alive files stop
   together. Standard output that's unread or failing only stops a distributor that has a line for it.
   Unread output gets no alert.
+- A worker that's still busy or stuck 5 seconds after SIGTERM or Ctrl-C is ended by that signal.
 - A line that waited keeps the time when it arose. After a restart, a settled notice's line comes
   when its distributor answers again, and has that time.
 - A listing that's cut short while its reinstatement is open counts, and can be held, like any other.

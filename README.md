@@ -173,16 +173,21 @@ Have your monitoring watch standard error for lines with `ALERT`. One is written
 
 The first seven are repeated hourly, and end with a `RESOLVED` line.
 
-A worker that's stuck, on a hung disk or on output that nobody reads, can't write an alert. So **have
-your monitoring watch both a.alive and b.alive** in the state folder too, and tell a person if either
-is missing or hasn't been modified for two minutes. Each is updated at least once a minute while its
-distributor's work goes on, even when that's idle, or waiting out an outage, a `Retry-After` or an
-unreadable license file. Failing to update it stops no work.
+A worker that's stuck, on a hung disk or on output that nobody reads, can't write an alert, and nor
+can one whose log is on a full disk. So **have your monitoring watch both a.alive and b.alive** in the
+state folder too, and tell a person if either is missing or hasn't been modified for two minutes. Each
+is updated at least once a minute while its distributor's work goes on and no alert is waiting, even
+when that's idle, or waiting out an outage, a `Retry-After` or an unreadable license file. Failing to
+update it stops no work.
 
 ## If a log can't be written
 No line of output is dropped. If standard output is unread or can't be written, as on a full disk,
 a distributor's work waits until its lines are out. If the worker is restarted meanwhile, it prints
 the missing lines then, and may repeat some. A closed pipe ends the worker.
+
+An `ALERT` or `RESOLVED` line that can't be written waits, and comes in its distributor's order within
+30 seconds of that being possible. Meanwhile that distributor's .alive file isn't updated, and its
+other work goes on. A restart doesn't keep those lines.
 
 A write that breaks off leaves part of a line, and the whole line follows on a line of its own. The
 worker reads a log file's last byte to tell. If it may not read the file, a failure can leave an

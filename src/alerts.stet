@@ -8,6 +8,7 @@ import ./ledgers { Ledger }
 import ./license_files { Reading }
 import ./licenses { Refusal }
 import ./listings { Listing }
+import ./outputs
 import ./pacing { Attempt }
 
 const overdue_after = 24h
@@ -15,7 +16,7 @@ const cancel_alert_interval = 1h
 const max_faults_shown = 10
 
 pub type Alerts {
-  distributor: Text,
+  outbox: Outbox,
   last_failure: Text? = none,  // why a call failed, if no later round has had an answer
   silence: Alarm = Alarm.new(15m),
   overdue: Alarm = Alarm.new(0s),
@@ -32,7 +33,7 @@ pub type Alerts {
 }
 
 pub fn Alerts.new(distributor: Str, ledger: Ledger) -> Alerts {
-  Alerts { distributor, held_batches: ledger.held_batches() }
+  Alerts { outbox: Outbox { distributor }, held_batches: ledger.held_batches() }
 }
 
 pub fn Alerts.check_licenses(edit self, reading: Reading) {
@@ -42,7 +43,7 @@ pub fn Alerts.check_licenses(edit self, reading: Reading) {
       "no notices are being sent, since the license file can't be read: {why}"
   }
 
-  report(@distributor, edit @licenses, problem, "the license file can be read again")
+  @outbox.report(edit @licenses, problem, "the license file can be read again")
 }
 
 pub fn Alerts.check_faults(edit self, reading: Reading) {
@@ -51,7 +52,7 @@ pub fn Alerts.check_faults(edit self, reading: Reading) {
 
   // A line that has changed doesn't wait for the hour.
   if problem is not none and problem != @last_faults { @faults = Alarm.new(0s) }
-  report(@distributor, edit @faults, problem, "no license is faulty")
+  @outbox.report(edit @faults, problem, "no license is faulty")
   @last_faults = problem
 }
 
@@ -69,12 +70,12 @@ pub fn Alerts.check_save(edit self, failure: LogLine?) {
     none
   }
 
-  report(@distributor, edit @disk, problem, "notices can be saved again")
+  @outbox.report(edit @disk, problem, "notices can be saved again")
 }
 
 pub fn Alerts.check_approvals(edit self, failure: LogLine?) {
   problem: LogLine? = if failure is some(why) { "the approvals can't be read: {why}" } else { none }
-  report(@distributor, edit @approvals, problem, "no approval is waiting to be read")
+  @outbox.report(edit @approvals, problem, "no approval is waiting to be read")
 }
 
 pub fn Alerts.check_output(edit self, failure: LogLine?) {
@@ -84,7 +85,7 @@ pub fn Alerts.check_output(edit self, failure: LogLine?) {
     none
   }
 
-  report(@distributor, edit @output, problem, "standard output can be written again")
+  @outbox.report(edit @output, problem, "standard output can be written again")
 }
 
 // An answer ends a silence, and a failed call begins one. A round can do both, and after a
@@ -108,12 +109,7 @@ fn Alerts.check_silence(edit self) {
     none
   }
 
-  report(
-    @distributor,
-    edit @silence,
-    problem,
-    "no call is waiting for the distributor to come back",
-  )
+  @outbox.report(edit @silence, problem, "no call is waiting for the distributor to come back")
 }
 
 pub fn Alerts.check_overdue(edit self, ledger: Ledger) {
@@ -122,25 +118,25 @@ pub fn Alerts.check_overdue(edit self, ledger: Ledger) {
     (_, entry) => entry.notice is some(notice) and now - notice.opened >= overdue_after
   )
   problem: LogLine? = if late > 0 { "notices still open after a day: {late}" } else { none }
-  report(@distributor, edit @overdue, problem, "no notice is overdue")
+  @outbox.report(edit @overdue, problem, "no notice is overdue")
 }
 
 pub fn Alerts.check_holds(edit self, ledger: Ledger) {
   earlier = replace(edit @held_batches, ledger.held_batches())
   if @held_batches.is_empty() {
-    if not earlier.is_empty() { write(@distributor, "RESOLVED", "no listing is held") }
+    if not earlier.is_empty() { @outbox.add("RESOLVED", "no listing is held") }
     return
   }
 
   // Holds that replace all the earlier ones are news too, so they don't wait for the hour.
   if not @held_batches.has_any(earlier) { @holds = Alarm.new(0s) }
   if @holds.update(true, Clock.monotonic()) is some(:alert) {
-    write(@distributor, "ALERT", "listings cut short, and held for approval: {ledger.hold_count()}")
+    @outbox.add("ALERT", "listings cut short, and held for approval: {ledger.hold_count()}")
   }
 }
 
-pub fn Alerts.rejected(self, action: Action, listing: Listing, reason: Str) {
-  write(@distributor, "ALERT", "the notice to {action} {listing} was rejected: {reason}")
+pub fn Alerts.rejected(edit self, action: Action, listing: Listing, reason: Str) {
+  @outbox.add("ALERT", "the notice to {action} {listing} was rejected: {reason}")
 }
 
 // Call this with every attempt. It reports a notice that's canceled though this run never asked.
@@ -155,21 +151,34 @@ pub fn Alerts.check_canceled(edit self, action: Action, attempt: Attempt) {
   now = Clock.monotonic()
   if @last_cancel_alert.get(listing) is some(last) and now - last < cancel_alert_interval { return }
   @last_cancel_alert[listing] = now
-  write(
-    @distributor,
+  @outbox.add(
     "ALERT",
     "the notice to {action} {listing} was canceled, though this run didn't ask for that",
   )
 }
 
-fn report(distributor: Str, edit alarm: Alarm, problem: LogLine?, all_clear: LogLine) {
+// Writes the lines that are waiting, as far as it can. Returns whether none is left.
+pub fn Alerts.catch_up(edit self) -> Bool {
+  @outbox.write_waiting()
+  @outbox.waiting.is_empty()
+}
+
+// Each line waits here until it has been written whole.
+type Outbox { distributor: Text, waiting: Deque<LogLine> = Deque() }
+
+fn Outbox.report(edit self, edit alarm: Alarm, problem: LogLine?, all_clear: LogLine) {
   match alarm.update(problem is not none, Clock.monotonic()) {
-    some(:alert) => write(distributor, "ALERT", problem else panic("an alert has a problem"))
-    some(:all_clear) => write(distributor, "RESOLVED", all_clear)
+    some(:alert) => @add("ALERT", problem else panic("an alert has a problem"))
+    some(:all_clear) => @add("RESOLVED", all_clear)
     none => {}
   }
 }
 
-fn write(distributor: Str, label: LogLine, message: LogLine) {
-  Log.line("{Clock.now()} {label} {system.unquoted_line(distributor)}: {message}")
+fn Outbox.add(edit self, label: LogLine, message: LogLine) {
+  @waiting.push_back("{Clock.now()} {label} {system.unquoted_line(@distributor)}: {message}")
+  @write_waiting()
+}
+
+fn Outbox.write_waiting(edit self) {
+  while @waiting.first() is some(line) and outputs.log(line) { _ = @waiting.pop_front() }
 }

@@ -11,8 +11,8 @@ import cli
 import client
 import error
 import io
-import net
 import settings
+import sockets
 import system
 import tasks
 import time { Date }
@@ -70,6 +70,9 @@ claim never uses ledgers.Ledger.release except [
 
 // A sign of life only comes from the loop that does the work.
 claim never uses worker.give_sign_of_life except [Worker.run]
+
+// After this long, a stop's signal kills the worker. Nothing else ends a wait for standard error.
+const time_to_stop = 5s
 
 type DistributorId = a | b
 
@@ -200,13 +203,20 @@ fn run(license_path: Path, state: Path, hold_over: HoldOver) -> u8 {
 
 // A stop needs no cleaning up, since each notice was saved before it was sent.
 fn run_until_stopped(both: [Distributor], license_path: Path, state: Path, hold_over: HoldOver) {
-  tasks.cancel_when(
-    () => run_workers(both, license_path, state, hold_over) catch e {
-      // A stop also makes the file calls fail.
-      if not tasks.is_canceled() { fail e }
-    },
-    () => { _ = Signal.wait_for_term() },
-  )
+  until_stopped(() => run_workers(both, license_path, state, hold_over) catch e {
+    // A stop also makes the file calls fail.
+    if not tasks.is_canceled() { fail e }
+  })
+}
+
+// The outer call sets the time limit. The inner one also hears a signal that was ignored when the
+// program started, as Ctrl-C is after a script's `&`.
+fn until_stopped<E>(work: fn() fails E) {
+  _ = sockets.until_signal([:term, :int], time_to_stop, () => {
+    sockets.receive_signals([:term, :int], signals => {
+      tasks.cancel_when(() => work(), () => { _ = signals.next() })
+    })
+  })
 }
 
 // Returns a ledger without the holds that have ended since a worker last saved it.

@@ -3,7 +3,7 @@ import io
 import sockets { Signals }
 import system
 import tasks
-import unix { SignalKind }
+import unix { SignalKind, Stderr }
 
 // How long one try waits for a reader, even after a stop.
 const time_for_reader = 2s
@@ -43,6 +43,14 @@ pub fn print(line: Str) -> Printed {
     :torn(_) => :unread
     else => :failed(:other)
   }
+}
+
+// Tries to write a line to standard error, and returns whether it did. This blocks every task for
+// as long as a reader has no room.
+pub fn log(line: LogLine) -> Bool {
+  is_written = Stderr.write(on_its_own_line(:error, line)) is :done
+  Torn.set(:error, not is_written)
+  is_written
 }
 
 fn end_by(signal: SignalKind) -> never {

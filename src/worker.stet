@@ -105,8 +105,11 @@ pub fn Worker.run(edit self, alive_path: Path, approvals_path: Path, hold_over: 
     invariant has_all_unsettled(@ledger)
 
     @plan(approvals_path, hold_over)
-    prove has_all_unsettled(@ledger)          // Half a round at a time is a much shorter search.
-    give_sign_of_life(alive_path) catch _ {}  // Monitoring will see that the file is stale.
+    prove has_all_unsettled(@ledger)  // Half a round at a time is a much shorter search.
+    if @alerts.catch_up() {
+      give_sign_of_life(alive_path) catch _ {}  // Monitoring will see that the file is stale.
+    }
+
     @make_due_calls()
     if not @print_settled() or tasks.sleep(pause_between_rounds) is not :woke { return }
   }
@@ -130,6 +133,7 @@ fn print_line(line: Str, edit alerts: Alerts) -> Bool {
       :failed(reason) => alerts.check_output("{reason}")
     }
 
+    _ = alerts.catch_up()
     if tasks.sleep(pause_between_tries) is not :woke { return false }
   }
 
