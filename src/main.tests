@@ -767,6 +767,19 @@ test "a rejected withdrawal is reported, and tried again an hour later" {
   })
 }
 
+test "a rejection that comes while the license file is unreadable is still followed by an hour's wait" {
+  with_licenses([expired("DE")], () => {
+    start_worker()
+    wait(1s)
+    write_file("licenses.json", "")
+    for _, edit notice in Peers.notices { notice.status = "rejected" }
+    wait(15s)
+    write_licenses([expired("DE")])
+    wait(1m)
+    expect Peers.notices.size == 2
+  })
+}
+
 test "a rejection doesn't hold back a withdrawal that's needed anew after a renewal" {
   with_licenses([expired("DE")], () => {
     Peers.rejects = true
