@@ -780,6 +780,32 @@ test "a rejection that comes while the license file is unreadable is still follo
   })
 }
 
+type FileTrouble = no_trouble | full_disk | damaged | no_licenses | missing
+
+test "whatever trouble with a file comes with a rejection or after it, the next try is an hour later" {
+  with_licenses([expired("DE")], () => {
+    start_worker()
+    wait(1s)
+    for _, edit notice in Peers.notices { notice.status = "rejected" }
+    wait(each(0s, 15s))
+    match each(FileTrouble.all) {
+      :no_trouble => {}
+      :full_disk => set_disk_fault(:full, optional: true)
+      :damaged => write_file("licenses.json", "")
+      :no_licenses => write_licenses([])
+      :missing => remove_file("licenses.json")
+    }
+
+    wait(15s)
+    set_disk_fault(:ok)
+    write_licenses([expired("DE")])
+    wait(59m)
+    expect Peers.notices.size == 2
+    wait(2m)
+    expect withdrawn() == "a DE, b DE"
+  })
+}
+
 test "a rejection doesn't hold back a withdrawal that's needed anew after a renewal" {
   with_licenses([expired("DE")], () => {
     Peers.rejects = true
