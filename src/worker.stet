@@ -169,7 +169,12 @@ fn Worker.plan(edit self, approvals_path: Path, hold_over: HoldOver) {
   @file.refresh()
   if @file.reading is :valid(current) { @ledger.review(current, Clock.now(), hold_over) }
   prove keeps_awaited(old @ledger.by_listing, @ledger.by_listing)
-  @pacer.retain(listing => @ledger.by_listing[listing].notice is not none)
+
+  // Until a review, a listing whose notice was rejected has none, though it may still need one.
+  if @file.reading is :valid(_) {
+    @pacer.retain(listing => @ledger.by_listing[listing].notice is not none)
+  }
+
   prove keeps_awaited(old @ledger.by_listing, @ledger.by_listing)
   save_failure = @try_save()
   prove keeps_awaited(old @ledger.by_listing, @ledger.by_listing)
