@@ -253,6 +253,16 @@ command line's files and N to the worker.
   damage, and reading a ledger from an earlier release, are only tested.
 - A missing file is never taken for an empty ledger. Only `init` starts one, and it replaces no file.
 - `moved` keeps every listing and notice. `run` never changes a saved address.
+- The license file, the ledgers and the approvals are only read just after being found to be regular
+  files. `approve`'s second reading, as it saves, is left to the library.
+
+**Lines and alerts**
+- Each settled notice adds a line to those to print. The next round, with its save, only begins once
+  each of those has been written whole. The line's words, that it's kept until the round's end, and
+  that a restart prints it, are only tested.
+- An alert that's waiting is only dropped once it has been written whole, and a sign of life is only
+  given after finding that none is waiting. That each alert joins those that wait, their order and their
+  timing are only tested. So is starting a new line after a write that broke off.
 
 **Late takedowns**
 
@@ -283,10 +293,12 @@ command is refused, and that it then changes nothing. The tests run the whole pr
 against fake distributors, with kills, power cuts, disk errors and lost or late calls. One generates
 stories of those and of renewals, and checks each notice and the end result against a plain list of
 licenses. Another checks holds, approvals and faulty licenses against a plain model, and a preview
-against what the worker then does. test/run.py, test/holds.py and test/faults.py run the built program
-over real sockets with 100,000 listings, test/pipe.py gives it a pipe for a license file, and
-test/stuck.py leaves its output unread.
+against what the worker then does. Two more generate stories in which a log runs out of room at any
+byte. test/run.py, test/holds.py and test/faults.py run the built program over real sockets with
+100,000 listings. The other scripts give it pipes in place of its files, and logs that are unread,
+closed or can't grow.
 
 ## What's checked as it runs
 Each license's ISRC, countries and days as the file is read, the checksum of a ledger or the
-approvals as it's loaded, and that an outcome is only recorded for an open notice.
+approvals as it's loaded, that an outcome is only recorded for an open notice, and that the URL that a
+distributor is called at has no trailing slash.

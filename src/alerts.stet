@@ -159,12 +159,19 @@ pub fn Alerts.check_canceled(edit self, action: Action, attempt: Attempt) {
 
 // Writes the lines that are waiting, as far as it can. Returns whether none is left.
 pub fn Alerts.catch_up(edit self) -> Bool {
+  claim result == @outbox.waiting.is_empty()
+
   @outbox.write_waiting()
   @outbox.waiting.is_empty()
 }
 
 // Each line waits here until it has been written whole.
 type Outbox { distributor: Text, waiting: Deque<LogLine> = Deque() }
+  claim every method {
+    every line in old @waiting {
+      @waiting.any(kept => kept == line) or outputs.log(line) returned true
+    }
+  }
 
 fn Outbox.report(edit self, edit alarm: Alarm, problem: LogLine?, all_clear: LogLine) {
   match alarm.update(problem is not none, Clock.monotonic()) {

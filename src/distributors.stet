@@ -12,9 +12,12 @@ const longest_retry_after = 1h
 pub type Distributor { pub readonly name: Text, url: Url, api: web.Client }
   claim @api.retry is none
   claim @api.site.is_at(@url)
+  claim not @url.ends_with("/")
 
 // The client has no `retry`, because the licenses have to be checked again before each attempt.
 pub fn Distributor.new(name: Str, url: Url, take auth: web.Auth?) -> Distributor {
+  require not url.ends_with("/")
+
   Distributor { name, url, api: web.Client { site: web.site(url), auth, timeout: call_timeout } }
 }
 

@@ -31,6 +31,10 @@ pub type Printed =
 
 // Tries to print a line. A closed pipe ends the program, as it does for any other print.
 pub fn print(line: Str) -> Printed {
+  claim if result is :done {
+    any Stdout.write_unbuffered(written, _) returned :done { is_whole(written, line) }
+  }
+
   text = on_its_own_line(:output, line)
   written =
     tasks.uncanceled(time_for_reader, () => Stdout.write_unbuffered(text, time_for_reader.ms()))
@@ -48,9 +52,15 @@ pub fn print(line: Str) -> Printed {
 // Tries to write a line to standard error, and returns whether it did. This blocks every task for
 // as long as a reader has no room.
 pub fn log(line: LogLine) -> Bool {
+  claim result == any Stderr.write(written) returned :done { is_whole(written, line) }
+
   is_written = Stderr.write(on_its_own_line(:error, line)) is :done
   Torn.set(:error, not is_written)
   is_written
+}
+
+spec fn is_whole(written: [u8], line: Str) -> Bool {
+  written == "{line}\n".bytes or written == "\n{line}\n".bytes
 }
 
 fn end_by(signal: SignalKind) -> never {

@@ -100,6 +100,19 @@ pub fn Worker.run(edit self, alive_path: Path, approvals_path: Path, hold_over: 
   claim before Ledger.save(ledger, _) { has_all_unsettled(ledger) }
   claim before Worker.make_due_calls(worker) { has_all_unsettled(worker.ledger) }
 
+  // No round begins, and so no settled notice is forgotten, until the last round's lines are out.
+  claim before Worker.plan(worker, _, _) {
+    Worker.make_due_calls never called
+      or (last Worker.print_settled returned true and worker.unprinted.is_empty())
+  }
+
+  // Every line goes by a way that says if it failed.
+  claim never uses Stdout except [outputs.print]
+  claim never uses Log except [outputs.log, Http]
+
+  // A worker that has an alert waiting doesn't look healthy.
+  claim before give_sign_of_life(_) { last Alerts.catch_up returned true }
+
   @save()  // This writes nothing if the caller has already saved.
   loop {
     invariant has_all_unsettled(@ledger)
@@ -118,6 +131,10 @@ pub fn Worker.run(edit self, alive_path: Path, approvals_path: Path, hold_over: 
 // Waits until every line is printed, or returns false if the task is canceled first. Until the next
 // save, their notices are still open on the disk, so a restart would ask again and print them.
 fn Worker.print_settled(edit self) -> Bool {
+  claim if result {
+    every line in old @unprinted { outputs.print(line) returned :done }
+  }
+
   for line in replace(edit @unprinted, []) {
     if not print_line(line, edit @alerts) { return false }
   }
@@ -164,6 +181,10 @@ fn Worker.plan(edit self, approvals_path: Path, hold_over: HoldOver) {
 
   claim keeps_awaited(old @ledger.by_listing, @ledger.by_listing)
   claim before Ledger.save(ledger, _) { keeps_awaited(old @ledger.by_listing, ledger.by_listing) }
+
+  claim before Ledger.save(ledger, path) {
+    path == old @ledger_path and ledger.address == old @ledger.address
+  }
 
   approvals_failure = release_holds(edit @ledger, approvals_path)
   @file.refresh()
@@ -359,6 +380,9 @@ pub fn make_call(
 
 fn Worker.record(edit self, attempt: Attempt) {
   claim was_recorded(attempt)
+  claim @unprinted.size
+    == (old @unprinted).size
+      + Int(attempt.reply.outcome is :answered(:done | :canceled | :rejected))
   claim every other: Listing {
     @ledger.entry(other)
       == if other == attempt.listing {
