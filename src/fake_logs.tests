@@ -1,5 +1,6 @@
 // Standard output and error as two files, which can run out of room halfway through a line.
 import system { LogLevel, LogRecord }
+import tasks
 import time
 import unix { Stderr }
 
@@ -23,13 +24,19 @@ pub fn LogFile.messages(self) -> List<Text> {
 pub port Logs {
   add_output(bytes: [u8]) -> Bool
   add_error(bytes: [u8]) -> Bool
+  output_delay() -> Duration
 }
 
-pub shared data FakeLogs { output: LogFile = LogFile {}, error: LogFile = LogFile {} }
+pub shared data FakeLogs {
+  output: LogFile = LogFile {},
+  error: LogFile = LogFile {},
+  delay: Duration = 0s,  // for each write to standard output, as with a slow reader
+}
 
 pub FakeLogs is Logs {
   fn add_output(edit self, bytes: [u8]) -> Bool { @output.add(bytes) }
   fn add_error(edit self, bytes: [u8]) -> Bool { @error.add(bytes) }
+  fn output_delay(self) -> Duration { @delay }
 }
 
 // These send every way of printing or logging to those files.
@@ -46,6 +53,7 @@ pub ToOutput is Stdout {
   fn flush(self) -> Stdout.flush { :done }
 
   fn write_unbuffered(self, data: [u8], _more_ms: Int) -> Stdout.write_unbuffered {
+    _ = tasks.sleep(Logs.output_delay())
     if Logs.add_output(data) { :done } else { :failed(:full) }
   }
 }

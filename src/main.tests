@@ -2717,3 +2717,18 @@ test "an alert that's waiting doesn't also wait for standard output" {
     }
   })
 }
+
+test "nor does it wait for a slow reader to take a round's lines" {
+  with_logs(catalog(60, "2027-02-28"), () => {
+    Peers.rejects = true
+    Logs.delay = 1500ms
+    Logs.error.room = 0
+    start_worker()
+
+    // The third round has 64 lines, which take 96 seconds.
+    expect becomes_true(2m, () => Logs.output.messages().size > 2 * (16 + 32))
+    Logs.error.room = none
+    wait(30s)
+    expect alerts_of("a").size == 16 + 32 + 64
+  })
+}

@@ -144,13 +144,13 @@ fn Worker.print_settled(edit self) -> Bool {
 
 fn print_line(line: Str, edit alerts: Alerts) -> Bool {
   loop {
+    _ = alerts.catch_up()  // A slow reader can keep the loop here for long, even if no try fails.
     match outputs.print(line) {
       :done => break
       :unread => {}
       :failed(reason) => alerts.check_output("{reason}")
     }
 
-    _ = alerts.catch_up()
     if tasks.sleep(pause_between_tries) is not :woke { return false }
   }
 
