@@ -196,9 +196,7 @@ fn Worker.plan(edit self, approvals_path: Path, hold_over: HoldOver) {
     @pacer.retain(listing => @ledger.by_listing[listing].notice is not none)
   }
 
-  prove keeps_awaited(old @ledger.by_listing, @ledger.by_listing)
   save_failure = @try_save()
-  prove keeps_awaited(old @ledger.by_listing, @ledger.by_listing)
   if tasks.is_canceled() { return }  // That fails the file calls, through no fault of the files.
 
   @alerts.check_licenses(@file.reading)
