@@ -12,7 +12,7 @@ import unix { Stderr }
 import uuid { Uuid }
 import ./fake_logs { FakeLogs, Logs, ToError, ToOutput }
 import ./fakes { FakeDistributors, Quota }
-import ./samples { date, file_of, license, song, song_in }
+import ./samples { date, file_of, isrc, license, song, song_in }
 
 with scenarios, Peers = FakeDistributors {}, Logs = FakeLogs {}
 
@@ -23,7 +23,7 @@ fn renewal(countries: Str) -> Text { license(song, countries, "2027-03-01", "203
 
 // Licenses for this many recordings, each in two countries.
 fn catalog(size: Size, last_day: Str) -> List<Text> {
-  List.filled_by(size, i => license("GBAYE27{i.zero_pad(5)}", "DE FR", "2020-01-01", last_day))
+  List.filled_by(size, i => license(isrc(i), "DE FR", "2020-01-01", last_day))
 }
 
 fn write_licenses(listed: [Text]) { write_file("licenses.json", file_of(listed)) }
@@ -167,7 +167,7 @@ test "status shows where each distributor stands" {
     start_worker()
     wait(1m)
 
-    lines = run_command("status --state state").stdout.lines().map(line => copy line)
+    lines = status_text().lines().map(line => copy line)
     expect lines.size == 3
     expect lines[0] == "a: 1 on sale, 1 withdrawn, 0 open"
     expect lines[1] == "b: 1 on sale, 0 withdrawn, 1 open"
@@ -365,12 +365,7 @@ test "work goes on after a stop at any stage, and no notice is filed twice" {
   with_licenses([expired("DE")], () => {
     start_worker()
     wait(each(0s, 1s, 10s, 1m))
-    match each(0..3) {
-      0 => main_host().send_sigterm()
-      1 => main_host().kill()
-      else => main_host().power_loss()
-    }
-
+    stop_worker(each(Stop.all))
     main_host().start()
     wait(1m)
     expect withdrawn() == "a DE, b DE" and Peers.notices.size == 2
@@ -466,8 +461,8 @@ fn Model.write(self) {
     term => license(
       song,
       term.market.name.upper_ascii(),
-      "2027-03-0{1 + term.first}",
-      "2027-03-0{1 + term.first + term.extra_days}",
+      march(term.first),
+      march(term.first + term.extra_days),
     )
   )
   write_licenses(renewals + [expired("DE FR")])
@@ -1365,7 +1360,7 @@ test "the hour between alerts about a listing outlasts its notices, and is each 
 // ## Holds
 
 fn numbered(number: Int, last_day: Str = "2090-12-31") -> Text {
-  license("GBAYE270000{number}", "DE", "2020-01-01", last_day)
+  license(isrc(number), "DE", "2020-01-01", last_day)
 }
 
 fn keep_only(numbers: [Int]) { write_licenses(numbers.map(number => numbered(number))) }
@@ -1399,7 +1394,7 @@ fn with_three_held(story: fn(Checkpoint)) {
 // Gives the worker a minute, and checks which recordings are then withdrawn at both distributors.
 fn expect_withdrawn(numbers: [Int]) {
   wait(1m)
-  places = ["a", "b"].flat_map(name => numbers.map(number => "{name} GBAYE270000{number} DE"))
+  places = ["a", "b"].flat_map(name => numbers.map(number => "{name} {isrc(number)} DE"))
   expect Peers.withdrawn.keys().sorted() == places and is_all_settled()
 }
 
@@ -1830,7 +1825,7 @@ test "a cut that's made while the worker is stopped is previewed, held, and undo
     expect previewed("2091-01-01", hold_over: 2) == starts.flat_map(
       start => List.filled_by(
         if start.starts_with("now") { 3 } else { 5 },
-        i => "{start} GBAYE270000{i + 1} in DE",
+        i => "{start} {isrc(i + 1)} in DE",
       )
     )
     expect previewed("2027-03-01")[0] == "now a: withdraw GBAYE2700001 in DE"
@@ -1924,7 +1919,7 @@ data Label {
   today: Int = 0,
 }
 
-fn march(day: Int) -> Text { "2027-03-0{1 + day}" }
+fn march(day: Int) -> Text { "2027-03-{(1 + day).zero_pad(2)}" }
 
 fn Label.covers(self, market: Int, day: Int) -> Bool {
   @grants.any(
@@ -2086,12 +2081,10 @@ test "the worker holds what the model does, and then does just what a preview sa
 
 // ## Faulty licenses
 
-fn misspelled(number: Int) -> Text {
-  license("GBAYE27{number.zero_pad(5)}", "UK DE", "2020-01-01", "2090-12-31")
-}
+fn misspelled(number: Int) -> Text { license(isrc(number), "UK DE", "2020-01-01", "2090-12-31") }
 
 fn description(place: Int, number: Int) -> Text {
-  "faulty licenses[{place}], GBAYE27{number.zero_pad(5)}: \"UK\" isn't a country code"
+  "faulty licenses[{place}], {isrc(number)}: \"UK\" isn't a country code"
 }
 
 test "preview gives the reason that a file is unreadable, and its faulty licenses if it has no others" {
@@ -2648,7 +2641,7 @@ fn Troubles.play(edit self, step: LogStep) {
       @due.push(
         (
           "ALERT",
-          "the notice to withdraw GBAYE270010{@rejected} in DE was rejected: \"legal hold\"",
+          "the notice to withdraw {isrc(100 + @rejected)} in DE was rejected: \"legal hold\"",
         )
       )
     }
@@ -2658,10 +2651,7 @@ fn Troubles.play(edit self, step: LogStep) {
 
   var listed: List<Text> = if @is_faulty { [misspelled(99), numbered(1)] } else { [numbered(1)] }
   if not @is_cut { listed.push(numbered(2)) }
-  for n in 0..@rejected {
-    listed.push(license("GBAYE270010{n + 1}", "DE", "2020-01-01", "2020-12-31"))
-  }
-
+  for n in 1..=@rejected { listed.push(numbered(100 + n, "2020-12-31")) }
   write_licenses(listed)
 }
 

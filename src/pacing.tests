@@ -1,6 +1,6 @@
 import clock { FakeRandom }
 import ./entries { Outcome }
-import ./samples { song_in }
+import ./samples { isrc, song_in }
 
 with Random = FakeRandom.new()
 
@@ -71,10 +71,7 @@ test "those that have waited longest go first, so no listing is starved" {
 }
 
 test "rounds grow while calls are answered, and shrink when they aren't" {
-  waiting = List.filled_by(
-    500,
-    i => (Listing { recording: "GBAYE27{i.zero_pad(5)}", country: "DE" }, Call.send),
-  )
+  waiting = List.filled_by(500, i => (Listing { recording: isrc(i), country: "DE" }, Call.send))
   var pacer = Pacer.new(), sizes = List<Int>()
   for is_answered in [true, true, false, false, true, true] {
     reply = Reply { outcome: if is_answered { :answered(:pending) } else { :no_answer } }

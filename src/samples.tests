@@ -3,8 +3,10 @@ import json
 import time { Date }
 import ./listings { Listing }
 
-pub const song = "GBAYE2700001"
-pub const other_song = "GBAYE2700002"
+pub fn isrc(number: Int) -> Text { "GBAYE27{number.zero_pad(5)}" }
+
+pub const song = "GBAYE2700001"        // isrc(1)
+pub const other_song = "GBAYE2700002"  // isrc(2)
 
 pub fn date(text: Str) -> Date { Date.parse(text) else panic("not a date") }
 
