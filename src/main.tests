@@ -431,32 +431,33 @@ type Day = Int where 0 <= it <= 2  // from 2027-03-01
 data Term { market: Market, first: Day, extra_days: Day }
 type Terms = List<Term> where it.size <= 3
 
-type Trouble = healthy | down | stalls | slow | acts_late | flaky
+type PeerTrouble = healthy | down | stalls | slow | acts_late | flaky
 type Stop = sigterm | kill | power_loss
 
-type Step =
+type CoverStep =
   | renew(Terms)  // These replace the earlier renewals.
   | damage_file
   | empty_file
   | next_day
   | restart(Stop)
-  | set_trouble(Trouble)
+  | set_trouble(PeerTrouble)
   | fill_disk(Bool)
 
 // Each step is followed by a wait of so many seconds.
 type Seconds = Int where 0 <= it <= 30
-type Story = List<(Step, Seconds)> where it.size <= 10
+type CoverStory = List<(CoverStep, Seconds)> where it.size <= 10
 
-data Model { terms: Terms = [], today: Int = 0, is_readable: Bool = true }
+// What the licenses cover today, which is all that a notice has to fit.
+data CoverModel { terms: Terms = [], today: Int = 0, is_readable: Bool = true }
 
-fn Model.covers(self, country: Str) -> Bool {
+fn CoverModel.covers(self, country: Str) -> Bool {
   @terms.any(
     term => term.market.name.upper_ascii() == country
       and term.first <= @today <= term.first + term.extra_days
   )
 }
 
-fn Model.write(self) {
+fn CoverModel.write(self) {
   renewals = @terms.map(
     term => license(
       song,
@@ -468,7 +469,7 @@ fn Model.write(self) {
   write_licenses(renewals + [expired("DE FR")])
 }
 
-fn set_both(trouble: Trouble) {
+fn set_both(trouble: PeerTrouble) {
   response: PeerResponse = match trouble {
     :healthy => :ok
     :down => :down
@@ -489,7 +490,7 @@ fn stop_worker(stop: Stop) {
   }
 }
 
-fn Model.play(edit self, step: Step) {
+fn CoverModel.play(edit self, step: CoverStep) {
   match step {
     :renew(terms) => {
       (@terms, @is_readable) = (terms, true)
@@ -520,16 +521,16 @@ fn Model.play(edit self, step: Step) {
   }
 }
 
-fn Model.allows(self, notice: OutgoingCall) -> Bool {
+fn CoverModel.allows(self, notice: OutgoingCall) -> Bool {
   country = if notice.contains(`"DE"`) { "DE" } else { "FR" }
   @is_readable and notice.contains("reinstate") == @covers(country)
 }
 
 test "whatever happens, each notice fits the licenses, and the stores end up matching them" (
-  story: Story,
+  story: CoverStory,
 ) {
   with_licenses([expired("DE FR")], () => {
-    var model = Model {}
+    var model = CoverModel {}
     start_worker()
     for (step, seconds) in story {
       // A request may be on the wire at the very moment of a step.
@@ -544,7 +545,7 @@ test "whatever happens, each notice fits the licenses, and the stores end up mat
       expect since.outgoing_calls("PUT").all(put => model.allows(put))
     }
 
-    for step in [Step.fill_disk(false), :set_trouble(:healthy), :renew(model.terms)] {
+    for step in [CoverStep.fill_disk(false), :set_trouble(:healthy), :renew(model.terms)] {
       model.play(step)
     }
 
@@ -562,7 +563,7 @@ type Answers = Int where 16 <= it <= 150
 type Latency = Int where 1 <= it <= 2000  // in milliseconds
 type Pause = Int where 1 <= it <= 120     // in seconds
 
-fn refusal(status: Int, pause_seconds: Int) -> FakeResponse {
+fn asking_for_pause(status: Int, pause_seconds: Int) -> FakeResponse {
   FakeResponse { status, headers: [("retry-after", "{pause_seconds}")] }
 }
 
@@ -573,7 +574,7 @@ test "whenever a distributor asks for a pause, no call leaves during it, and the
   is_renewed: Bool,
 ) {
   with_licenses(catalog(30, "2027-02-28"), () => {
-    Peers.quota = Quota { answers, refusal: refusal(429, pause), delay_ms: latency }
+    Peers.quota = Quota { answers, refusal: asking_for_pause(429, pause), delay_ms: latency }
     start_worker()
     wait(15s)
     if is_renewed { write_licenses(catalog(30, "2030-12-31")) }
@@ -594,7 +595,7 @@ test "whenever a distributor asks for a pause, no call leaves during it, and the
 test "wherever a distributor stops answering, a person is told 15 minutes later, and no sooner" {
   with_licenses([expired("DE FR")], () => {
     Peers.is_stuck = true
-    response = refusal(503, pause_seconds: each(0, 600, 3600))
+    response = asking_for_pause(503, pause_seconds: each(0, 600, 3600))
     Peers.quota = Quota { answers: each(0..4), refusal: response, delay_ms: 0 }
     since = checkpoint()
     start_worker()
@@ -613,7 +614,7 @@ test "a distributor that answers one call before each pause isn't silent" {
     since = checkpoint()
     start_worker()
     for _ in 0..3 {
-      Peers.quota = Quota { answers: 1, refusal: refusal(429, 600), delay_ms: 0 }
+      Peers.quota = Quota { answers: 1, refusal: asking_for_pause(429, 600), delay_ms: 0 }
       wait(10m)
     }
 
@@ -647,7 +648,7 @@ test "a person is told when a distributor hasn't answered for 15 minutes, and wh
 
 test "a distributor that goes away for an hour during a round is reported after 15 minutes" {
   with_licenses([expired("DE FR")], () => {
-    Peers.quota = Quota { answers: 1, refusal: refusal(503, 3600), delay_ms: 0 }
+    Peers.quota = Quota { answers: 1, refusal: asking_for_pause(503, 3600), delay_ms: 0 }
     since = checkpoint()
     start_worker()
     wait(14m)
@@ -1216,7 +1217,11 @@ test "whatever the work is waiting for, both signs of life change every minute" 
       :nothing_to_do => write_licenses([renewal("DE")])
       :outage => set_peer("a", :down)
       :hung_calls => set_peer("a", :stall)
-      :long_pause => Peers.quota = Quota { answers: 0, refusal: refusal(429, 3600), delay_ms: 0 }
+      :long_pause => Peers.quota = Quota {
+        answers: 0,
+        refusal: asking_for_pause(429, 3600),
+        delay_ms: 0,
+      }
       :unreadable_file => write_file("licenses.json", "")
     }
 
@@ -1359,6 +1364,7 @@ test "the hour between alerts about a listing outlasts its notices, and is each 
 
 // ## Holds
 
+// A license in Germany for the recording with this number. The song is number 1.
 fn numbered(number: Int, last_day: Str = "2090-12-31") -> Text {
   license(isrc(number), "DE", "2020-01-01", last_day)
 }
@@ -1911,7 +1917,8 @@ data Place {
   end: Int? = none,
 }
 
-data Label {
+// What the worker should hold and withdraw in each market, as the exports come and the days pass.
+data HoldModel {
   limit: Limit,
   has_slips: Bool,
   places: List<Place>,
@@ -1921,7 +1928,7 @@ data Label {
 
 fn march(day: Int) -> Text { "2027-03-{(1 + day).zero_pad(2)}" }
 
-fn Label.covers(self, market: Int, day: Int) -> Bool {
+fn HoldModel.covers(self, market: Int, day: Int) -> Bool {
   @grants.any(
     grant => grant.slip is :no_slip
       and grant.market == market
@@ -1930,7 +1937,7 @@ fn Label.covers(self, market: Int, day: Int) -> Bool {
 }
 
 // Returns the last day of each faulty license that may cover the market today.
-fn Label.doubts(self, market: Int) -> List<Int> {
+fn HoldModel.doubts(self, market: Int) -> List<Int> {
   @grants.filter_map(grant => {
     last = match grant.slip {
       :bad_country => grant.first + grant.extra_days
@@ -1942,7 +1949,7 @@ fn Label.doubts(self, market: Int) -> List<Int> {
   })
 }
 
-fn Label.faults(self) -> List<Text> {
+fn HoldModel.faults(self) -> List<Text> {
   var faults = List<Text>()
   for place, grant in @grants {
     if grant.slip is :no_slip { continue }
@@ -1958,7 +1965,7 @@ fn Label.faults(self) -> List<Text> {
   faults
 }
 
-fn Label.read_licenses(edit self) {
+fn HoldModel.read_licenses(edit self) {
   var cut = List<Int>()
   for market in 0..markets.size {
     var end = @today - 1
@@ -1988,7 +1995,7 @@ fn Label.read_licenses(edit self) {
   }
 }
 
-fn Label.export(edit self, grants: Grants) {
+fn HoldModel.export(edit self, grants: Grants) {
   @grants = if @has_slips { grants } else { grants.map(grant => Grant { ..grant, slip: :no_slip }) }
   listed = @grants.map(
     grant => license(
@@ -2001,7 +2008,7 @@ fn Label.export(edit self, grants: Grants) {
   write_licenses(listed + [numbered(2)])
 }
 
-fn Label.play(edit self, event: Event) {
+fn HoldModel.play(edit self, event: Event) {
   match event {
     :export(grants) => @export(grants)
     :export_while_stopped(grants) => {
@@ -2049,30 +2056,30 @@ test "the worker holds what the model does, and then does just what a preview sa
   has_slips: Bool,
 ) {
   with_licenses([numbered(2)], () => {
-    var label = Label { limit, has_slips, places: List.filled(markets.size, Place {}) }
+    var model = HoldModel { limit, has_slips, places: List.filled(markets.size, Place {}) }
     start_holding_over(limit)
-    label.play(:restore)
-    for event in events { label.play(event) }
+    model.play(:restore)
+    for event in events { model.play(event) }
 
     main_host().kill()
-    label.export(last_export)
-    foretold = previewed(march(6), hold_over: limit, faults: label.faults())
+    model.export(last_export)
+    foretold = previewed(march(6), hold_over: limit, faults: model.faults())
 
     var seen = Peers.history.size
     main_host().start()
-    label.play(:export(last_export))
+    model.play(:export(last_export))
     var changes = copy Peers.history[seen..]
-    for market, place in label.places {
+    for market, place in model.places {
       if place.is_held {
         changes.append(["a", "b"].map(name => "hold {name} {song} {markets[market]}"))
       }
     }
 
     var lines = lines_for("now", changes)
-    while label.today < 6 {
+    while model.today < 6 {
       seen = Peers.history.size
-      label.play(:midnight)
-      lines.append(lines_for(march(label.today), Peers.history[seen..]))
+      model.play(:midnight)
+      lines.append(lines_for(march(model.today), Peers.history[seen..]))
     }
 
     expect lines == foretold
@@ -2083,14 +2090,15 @@ test "the worker holds what the model does, and then does just what a preview sa
 
 fn misspelled(number: Int) -> Text { license(isrc(number), "UK DE", "2020-01-01", "2090-12-31") }
 
-fn description(place: Int, number: Int) -> Text {
+// Returns what's said of a `misspelled` license at this place in the file.
+fn fault_line(place: Int, number: Int) -> Text {
   "faulty licenses[{place}], {isrc(number)}: \"UK\" isn't a country code"
 }
 
 test "preview gives the reason that a file is unreadable, and its faulty licenses if it has no others" {
   with_licenses([misspelled(9), license(song, "", "2020-01-01", "2021-12-31")], () => {
     expect refusal_of(preview_until("2091-01-01"))
-      == "takedown: the license file can't be read: it has no licenses\n{description(0, 9)}\n"
+      == "takedown: the license file can't be read: it has no licenses\n{fault_line(0, 9)}\n"
 
     (worse, reason) = each(
       (license("GB-AYE-27-00002", "US", "2020-01-01", "2090-12-31"), "ISRC"),
@@ -2124,7 +2132,7 @@ fn said_after(listed: [Text]) -> List<Text> {
 
 test "faulty licenses are reported at once, hourly, and whenever the line would change" {
   twelve = List.filled_by(12, i => misspelled(30 - i))
-  ten = List.filled_by(10, i => description(i, 30 - i)).join("; ")
+  ten = List.filled_by(10, i => fault_line(i, 30 - i)).join("; ")
   with_licenses(twelve + [renewal("DE")], () => {
     since = checkpoint()
     start_worker()
@@ -2136,10 +2144,10 @@ test "faulty licenses are reported at once, hourly, and whenever the line would 
     expect said_of_faults(since) == ["12; {ten}", "12; {ten}"]
 
     expect said_after(twelve[..11] + [renewal("FR DE")]) == ["11; {ten}"]
-    expect said_after([misspelled(9), renewal("FR DE")]) == ["1; {description(0, 9)}"]
-    expect said_after([renewal("FR DE"), misspelled(9)]) == ["1; {description(1, 9)}"]
+    expect said_after([misspelled(9), renewal("FR DE")]) == ["1; {fault_line(0, 9)}"]
+    expect said_after([renewal("FR DE"), misspelled(9)]) == ["1; {fault_line(1, 9)}"]
     expect said_after([renewal("FR DE")]) == ["RESOLVED"]
-    expect said_after([renewal("FR DE"), misspelled(9)]) == ["1; {description(1, 9)}"]
+    expect said_after([renewal("FR DE"), misspelled(9)]) == ["1; {fault_line(1, 9)}"]
   })
 }
 
@@ -2170,12 +2178,12 @@ test "a faulty license is reported, and other recordings expire and are renewed 
     since = checkpoint()
     start_worker()
     expect_withdrawn([1])
-    expect said_of_faults(since) == ["1; {description(1, 9)}"]
+    expect said_of_faults(since) == ["1; {fault_line(1, 9)}"]
     write_licenses([expired("DE"), misspelled(9), renewal("DE")])
     expect_withdrawn([])
 
     expect said_after([expired("DE"), misspelled(9), renewal("DE"), numbered(8, "2090-02-30")])
-      == ["2; {description(1, 9)}; faulty licenses[3], GBAYE2700008: \"2090-02-30\" isn't a date"]
+      == ["2; {fault_line(1, 9)}; faulty licenses[3], GBAYE2700008: \"2090-02-30\" isn't a date"]
     expect status_text().count("1 on sale, 0 withdrawn, 0 open") == 2
 
     mended = misspelled(9).replace("UK", "GB")
@@ -2280,7 +2288,7 @@ test "preview prints its usual lines beside a faulty license, and succeeds once 
     license("GBAYE2700002", "US", "2020-01-01", "2090-12-31"),
   ]
   with_licenses(listed, () => {
-    expect previewed("2091-01-01", faults: [description(1, 9)])
+    expect previewed("2091-01-01", faults: [fault_line(1, 9)])
       == at_both("now", ["withdraw {song} in DE FR"])
         + at_both("2091-01-01", ["reinstate {song} in FR", "withdraw GBAYE2700002 in US"])
 
@@ -2308,7 +2316,7 @@ test "preview describes every faulty license, in the file's order" {
     expect previewed("9999-12-31", faults: faults) == at_both("now", ["withdraw {song} in DE FR"])
 
     write_licenses(List.filled_by(12, i => misspelled(30 - i)) + [renewal("DE")])
-    expect previewed("2027-03-01", faults: List.filled_by(12, i => description(i, 30 - i))) == []
+    expect previewed("2027-03-01", faults: List.filled_by(12, i => fault_line(i, 30 - i))) == []
   })
 }
 
@@ -2334,7 +2342,7 @@ test "a listing that's in doubt expires when its faulty license does, even befor
     write_licenses([license(song, "UK", "2020-01-01", "2027-03-01"), numbered(2)])
     expect_withdrawn([])
     main_host().kill()
-    expect previewed("2090-12-31", hold_over: 0, faults: [description(0, 1)])
+    expect previewed("2090-12-31", hold_over: 0, faults: [fault_line(0, 1)])
       == at_both("2027-03-02", ["withdraw {song} in DE"])
 
     main_host().start()
@@ -2607,20 +2615,20 @@ type LogStep = toggle_fault | toggle_cut | have_one_rejected | leave_room(Room) 
 type LogStory = List<LogStep> where it.size <= 8
 
 // What's wrong, and each label and message that this has called for at either distributor.
-data Troubles {
+data AlertModel {
   is_faulty: Bool = false,
   is_cut: Bool = false,
   rejected: Int = 0,
   due: List<(Text, Text)> = [],
 }
 
-fn Troubles.play(edit self, step: LogStep) {
+fn AlertModel.play(edit self, step: LogStep) {
   match step {
     :toggle_fault => {
       @is_faulty = not @is_faulty
       @due.push(
         if @is_faulty {
-          ("ALERT", "licenses to mend: 1; {description(0, 99)}")
+          ("ALERT", "licenses to mend: 1; {fault_line(0, 99)}")
         } else {
           ("RESOLVED", "no license is faulty")
         }
@@ -2660,17 +2668,17 @@ test "however the log fails, each alert comes whole and in order, and nothing lo
   story: LogStory,
 ) {
   with_logs([numbered(1), numbered(2)], () => {
-    var troubles = Troubles {}
+    var model = AlertModel {}
     Peers.rejects = true
     Logs.error.room = first_room
     start_holding_over(0)
     wait(3s)
     for step in story + [LogStep.let_grow] {
-      troubles.play(step)
+      model.play(step)
       wait(10s)
       healthy = looking_healthy()
       for name in ["a", "b"] {
-        due = troubles.due.map(((label, message)) => "{label} {name}: {message}")
+        due = model.due.map(((label, message)) => "{label} {name}: {message}")
         var written = Logs.error.messages().filter(message => due.has(message))
         written.dedup()  // A line that only lacked its newline is written again.
         expect written == due.first_items(written.size)
@@ -2708,7 +2716,7 @@ test "an alert that's waiting doesn't also wait for standard output" {
   })
 }
 
-test "nor does it wait for a slow reader to take a round's lines" {
+test "an alert that's waiting doesn't wait for a slow reader to take a round's lines" {
   with_logs(catalog(60, "2027-02-28"), () => {
     Peers.rejects = true
     Logs.delay = 1500ms
