@@ -1,35 +1,38 @@
-// These tests run the real main against the fake distributors, on a simulated disk, network and
-// clock. Each begins on 2027-03-01 at 09:00 UTC.
+// A scene runs the real main against the fake distributors, on a simulated disk, network and clock.
+// Each begins on 2027-03-01 at 09:00 UTC. This file sets them up.
 import codec
-import server/scenarios {
-  Behavior, Checkpoint, CommandResult, FakeResponse, OutgoingCall, PeerResponse, Peers,
-  becomes_true, check_all_or_nothing, check_concurrent, checkpoint, consistently, main_host,
-  move_clock, peer_address, read_file, read_file_bytes, remove_file, run_command, start_command,
-  set_disk_fault, set_peer, set_peer_behavior, wait, write_file,
-}
 import system { FakeEnv }
 import unix { Stderr }
 import uuid { Uuid }
+import server/scenarios {
+  Behavior, Checkpoint, CommandResult, OutgoingCall, PeerResponse, Peers, becomes_true,
+  check_all_or_nothing, check_concurrent, checkpoint, main_host, move_clock, peer_address,
+  read_file, read_file_bytes, remove_file, run_command, set_disk_fault, set_peer, set_peer_behavior,
+  start_command, wait, write_file,
+}
 import ./fake_logs { FakeLogs, Logs, ToError, ToOutput }
 import ./fakes { FakeDistributors, Quota }
-import ./samples { date, file_of, isrc, license, song, song_in }
+import ./samples {
+  catalog, date, expired, fault_line, isrc, license, march, misspelled, numbered, renewal, song,
+  song_in,
+}
+import ./scenes/helpers {
+  Day, Room, Seconds, Stop, alerts_of, approval, approve_shown, asking_for_pause, at_both,
+  changes_at, count_logged, expect_to_end_with, expect_withdrawn, held_alert, is_all_settled,
+  is_record_complete, is_refused, keep_only, last_sign_of_life, moved, preview_until, previewed,
+  refusal_of, renew_germany, restore_all, run_arguments, shown_code, start_holding_over,
+  start_worker, status_text, stop_with_withdrawals_pending, stop_worker, with_five_seen,
+  with_three_held, withdrawn, write_licenses,
+}
 
 with scenarios, Peers = FakeDistributors {}, Logs = FakeLogs {}
 
-const run_arguments = "run --licenses licenses.json --state state"
+// The story begins with no settings and no files.
+pub fn with_bare_machine(story: fn()) { scenarios.run(main, autostart: false, story) }
 
-fn expired(countries: Str) -> Text { license(song, countries, "2020-01-01", "2027-02-28") }
-fn renewal(countries: Str) -> Text { license(song, countries, "2027-03-01", "2030-12-31") }
-
-// Licenses for this many recordings, each in two countries.
-fn catalog(size: Size, last_day: Str) -> List<Text> {
-  List.filled_by(size, i => license(isrc(i), "DE FR", "2020-01-01", last_day))
-}
-
-fn write_licenses(listed: [Text]) { write_file("licenses.json", file_of(listed)) }
-fn start_worker() { main_host().start_service(run_arguments) }
-
-fn with_licenses(listed: [Text], story: fn()) { with_program(main, listed, story) }
+// The story begins with both distributors set, a new state folder and these licenses, but no
+// worker.
+pub fn with_licenses(listed: [Text], story: fn()) { with_program(main, listed, story) }
 
 fn with_program(program: concurrent fn() -> u8, listed: [Text], story: fn()) {
   variables: [Str] = [
@@ -45,10 +48,12 @@ fn with_program(program: concurrent fn() -> u8, listed: [Text], story: fn()) {
   })
 }
 
-// Returns the distributors and countries that the song is withdrawn from, as in "a DE, b DE".
-fn withdrawn() -> Text {
-  Peers.withdrawn.map(place => place.replace(" {song}", "")).sorted().join(", ")
+fn main_with_logs() -> u8 {
+  with Console, Stdout = ToOutput {}, Log, Stderr = ToError {} { main() }
 }
+
+// What the program prints and logs goes to Logs, and not to the scene.
+pub fn with_logs(listed: [Text], story: fn()) { with_program(main_with_logs, listed, story) }
 
 test "a recording is withdrawn when its last day ends, and only in those countries" {
   with_licenses([license(song, "DE FR", "2020-01-01", "2027-03-01"), renewal("FR")], () => {
@@ -230,16 +235,6 @@ test "a bad option or setting is exit code 2" {
 
 // ## Renewals that race a withdrawal
 
-fn renew_germany() { write_licenses([expired("DE"), renewal("DE")]) }
-
-fn changes_at(distributor: Str) -> List<Text> {
-  Peers.history
-    .filter(change => change.contains(" {distributor} "))
-    .map(change => copy change.cut(' ').0)
-}
-
-fn is_all_settled() -> Bool { Peers.notices.all((_, notice) => notice.status != "pending") }
-
 test "a renewal cancels a withdrawal that couldn't be sent" {
   with_licenses([expired("DE")], () => {
     for name in ["a", "b"] { set_peer(name, :down) }
@@ -372,13 +367,6 @@ test "work goes on after a stop at any stage, and no notice is filed twice" {
   })
 }
 
-// Waits until the late requests have come and the worker has had time to act on them.
-fn expect_to_end_with(expected: Str) {
-  wait(40s)
-  expect becomes_true(10m, () => withdrawn() == expected and is_all_settled())
-  expect consistently(10s, () => withdrawn() == expected and is_all_settled())
-}
-
 test "whatever fails as a renewal races a withdrawal, the stores end up matching the licenses" {
   with_licenses([], () => {
     start_worker()
@@ -427,12 +415,12 @@ test "with flaky distributors, the stores follow the licenses through every chan
 // ## Generated stories, against a plain list of licenses
 
 type Market = de | fr
-type Day = Int where 0 <= it <= 2  // from 2027-03-01
+
 data Term { market: Market, first: Day, extra_days: Day }
+
 type Terms = List<Term> where it.size <= 3
 
 type PeerTrouble = healthy | down | stalls | slow | acts_late | flaky
-type Stop = sigterm | kill | power_loss
 
 type CoverStep =
   | renew(Terms)  // These replace the earlier renewals.
@@ -443,8 +431,6 @@ type CoverStep =
   | set_trouble(PeerTrouble)
   | fill_disk(Bool)
 
-// Each step is followed by a wait of so many seconds.
-type Seconds = Int where 0 <= it <= 30
 type CoverStory = List<(CoverStep, Seconds)> where it.size <= 10
 
 // What the licenses cover today, which is all that a notice has to fit.
@@ -480,14 +466,6 @@ fn set_both(trouble: PeerTrouble) {
   }
 
   for name in ["a", "b"] { set_peer(name, response, optional: true) }
-}
-
-fn stop_worker(stop: Stop) {
-  match stop {
-    :sigterm => main_host().send_sigterm()
-    :kill => main_host().kill()
-    :power_loss => main_host().power_loss()
-  }
 }
 
 fn CoverModel.play(edit self, step: CoverStep) {
@@ -560,12 +538,10 @@ test "whatever happens, each notice fits the licenses, and the stores end up mat
 // The first round's calls all leave at once, so these put the trouble in a later one. By then there
 // may be sends, polls or cancellations waiting their turn.
 type Answers = Int where 16 <= it <= 150
-type Latency = Int where 1 <= it <= 2000  // in milliseconds
-type Pause = Int where 1 <= it <= 120     // in seconds
 
-fn asking_for_pause(status: Int, pause_seconds: Int) -> FakeResponse {
-  FakeResponse { status, headers: [("retry-after", "{pause_seconds}")] }
-}
+type Latency = Int where 1 <= it <= 2000  // in milliseconds
+
+type Pause = Int where 1 <= it <= 120  // in seconds
 
 test "whenever a distributor asks for a pause, no call leaves during it, and the work then goes on" (
   answers: Answers,
@@ -623,10 +599,6 @@ test "a distributor that answers one call before each pause isn't silent" {
 }
 
 // ## Alerts
-
-fn count_logged(since: Checkpoint, text: Str) -> Int {
-  since.log_lines().count(line => line.contains(text))
-}
 
 test "a person is told when a distributor hasn't answered for 15 minutes, and when it's back" {
   with_licenses([expired("DE")], () => {
@@ -886,18 +858,6 @@ test "a worker whose ledger was removed doesn't take a withdrawn recording to be
   })
 }
 
-// Runs a command that has to exit with this code, and change, send and print nothing. Returns its
-// message.
-fn refusal_of(command: Str, exit_code: Int = 1) -> Text {
-  before = main_host().edit_disk(disk => (copy disk.files, copy disk.folders))
-  since = checkpoint()
-  process = start_command(command)
-  expect process.wait_for_exit(1m) == exit_code and process.stdout() == ""
-  expect main_host().edit_disk(disk => (copy disk.files, copy disk.folders)) == before
-  expect since.outgoing_calls("").is_empty()
-  process.stderr()
-}
-
 test "whichever ledgers are missing, each command names just those, and creates and sends nothing" {
   with_licenses([expired("DE")], () => {
     start_worker()
@@ -925,7 +885,7 @@ test "whichever ledgers are missing, each command names just those, and creates 
 }
 
 test "init makes the folder and two empty ledgers, with no settings" {
-  scenarios.run(main, autostart: false, () => {
+  with_bare_machine(() => {
     expect run_command("init --state new/state") == CommandResult {}
     main_host().power_loss()
     main_host().start()
@@ -938,14 +898,14 @@ test "init makes the folder and two empty ledgers, with no settings" {
 }
 
 test "init changes nothing if either ledger exists, even a damaged one" {
-  scenarios.run(main, autostart: false, () => {
+  with_bare_machine(() => {
     write_file("state/{each("a", "b")}.ledger", "damaged")
     expect refusal_of("init --state state").contains("already")
   })
 }
 
 test "of two inits at once, only one succeeds" {
-  scenarios.run(main, autostart: false, () => {
+  with_bare_machine(() => {
     check_concurrent("init --state state", "init --state state", busy: ["another worker"])
   })
 }
@@ -981,13 +941,6 @@ test "a ledger that's lost for good can be replaced as README.md says" {
 fn run_against(a: Str, b: Str, suffix: Str = "") -> Text {
   "DISTRIBUTOR_A_URL={peer_address(a)} DISTRIBUTOR_A_TOKEN=token-{a} "
     + "DISTRIBUTOR_B_URL={peer_address(b)}{suffix} DISTRIBUTOR_B_TOKEN=token-{b} {run_arguments}"
-}
-
-fn stop_with_withdrawals_pending() {
-  start_worker()
-  wait(3s)
-  main_host().send_sigterm()
-  expect Peers.notices.size == 2 and Peers.history == []
 }
 
 test "swapped settings don't send a cancellation to the wrong distributor" {
@@ -1100,10 +1053,8 @@ test "tokens can change, and are never saved or printed" {
 
 // ## A distributor that moves
 
-fn moved(name: Str, to: Str) -> Text { "moved --state state --distributor {name} --to '{to}'" }
-
 test "moved needs no settings, and refuses the other ledger's address or an unknown distributor" {
-  scenarios.run(main, autostart: false, () => {
+  with_bare_machine(() => {
     expect run_command("init --state state") == CommandResult {}
     for _ in 0..2 {
       expect run_command(moved("a", "https://a2.example")) == CommandResult {}
@@ -1203,11 +1154,6 @@ test "a URL that run refuses as a setting makes moved exit with 2 too" {
 }
 
 // ## Signs of life
-
-fn last_sign_of_life(name: Str) -> Moment? {
-  main_host()
-    .run_function(() => io.stat("state/{name}.alive")?.modified.moment() catch e { panic("{e}") })
-}
 
 type Hindrance = nothing_to_do | outage | hung_calls | long_pause | unreadable_file
 
@@ -1364,46 +1310,6 @@ test "the hour between alerts about a listing outlasts its notices, and is each 
 
 // ## Holds
 
-// A license in Germany for the recording with this number. The song is number 1.
-fn numbered(number: Int, last_day: Str = "2090-12-31") -> Text {
-  license(isrc(number), "DE", "2020-01-01", last_day)
-}
-
-fn keep_only(numbers: [Int]) { write_licenses(numbers.map(number => numbered(number))) }
-fn restore_all() { keep_only([1, 2, 3, 4, 5]) }
-
-fn start_holding_over(limit: Int) {
-  main_host().start_service("{run_arguments} --hold-over {limit}")
-}
-
-fn status_text() -> Text { run_command("status --state state").stdout }
-
-// The story begins with a worker that holds cuts of over 2, and has seen recordings 1 to 5.
-fn with_five_seen(story: fn(Checkpoint)) {
-  with_licenses([], () => {
-    since = checkpoint()
-    restore_all()
-    start_holding_over(2)
-    wait(3s)
-    story(since)
-  })
-}
-
-fn with_three_held(story: fn(Checkpoint)) {
-  with_five_seen(since => {
-    keep_only([4, 5])
-    wait(3s)
-    story(since)
-  })
-}
-
-// Gives the worker a minute, and checks which recordings are then withdrawn at both distributors.
-fn expect_withdrawn(numbers: [Int]) {
-  wait(1m)
-  places = ["a", "b"].flat_map(name => numbers.map(number => "{name} {isrc(number)} DE"))
-  expect Peers.withdrawn.keys().sorted() == places and is_all_settled()
-}
-
 fn move_clock_to(day: Str) {
   move_clock(date(day).start_of_day() - date("2027-03-01").start_of_day())
 }
@@ -1505,10 +1411,6 @@ test "a limit that isn't a whole number from 0 is exit code 2" {
   })
 }
 
-fn held_alert(name: Str, count: Int) -> Text {
-  "ALERT {name}: listings cut short, and held for approval: {count}"
-}
-
 test "holds are reported at once and hourly, until none is left" {
   with_three_held(since => {
     keep_only([5])
@@ -1564,10 +1466,6 @@ test "any number of expiries on one day go out, with no hold" {
   })
 }
 
-fn shown_code() -> Text {
-  (status_text().cut_text("approve with ").1 else panic("no code")).trim()
-}
-
 test "status ends with the holds in order, and one code" {
   listed = [
     numbered(3),
@@ -1608,14 +1506,6 @@ test "a hold doesn't outlast its end, even with the worker stopped or the file u
 }
 
 // ## Approvals
-
-fn approval(code: Str) -> Text { "approve --state state --code {code}" }
-
-fn approve_shown() {
-  expect run_command(approval(shown_code())) == CommandResult {}
-}
-
-fn is_refused(code: Str) -> Bool { refusal_of(approval(code)).contains("no such holds") }
 
 test "a code releases just the holds that it was shown with, and never later ones" {
   with_three_held(since => {
@@ -1758,24 +1648,8 @@ test "a folder in place of the approvals is named, even with nothing held" {
 
 // ## Previews
 
-fn preview_until(day: Str) -> Text {
-  "preview --state state --licenses licenses.json --until {day}"
-}
-
-// Returns the lines of a preview, which has to change nothing, and to succeed unless it describes
-// these faulty licenses.
-fn previewed(day: Str, hold_over: Int? = none, faults: List<Text> = []) -> List<Text> {
-  before = main_host().edit_disk(disk => copy disk.files)
-  option = if hold_over is some(limit) { " --hold-over {limit}" } else { "" }
-  result = run_command(preview_until(day) + option)
-  expect result.exit_code == if faults.is_empty() { 0 } else { 1 }
-  expect result.stderr == faults.map(fault => "{fault}\n").join("")
-  expect main_host().edit_disk(disk => copy disk.files) == before
-  result.stdout.lines().map(line => copy line)
-}
-
 test "preview needs no settings, and shows each day's notices through any day" {
-  scenarios.run(main, autostart: false, () => {
+  with_bare_machine(() => {
     expect run_command("init --state state") == CommandResult {}
     write_licenses([
       license("GBAYE2700002", "US JP", "2020-01-01", "2021-12-31"),
@@ -1901,13 +1775,19 @@ test "in a preview, a held listing that's off sale is reinstated when it's cover
 // ## Generated stories of holds, against a plain model that goes a day at a time
 
 const markets: List<Text> = ["DE", "FR", "US"]
+
 type MarketIndex = Int where 0 <= it <= 2
+
 type Limit = Int where 0 <= it <= 1
+
 type Slip = no_slip | bad_country | bad_last_day
+
 data Grant { market: MarketIndex, first: Day, extra_days: Day, slip: Slip = :no_slip }
+
 type Grants = List<Grant> where it.size <= 4
 
 type Event = export(Grants) | export_while_stopped(Grants) | restore | midnight | approve
+
 type Events = List<Event> where it.size <= 6
 
 data Place {
@@ -1925,8 +1805,6 @@ data HoldModel {
   grants: Grants = [],
   today: Int = 0,
 }
-
-fn march(day: Int) -> Text { "2027-03-{(1 + day).zero_pad(2)}" }
 
 fn HoldModel.covers(self, market: Int, day: Int) -> Bool {
   @grants.any(
@@ -2087,13 +1965,6 @@ test "the worker holds what the model does, and then does just what a preview sa
 }
 
 // ## Faulty licenses
-
-fn misspelled(number: Int) -> Text { license(isrc(number), "UK DE", "2020-01-01", "2090-12-31") }
-
-// Returns what's said of a `misspelled` license at this place in the file.
-fn fault_line(place: Int, number: Int) -> Text {
-  "faulty licenses[{place}], {isrc(number)}: \"UK\" isn't a country code"
-}
 
 test "preview gives the reason that a file is unreadable, and its faulty licenses if it has no others" {
   with_licenses([misspelled(9), license(song, "", "2020-01-01", "2021-12-31")], () => {
@@ -2276,10 +2147,6 @@ test "a faulty license doesn't end a hold, and an approval doesn't override it" 
   })
 }
 
-fn at_both(day: Str, steps: [Str]) -> List<Text> {
-  ["a", "b"].flat_map(name => steps.map(step => "{day} {name}: {step}"))
-}
-
 test "preview prints its usual lines beside a faulty license, and succeeds once that's mended" {
   listed = [
     license(song, "FR DE", "2020-01-01", "2021-12-31"),
@@ -2439,26 +2306,6 @@ test "a worker and one of an earlier release keep each other out" {
 
 // ## Output that can't be written
 
-fn main_with_logs() -> u8 {
-  with Console, Stdout = ToOutput {}, Log, Stderr = ToError {} { main() }
-}
-
-// What the program prints and logs goes to Logs, and not to the scene.
-fn with_logs(listed: [Text], story: fn()) { with_program(main_with_logs, listed, story) }
-
-// Says that the output has a whole line for each notice that a distributor has settled.
-fn is_record_complete() -> Bool {
-  settled = Peers.notices.filter_map((_, notice) => {
-    [name, recording, country] = notice.place.words().list() else return none
-    "{name}: {notice.action} {recording} in {country}: {notice.status}"
-  })
-
-  printed = Logs.output.messages()
-  settled.all(line => printed.count(one => one == line) >= settled.count(one => one == line))
-}
-
-type Room = Int where 0 <= it <= 150  // in bytes, which is up to two lines
-
 type OutputStep =
   | expire_another
   | renew_the_last
@@ -2506,14 +2353,6 @@ test "however its writes fail, and whenever the worker is restarted, each settle
     set_disk_fault(:ok)
     wait(2m)
     expect is_all_settled() and is_record_complete()
-  })
-}
-
-// Returns the ALERT and RESOLVED lines of one distributor, without its name or any details.
-fn alerts_of(name: Str) -> List<Text> {
-  Logs.error.messages().filter_map(message => {
-    (label, rest) = message.cut_text(" {name}: ")
-    "{label} {(try rest).cut(':').0}"
   })
 }
 
@@ -2612,6 +2451,7 @@ test "an alert and its end both wait, while another recording is withdrawn" {
 }
 
 type LogStep = toggle_fault | toggle_cut | have_one_rejected | leave_room(Room) | let_grow
+
 type LogStory = List<LogStep> where it.size <= 8
 
 // What's wrong, and each label and message that this has called for at either distributor.
