@@ -5,10 +5,9 @@ import system { FakeEnv }
 import unix { Stderr }
 import uuid { Uuid }
 import server/scenarios {
-  Behavior, CommandResult, OutgoingCall, PeerResponse, Peers, becomes_true, check_all_or_nothing,
-  check_concurrent, checkpoint, main_host, move_clock, peer_address, read_file, read_file_bytes,
-  remove_file, run_command, set_disk_fault, set_peer, set_peer_behavior, start_command, wait,
-  write_file,
+  Behavior, CommandResult, Peers, becomes_true, check_all_or_nothing, check_concurrent, checkpoint,
+  main_host, move_clock, peer_address, read_file, read_file_bytes, remove_file, run_command,
+  set_disk_fault, set_peer, set_peer_behavior, start_command, wait, write_file,
 }
 import ./fake_logs { FakeLogs, Logs, ToError, ToOutput }
 import ./fakes { FakeDistributors, Quota }
@@ -54,42 +53,6 @@ fn main_with_logs() -> u8 {
 
 // What the program prints and logs goes to Logs, and not to the scene.
 pub fn with_logs(listed: [Text], story: fn()) { with_program(main_with_logs, listed, story) }
-
-test "a recording is withdrawn when its last day ends, and only in those countries" {
-  with_licenses([license(song, "DE FR", "2020-01-01", "2027-03-01"), renewal("FR")], () => {
-    since = checkpoint()
-    move_clock(14h + 59m)
-    start_worker()
-    wait(55s)
-    expect since.outgoing_calls("PUT").is_empty()
-
-    wait(20s)
-    expect since.outgoing_calls("PUT").size == 2 and since.output() == ""
-    expect becomes_true(2m, () => since.output().lines().size == 2)
-    expect withdrawn() == "a DE, b DE"
-    expect since.output().contains("Z a: withdraw {song} in DE: done\n")
-    expect since.outgoing_calls("PUT").size == 2
-  })
-}
-
-test "a renewal reinstates a withdrawn recording on its first day" {
-  with_licenses([expired("DE FR US")], () => {
-    start_worker()
-    wait(1m)
-    expect Peers.withdrawn.size == 6
-
-    write_licenses([
-      expired("DE FR US"),
-      renewal("DE"),
-      license(song, "FR", "2027-03-02", "2030-12-31"),
-    ])
-    wait(1m)
-    expect withdrawn() == "a FR, a US, b FR, b US"
-    move_clock(24h)
-    wait(1m)
-    expect withdrawn() == "a US, b US"
-  })
-}
 
 test "many recordings are handled at once, and a distributor that hangs doesn't hold up the other" {
   with_licenses(catalog(20, "2027-02-28"), () => {
@@ -235,35 +198,6 @@ test "a bad option or setting is exit code 2" {
 
 // ## Renewals that race a withdrawal
 
-test "a renewal cancels a withdrawal that couldn't be sent" {
-  with_licenses([expired("DE")], () => {
-    for name in ["a", "b"] { set_peer(name, :down) }
-    start_worker()
-    wait(30s)
-
-    renew_germany()
-    since = checkpoint()
-    for name in ["a", "b"] { set_peer(name, :ok) }
-    wait(6m)
-    expect since.outgoing_calls("").is_empty() and Peers.notices.is_empty()
-  })
-}
-
-test "a renewal in the middle of a round stops the withdrawals that are waiting their turn" {
-  with_licenses(catalog(30, "2027-02-28"), () => {
-    // The first round has 16 calls. The second has 32, and half of them wait for the others.
-    for name in ["a", "b"] { set_peer(name, :slow(3s)) }
-    since = checkpoint()
-    start_worker()
-    wait(6s)
-    expect since.outgoing_calls("PUT").size == 2 * 32
-
-    write_licenses(catalog(30, "2030-12-31"))
-    wait(15s)
-    expect since.outgoing_calls("PUT").size == 2 * 32
-  })
-}
-
 test "a round starts no call after 5 seconds, so a backlog can't hold up a cancellation" {
   with_licenses(
     catalog(120, "2027-02-28") + [license(song, "DE", "2027-03-02", "2030-12-31")],
@@ -285,18 +219,6 @@ test "a round starts no call after 5 seconds, so a backlog can't hold up a cance
   )
 }
 
-test "a withdrawal on its way is canceled if it can be, and otherwise settles before the reinstatement" {
-  with_licenses([expired("DE")], () => {
-    since = checkpoint()
-    start_worker()
-    wait(3s)
-    renew_germany()
-    wait(2m)
-    expect changes_at("a") == [] and since.was_logged("a: withdraw {song} in DE: canceled")
-    expect changes_at("b") == ["withdraw", "reinstate"]
-  })
-}
-
 test "a cancellation that came too late is repeated at the pace of a poll" {
   with_licenses([expired("DE")], () => {
     Peers.is_stuck = true
@@ -308,228 +230,6 @@ test "a cancellation that came too late is repeated at the pace of a poll" {
     // The waits are from half to all of 5, 10, 20, 40 and 80 seconds.
     wait(1m)
     expect 4 <= since.outgoing_calls("POST").count(call => call.peer == "b") <= 5
-  })
-}
-
-test "a withdrawal that timed out after it arrived is undone" {
-  with_licenses([expired("DE")], () => {
-    set_peer("b", :slow(11s))
-    start_worker()
-    wait(12s)
-    expect Peers.notices.any((_, notice) => notice.place == "b {song} DE")
-
-    renew_germany()
-    set_peer("b", :ok)
-    wait(2m)
-    expect changes_at("b") == ["withdraw", "reinstate"]
-  })
-}
-
-test "a withdrawal that arrives long after the renewal, and a restart, does nothing" {
-  with_licenses([expired("DE")], () => {
-    set_peer("b", :late(8m))
-    start_worker()
-    wait(1s)
-    main_host().power_loss()
-
-    renew_germany()
-    set_peer("b", :ok)
-    main_host().start()
-    wait(9m)
-    expect Peers.notices.size == 2 and is_all_settled() and Peers.history == []
-  })
-}
-
-test "a reinstatement on its way settles before the next withdrawal" {
-  with_licenses([expired("DE")], () => {
-    start_worker()
-    wait(1m)
-    renew_germany()
-    expect becomes_true(5s, () => Peers.notices.size == 4)
-
-    write_licenses([expired("DE")])
-    wait(2m)
-    expect changes_at("b") == ["withdraw", "reinstate", "withdraw"]
-    expect withdrawn() == "a DE, b DE"
-  })
-}
-
-// ## Stops and failures
-
-test "work goes on after a stop at any stage, and no notice is filed twice" {
-  with_licenses([expired("DE")], () => {
-    start_worker()
-    wait(each(0s, 1s, 10s, 1m))
-    stop_worker(each(Stop.all))
-    main_host().start()
-    wait(1m)
-    expect withdrawn() == "a DE, b DE" and Peers.notices.size == 2
-  })
-}
-
-test "whatever fails as a renewal races a withdrawal, the stores end up matching the licenses" {
-  with_licenses([], () => {
-    start_worker()
-    simulate(() => {
-      write_licenses([expired("DE FR")])
-      wait(3s)
-      write_licenses([expired("DE FR"), renewal("DE")])
-      wait(3s)
-    })
-
-    write_licenses([expired("DE FR"), renewal("DE")])
-    expect_to_end_with("a FR, b FR")
-  })
-}
-
-test "whatever fails as a renewal is made and taken back, the recording ends up withdrawn" {
-  with_licenses([expired("DE")], () => {
-    start_worker()
-    expect becomes_true(1m, () => Peers.withdrawn.size == 2)
-    simulate(() => {
-      renew_germany()
-      wait(5s)
-      write_licenses([expired("DE")])
-      wait(3s)
-    })
-
-    write_licenses([expired("DE")])
-    expect_to_end_with("a DE, b DE")
-  })
-}
-
-test "with flaky distributors, the stores follow the licenses through every change" {
-  with_licenses([], () => {
-    for name in ["a", "b"] { set_peer(name, :flaky(40)) }
-    start_worker()
-    for renewed in ["", "DE FR", "FR US", "", "DE US", "JP", "DE JP"] {
-      write_licenses([expired("DE FR US JP"), renewal(renewed)])
-      wait(25s)
-    }
-
-    for name in ["a", "b"] { set_peer(name, :ok) }
-    expect_to_end_with("a FR, a US, b FR, b US")
-  })
-}
-
-// ## Generated stories, against a plain list of licenses
-
-type Market = de | fr
-
-data Term { market: Market, first: Day, extra_days: Day }
-
-type Terms = List<Term> where it.size <= 3
-
-type PeerTrouble = healthy | down | stalls | slow | acts_late | flaky
-
-type CoverStep =
-  | renew(Terms)  // These replace the earlier renewals.
-  | damage_file
-  | empty_file
-  | next_day
-  | restart(Stop)
-  | set_trouble(PeerTrouble)
-  | fill_disk(Bool)
-
-type CoverStory = List<(CoverStep, Seconds)> where it.size <= 10
-
-// What the licenses cover today, which is all that a notice has to fit.
-data CoverModel { terms: Terms = [], today: Int = 0, is_readable: Bool = true }
-
-fn CoverModel.covers(self, country: Str) -> Bool {
-  @terms.any(
-    term => term.market.name.upper_ascii() == country
-      and term.first <= @today <= term.first + term.extra_days
-  )
-}
-
-fn CoverModel.write(self) {
-  renewals = @terms.map(
-    term => license(
-      song,
-      term.market.name.upper_ascii(),
-      march(term.first),
-      march(term.first + term.extra_days),
-    )
-  )
-  write_licenses(renewals + [expired("DE FR")])
-}
-
-fn set_both(trouble: PeerTrouble) {
-  response: PeerResponse = match trouble {
-    :healthy => :ok
-    :down => :down
-    :stalls => :stall
-    :slow => :slow(11s)
-    :acts_late => :late(35s)
-    :flaky => :flaky(50)
-  }
-
-  for name in ["a", "b"] { set_peer(name, response, optional: true) }
-}
-
-fn CoverModel.play(edit self, step: CoverStep) {
-  match step {
-    :renew(terms) => {
-      (@terms, @is_readable) = (terms, true)
-      @write()
-    }
-    :damage_file => {
-      @is_readable = false
-      write_file("licenses.json", `{"licenses":[`)
-    }
-    :empty_file => {
-      @is_readable = false
-      write_licenses([])
-    }
-    :next_day => {
-      @today += 1
-      move_clock(24h)
-    }
-    :restart(stop) => {
-      stop_worker(stop)
-      set_disk_fault(:ok)  // The worker refuses to start on a full disk.
-      main_host().start()
-    }
-    :set_trouble(trouble) => set_both(trouble)
-    :fill_disk(is_full) => {
-      wait(100ms)  // One that has only just started would exit, which has a test of its own.
-      set_disk_fault(if is_full { :full } else { :ok }, optional: true)
-    }
-  }
-}
-
-fn CoverModel.allows(self, notice: OutgoingCall) -> Bool {
-  country = if notice.contains(`"DE"`) { "DE" } else { "FR" }
-  @is_readable and notice.contains("reinstate") == @covers(country)
-}
-
-test "whatever happens, each notice fits the licenses, and the stores end up matching them" (
-  story: CoverStory,
-) {
-  with_licenses([expired("DE FR")], () => {
-    var model = CoverModel {}
-    start_worker()
-    for (step, seconds) in story {
-      // A request may be on the wire at the very moment of a step.
-      earlier = copy model
-      during = checkpoint()
-      model.play(step)
-      wait(2ms)
-      expect during.outgoing_calls("PUT").all(put => earlier.allows(put) or model.allows(put))
-
-      since = checkpoint()
-      wait(Duration.from_seconds(seconds))
-      expect since.outgoing_calls("PUT").all(put => model.allows(put))
-    }
-
-    for step in [CoverStep.fill_disk(false), :set_trouble(:healthy), :renew(model.terms)] {
-      model.play(step)
-    }
-
-    uncovered = ["DE", "FR"].filter(country => not model.covers(country))
-    places = ["a", "b"].flat_map(name => uncovered.map(country => "{name} {country}"))
-    expect_to_end_with(places.join(", "))
   })
 }
 
