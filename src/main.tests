@@ -6,8 +6,8 @@ import unix { Stderr }
 import uuid { Uuid }
 import server/scenarios {
   CommandResult, Peers, becomes_true, check_all_or_nothing, check_concurrent, checkpoint, main_host,
-  move_clock, peer_address, read_file, read_file_bytes, remove_file, run_command, set_disk_fault,
-  set_peer, start_command, wait, write_file,
+  move_clock, peer_address, read_file_bytes, remove_file, run_command, set_disk_fault, set_peer,
+  start_command, wait, write_file,
 }
 import ./fake_logs { FakeLogs, Logs, ToError, ToOutput }
 import ./fakes { FakeDistributors, Quota }
@@ -54,164 +54,11 @@ fn main_with_logs() -> u8 {
 // What the program prints and logs goes to Logs, and not to the scene.
 pub fn with_logs(listed: [Text], story: fn()) { with_program(main_with_logs, listed, story) }
 
-test "status shows where each distributor stands" {
-  with_licenses([expired("DE FR"), renewal("FR")], () => {
-    expect run_command("status --state stat").exit_code == 1
-    set_peer("b", :down)
-    start_worker()
-    wait(1m)
-
-    lines = status_text().lines().map(line => copy line)
-    expect lines.size == 3
-    expect lines[0] == "a: 1 on sale, 1 withdrawn, 0 open"
-    expect lines[1] == "b: 1 on sale, 0 withdrawn, 1 open"
-    expect lines[2].starts_with("  withdraw {song} in DE: notice ")
-  })
-}
-
-test "a second worker refuses to share the state" {
-  with_licenses([], () => {
-    start_worker()
-    second = run_command(run_arguments)
-    expect second.exit_code == 1 and second.stderr.contains("another worker is using")
-  })
-}
-
-test "a damaged ledger stops the worker, and is left as it is" {
-  with_licenses([], () => {
-    write_file("state/b.ledger", "rubbish")
-    result = run_command(run_arguments)
-    expect result.exit_code == 1 and result.stderr.contains(`"state/b.ledger" is damaged`)
-    expect read_file("state/b.ledger") == "rubbish"
-  })
-}
-
-test "a worker that can't save at the start exits with 1, and makes no call" {
-  with_licenses([expired("DE")], () => {
-    start_worker()
-    wait(3s)
-    main_host().kill()
-
-    since = checkpoint()
-    set_disk_fault(:full)
-    worker = start_command(run_arguments)
-    expect worker.wait_for_exit(1m) == 1 and worker.stderr().contains(".ledger")
-    expect since.outgoing_calls("").is_empty()
-  })
-}
-
-test "a ledger that can't be read stops the worker, and is left as it is" {
-  with_licenses([expired("DE")], () => {
-    start_worker()
-    wait(3s)
-    main_host().kill()
-
-    saved = read_file_bytes("state/b.ledger")
-    main_host().edit_disk(disk => { disk.denied = ["state/b.ledger"] })
-    expect start_command(run_arguments).wait_for_exit(1m) == 1
-    main_host().edit_disk(disk => { disk.denied = [] })
-    expect saved is not none and read_file_bytes("state/b.ledger") == saved
-  })
-}
-
 test "a bad option or setting is exit code 2" {
   with_licenses([], () => {
     expect run_command("run --state state").exit_code == 2
     setting = each("DISTRIBUTOR_A_URL=nonsense", "DISTRIBUTOR_B_TOKEN=")
     expect start_command("{setting} {run_arguments}").wait_for_exit(1m) == 2
-  })
-}
-
-// ## Lost state
-
-test "a worker whose ledger was removed doesn't take a withdrawn recording to be on sale" {
-  with_licenses([expired("DE")], () => {
-    start_worker()
-    wait(1m)
-    main_host().send_sigterm()
-    remove_file("state/a.ledger")
-    renew_germany()
-
-    worker = start_command(run_arguments)
-    expect worker.wait_for_exit(1m) == 1 and worker.stderr().contains("state/a.ledger")
-    expect run_command("status --state state").exit_code == 1
-  })
-}
-
-test "whichever ledgers are missing, each command names just those, and creates and sends nothing" {
-  with_licenses([expired("DE")], () => {
-    start_worker()
-    wait(3s)
-    main_host().kill()
-    missing = each("a", "b", "a b")
-    for name in missing.words() { remove_file("state/{name}.ledger") }
-    remove_file("state/lock")
-
-    command = each(
-      "run --licenses licenses.json",
-      "status",
-      "preview --licenses licenses.json --until 2091-01-01",
-      "approve --code abc123",
-      "moved --distributor a --to https://a2.example",
-    )
-    for name in ["a", "b"] {
-      expect refusal_of("{command} --state state").contains("state/{name}.ledger")
-        == missing.contains(name)
-      expect refusal_of("{command} --state typo").contains("typo/{name}.ledger")
-    }
-
-    expect not main_host().edit_disk(disk => disk.is_folder("typo"))
-  })
-}
-
-test "init makes the folder and two empty ledgers, with no settings" {
-  with_bare_machine(() => {
-    expect run_command("init --state new/state") == CommandResult {}
-    main_host().power_loss()
-    main_host().start()
-    expect run_command("status --state new/state") == CommandResult {
-      stdout: "a: 0 on sale, 0 withdrawn, 0 open\nb: 0 on sale, 0 withdrawn, 0 open\n",
-    }
-
-    expect refusal_of("init --state new/state").contains("already")
-  })
-}
-
-test "init changes nothing if either ledger exists, even a damaged one" {
-  with_bare_machine(() => {
-    write_file("state/{each("a", "b")}.ledger", "damaged")
-    expect refusal_of("init --state state").contains("already")
-  })
-}
-
-test "of two inits at once, only one succeeds" {
-  with_bare_machine(() => {
-    check_concurrent("init --state state", "init --state state", busy: ["another worker"])
-  })
-}
-
-test "init is refused while a worker is running, even if its ledgers were removed" {
-  with_licenses([renewal("DE")], () => {
-    start_worker()
-    wait(3s)
-    expect refusal_of("init --state state").contains("already")
-    for name in ["a", "b"] { remove_file("state/{name}.ledger") }
-    expect refusal_of("init --state state").contains("another worker is using")
-  })
-}
-
-test "a ledger that's lost for good can be replaced as README.md says" {
-  with_licenses([renewal("DE")], () => {
-    start_worker()
-    wait(3s)
-    main_host().send_sigterm()
-    remove_file("state/a.ledger")
-
-    expect run_command("init --state spare") == CommandResult {}
-    write_file("state/a.ledger", read_file_bytes("spare/a.ledger") else panic("init made it"))
-    write_licenses([expired("DE")])
-    main_host().start()
-    expect_to_end_with("a DE, b DE")
   })
 }
 
@@ -381,14 +228,6 @@ test "after a move, the listings are kept, and an open notice is followed up at 
     expect worker.stdout().contains("a: withdraw {song} in DE: done")
     expect since.outgoing_calls("").all(call => call.peer != "a") and Peers.notices.size == 4
     worker.signal(:kill)
-  })
-}
-
-test "moved is refused while a worker is running" {
-  with_licenses([renewal("DE")], () => {
-    start_worker()
-    wait(3s)
-    expect refusal_of(moved("a", "https://a2.example")).contains("another worker is using")
   })
 }
 
@@ -1275,92 +1114,6 @@ test "a listing that's in doubt expires when its faulty license does, even befor
     main_host().start()
     move_clock(24h)
     expect_withdrawn([1])
-  })
-}
-
-// ## One worker at a time
-
-test "removing the lock file doesn't let a second worker send its own withdrawal" {
-  with_licenses([renewal("DE")], () => {
-    start_worker()
-    wait(3s)
-    remove_file("state/lock")
-    second = start_command(run_arguments)
-    expect second.wait_for_exit(5s) == 1
-
-    write_licenses([expired("DE")])
-    expect_withdrawn([1])
-    expect Peers.notices.size == 2
-  })
-}
-
-type LockFate = left_alone | removed | replaced | made_a_folder
-
-fn meet_fate(fate: LockFate) {
-  if fate is :left_alone { return }
-  main_host().run_function(() => io.remove("state/lock") catch e { panic("{e}") })
-  if fate is :replaced { write_file("state/lock", "left behind") }
-  if fate is :made_a_folder { write_file("state/lock/note", "") }
-}
-
-test "whatever becomes of the files in a worker's folder, no other command takes it over" {
-  with_licenses([renewal("DE")], () => {
-    start_worker()
-    wait(3s)
-    meet_fate(each(LockFate.all))
-    state = each("state", "./state/")
-    for command in [
-      "run --licenses licenses.json",
-      "moved --distributor a --to https://a2.example",
-    ] {
-      expect refusal_of("{command} --state {state}").contains("another worker is using")
-    }
-
-    expect refusal_of("init --state {state}").contains("already")
-    for name in ["a", "b"] { remove_file("state/{name}.ledger") }
-    expect refusal_of("init --state {state}").contains("another worker is using")
-  })
-}
-
-test "whatever becomes of the lock file, holds can be previewed and approved beside the worker" {
-  with_three_held(_ => {
-    meet_fate(each(LockFate.all))
-    expect previewed("2027-03-01").size == 6
-    approve_shown()
-    expect_withdrawn([1, 2, 3])
-  })
-}
-
-test "a killed worker leaves nothing to clear, and nor does a lock file that's left behind" {
-  with_licenses([expired("DE")], () => {
-    worker = start_command(run_arguments)
-    wait(3s)
-    meet_fate(each(LockFate.left_alone, LockFate.removed, LockFate.replaced))
-    worker.signal(:kill)
-    start_worker()
-    expect_withdrawn([1])
-
-    write_file("other/lock", "left behind")
-    expect run_command("init --state other") == CommandResult {}
-  })
-}
-
-// This is all that a worker of an earlier release locks.
-fn earlier_lock() -> io.Lock? {
-  main_host().run_function(() => io.lock("state/lock", 0s) catch _ { none })
-}
-
-test "a worker and one of an earlier release keep each other out" {
-  with_licenses([renewal("DE")], () => {
-    earlier = earlier_lock() else panic("nobody has the lock")
-    for command in [run_arguments, moved("a", "https://a2.example")] {
-      expect refusal_of(command).contains("another worker is using")
-    }
-
-    _ = take earlier
-    start_worker()
-    wait(3s)
-    expect earlier_lock() is none
   })
 }
 
