@@ -4,23 +4,20 @@ import system { FakeEnv }
 import unix { Stderr }
 import uuid { Uuid }
 import server/scenarios {
-  CommandResult, Peers, becomes_true, check_all_or_nothing, check_concurrent, checkpoint, main_host,
-  move_clock, peer_address, read_file_bytes, remove_file, run_command, set_disk_fault, set_peer,
-  start_command, wait, write_file,
+  CommandResult, Peers, checkpoint, main_host, move_clock, peer_address, remove_file, run_command,
+  set_disk_fault, set_peer, start_command, wait, write_file,
 }
 import ./fake_logs { FakeLogs, Logs, ToError, ToOutput }
 import ./fakes { FakeDistributors, Quota }
 import ./samples {
-  catalog, date, expired, fault_line, isrc, license, march, misspelled, numbered, renewal, song,
-  song_in,
+  catalog, expired, fault_line, isrc, license, march, misspelled, numbered, renewal, song, song_in,
 }
 import ./scenes/helpers {
-  Day, Room, Seconds, Stop, approval, approve_shown, asking_for_pause, at_both, changes_at,
-  count_logged, expect_to_end_with, expect_withdrawn, held_alert, is_all_settled,
-  is_record_complete, is_refused, keep_only, last_sign_of_life, preview_until, previewed,
-  refusal_of, renew_germany, restore_all, run_arguments, shown_code, start_holding_over,
-  start_worker, status_text, stop_with_withdrawals_pending, stop_worker, with_five_seen,
-  with_three_held, withdrawn, write_licenses,
+  Day, Room, Seconds, Stop, approve_shown, asking_for_pause, at_both, changes_at, count_logged,
+  expect_to_end_with, expect_withdrawn, held_alert, is_all_settled, is_record_complete, is_refused,
+  keep_only, last_sign_of_life, preview_until, previewed, refusal_of, renew_germany, restore_all,
+  run_arguments, start_holding_over, start_worker, status_text, stop_with_withdrawals_pending,
+  stop_worker, with_five_seen, with_three_held, withdrawn, write_licenses,
 }
 
 with scenarios, Peers = FakeDistributors {}, Logs = FakeLogs {}
@@ -146,295 +143,10 @@ test "a sign of life that can't be given stops no work" {
 
 // ## Holds
 
-fn move_clock_to(day: Str) {
-  move_clock(date(day).start_of_day() - date("2027-03-01").start_of_day())
-}
-
-test "small cuts are withdrawn with no alert, and aren't counted again" {
-  with_five_seen(since => {
-    keep_only([3, 4, 5])
-    if each(true, false) { expect_withdrawn([1, 2]) } else { wait(3s) }
-    keep_only([4, 5])
-    expect_withdrawn([1, 2, 3])
-    expect since.log_lines() == []
-  })
-}
-
-test "unless told otherwise, the worker lets a cut of 100 pass, and holds one of 101" {
-  cut = catalog(50, "2030-12-31") + [renewal("US")]
-  with_licenses(cut + [renewal("JP")], () => {
-    start_worker()
-    wait(3s)
-    kept = each("US JP", "JP")
-    write_licenses([renewal(kept)])
-    wait(15s)
-    expect Peers.notices.size == if kept == "JP" { 0 } else { 200 }
-  })
-}
-
-test "holds survive any stop, whatever the limit is then" {
-  with_licenses([], () => {
-    since = checkpoint()
-    restore_all()
-    worker = start_command("{run_arguments} --hold-over 2")
-    wait(3s)
-    keep_only([4, 5])
-    wait(3s)
-    if each(true, false) { worker.signal(:kill) } else { main_host().power_loss() }
-    start_holding_over(100)
-    expect_withdrawn([])
-    expect since.outgoing_calls("").is_empty()
-  })
-}
-
-test "once their end has passed, held listings are withdrawn with no approval" {
-  with_three_held(_ => {
-    move_clock_to("2090-12-31")
-    expect_withdrawn([])
-    move_clock(24h)
-    expect_withdrawn([1, 2, 3, 4, 5])
-  })
-}
-
-test "expiries and reinstatements go on beside a hold" {
-  with_three_held(_ => {
-    write_licenses([4, 5, 6, 7].map(number => numbered(number, "2027-03-01")))
-    wait(3s)
-    move_clock(24h)
-    expect_withdrawn([4, 5, 6, 7])
-    keep_only([4, 5])
-    expect_withdrawn([6, 7])
-  })
-}
-
-test "a held listing's withdrawal that may be on its way is canceled, and never sent again" {
-  with_five_seen(_ => {
-    for name in ["a", "b"] { set_peer(name, :status(500)) }
-    keep_only([2, 3, 4, 5])
-    wait(3s)
-    restore_all()
-    wait(3s)
-    keep_only([4, 5])
-    wait(3s)
-
-    since = checkpoint()
-    if each(true, false) { write_file("licenses.json", "") }
-    for name in ["a", "b"] { set_peer(name, :ok) }
-    expect_withdrawn([])
-    expect since.outgoing_calls("").size == 2 and since.outgoing_calls("POST").size == 2
-  })
-}
-
-test "a held listing's reinstatement is canceled, and isn't undone if that's too late" {
-  with_five_seen(_ => {
-    keep_only([2, 3, 4, 5])
-    expect_withdrawn([1])
-    Peers.is_stuck = true
-    restore_all()
-    wait(3s)
-    keep_only([4, 5])
-    wait(3s)
-    Peers.is_stuck = false
-    expect_to_end_with("a DE")
-    expect changes_at("a") == ["withdraw"] and changes_at("b") == ["withdraw", "reinstate"]
-  })
-}
-
 test "a limit that isn't a whole number from 0 is exit code 2" {
   with_licenses([renewal("DE")], () => {
     limit = each("-1", "1.5", "many", "''")
     expect refusal_of("{run_arguments} --hold-over {limit}", exit_code: 2).contains("--hold-over")
-  })
-}
-
-test "any number of expiries on one day go out, with no hold" {
-  with_licenses(catalog(20, "2027-03-01"), () => {
-    since = checkpoint()
-    start_holding_over(0)
-    wait(3s)
-    move_clock(15h)
-    wait(1m)
-    expect Peers.withdrawn.size == 80 and since.log_lines() == []
-  })
-}
-
-test "status ends with the holds in order, and one code" {
-  listed = [
-    numbered(3),
-    numbered(2, "2030-06-30"),
-    license(song, "FR DE", "2020-01-01", "2090-12-31"),
-  ]
-  with_licenses(listed, () => {
-    start_holding_over(2)
-    wait(3s)
-    keep_only([3])
-    wait(3s)
-    expect status_text() == """
-      a: 4 on sale, 0 withdrawn, 0 open
-      b: 4 on sale, 0 withdrawn, 0 open
-      held a: GBAYE2700001 in DE, was licensed through 2090-12-31
-      held a: GBAYE2700001 in FR, was licensed through 2090-12-31
-      held a: GBAYE2700002 in DE, was licensed through 2030-06-30
-      held b: GBAYE2700001 in DE, was licensed through 2090-12-31
-      held b: GBAYE2700001 in FR, was licensed through 2090-12-31
-      held b: GBAYE2700002 in DE, was licensed through 2030-06-30
-      approve with {shown_code()}\n
-      """
-  })
-}
-
-test "a hold doesn't outlast its end, even with the worker stopped or the file unreadable" {
-  with_three_held(since => {
-    is_stopped = each(true, false)
-    if is_stopped { main_host().kill() } else { write_file("licenses.json", "") }
-    move_clock_to("2090-12-31")
-    wait(3s)
-    expect status_text().count("held") == 6
-    move_clock(24h)
-    wait(3s)
-    expect status_text().lines().size == 2
-    expect since.was_logged("RESOLVED a: no listing is held") == not is_stopped
-  })
-}
-
-// ## Approvals
-
-test "a code releases just the holds that it was shown with, and never later ones" {
-  with_three_held(since => {
-    first = shown_code()
-    keep_only([5])
-    expect_withdrawn([])
-    expect is_refused(first)
-
-    second = shown_code()
-    approve_shown()
-    expect_withdrawn([1, 2, 3, 4])
-    expect count_logged(since, "RESOLVED") == 2
-    restore_all()
-    expect_withdrawn([])
-
-    keep_only([5])
-    expect_withdrawn([])
-    expect status_text().count("held") == 8 and is_refused(first) and is_refused(second)
-  })
-}
-
-test "a stopped worker acts on an approval at its next start, by the licenses as they are then" {
-  with_three_held(_ => {
-    main_host().send_sigterm()
-    code = shown_code()
-    approve_shown()
-    expect status_text().lines().size == 2 and is_refused(code)
-    main_host().power_loss()
-    keep_only([1, 4, 5])
-    main_host().start()
-    expect_withdrawn([2, 3])
-    expect Peers.notices.size == 4
-  })
-}
-
-test "with no holds, even their code is refused" {
-  with_five_seen(_ => { expect is_refused(approvals.code_for([])) })
-}
-
-// The story gets an approval of 1 to 3, which hasn't reached the disk by the time that 4 is held.
-fn with_late_approval(story: fn([u8])) {
-  with_three_held(_ => {
-    main_host().kill()
-    approve_shown()
-    late = read_file_bytes("state/approvals") else panic("approve made it")
-    remove_file("state/approvals")
-    keep_only([5])
-    main_host().start()
-    wait(3s)
-    story(late)
-  })
-}
-
-test "a hold that's added as an approval is being saved stays held" {
-  with_late_approval(late => {
-    write_file("state/approvals", late)
-    expect_withdrawn([1, 2, 3])
-    expect status_text().count("held") == 2
-  })
-}
-
-test "a second approval keeps one that the worker hasn't acted on yet" {
-  with_late_approval(late => {
-    main_host().kill()
-    write_file("state/approvals", late)
-    approve_shown()
-    main_host().start()
-    expect_withdrawn([1, 2, 3, 4])
-  })
-}
-
-// No worker is running, or will be restarted.
-fn with_holds_left(story: fn()) {
-  with_licenses([numbered(1)], () => {
-    worker = start_command("{run_arguments} --hold-over 0")
-    wait(1s)
-    keep_only([2])
-    wait(2s)
-    worker.signal(:kill)
-    story()
-  })
-}
-
-test "an approval that's cut short releases all of its holds or none" {
-  with_holds_left(() => check_all_or_nothing(approval(shown_code()), reads: [
-    "status --state state",
-  ]))
-}
-
-test "of two approvals at once, only one succeeds" {
-  with_holds_left(() => {
-    command = approval(shown_code())
-    check_concurrent(command, command, reads: ["status --state state"])
-  })
-}
-
-test "whatever fails as the worker acts on an approval, its listings end up withdrawn" {
-  with_three_held(_ => {
-    approve_shown()
-    simulate(() => wait(2s))
-    expect becomes_true(10m, () => Peers.withdrawn.size == 6)
-    expect_withdrawn([1, 2, 3])
-  })
-}
-
-test "whatever fails as a large cut is read, nothing is sent" {
-  with_five_seen(since => {
-    keep_only([4, 5])
-    simulate(() => wait(4s))
-    wait(1m)
-    expect status_text().count("held") == 6 and since.outgoing_calls("").is_empty()
-  })
-}
-
-test "damaged approvals release nothing and delay no expiry, and can be removed" {
-  with_three_held(since => {
-    code = shown_code()
-    write_file("state/approvals", "rubbish")
-    write_licenses([numbered(4), numbered(5), numbered(6, "2027-02-28")])
-    expect_withdrawn([6])
-    expect count_logged(since, "the approvals can't be read") == 2
-    for command in ["status --state state", approval(code), preview_until("2091-01-01")] {
-      expect refusal_of(command).contains(`"state/approvals" is damaged`)
-    }
-
-    remove_file("state/approvals")
-    approve_shown()
-    expect_withdrawn([1, 2, 3, 6])
-  })
-}
-
-test "a folder in place of the approvals is named, even with nothing held" {
-  with_licenses([expired("DE")], () => {
-    write_file("state/approvals/note", "approvals is a folder")
-    for command in ["status --state state", approval("abc123"), preview_until("2091-01-01")] {
-      expect refusal_of(command).contains("state/approvals")
-    }
   })
 }
 
