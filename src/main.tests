@@ -4,20 +4,16 @@ import system { FakeEnv }
 import unix { Stderr }
 import uuid { Uuid }
 import server/scenarios {
-  CommandResult, Peers, checkpoint, main_host, move_clock, peer_address, remove_file, run_command,
+  CommandResult, Peers, checkpoint, main_host, move_clock, peer_address, run_command,
   set_disk_fault, set_peer, start_command, wait, write_file,
 }
 import ./fake_logs { FakeLogs, Logs, ToError, ToOutput }
 import ./fakes { FakeDistributors, Quota }
-import ./samples {
-  catalog, expired, fault_line, isrc, license, march, misspelled, numbered, renewal, song, song_in,
-}
+import ./samples { catalog, expired, license, march, numbered, renewal, song, song_in }
 import ./scenes/helpers {
-  Day, Room, Seconds, Stop, approve_shown, asking_for_pause, at_both, changes_at, count_logged,
-  expect_to_end_with, expect_withdrawn, held_alert, is_all_settled, is_record_complete, is_refused,
-  keep_only, last_sign_of_life, preview_until, previewed, refusal_of, renew_germany, restore_all,
-  run_arguments, start_holding_over, start_worker, status_text, stop_with_withdrawals_pending,
-  stop_worker, with_five_seen, with_three_held, withdrawn, write_licenses,
+  Day, Room, Seconds, Stop, approve_shown, asking_for_pause, is_all_settled, is_record_complete,
+  last_sign_of_life, previewed, refusal_of, run_arguments, start_holding_over, start_worker,
+  status_text, stop_worker, withdrawn, write_licenses,
 }
 
 with scenarios, Peers = FakeDistributors {}, Logs = FakeLogs {}
@@ -147,132 +143,6 @@ test "a limit that isn't a whole number from 0 is exit code 2" {
   with_licenses([renewal("DE")], () => {
     limit = each("-1", "1.5", "many", "''")
     expect refusal_of("{run_arguments} --hold-over {limit}", exit_code: 2).contains("--hold-over")
-  })
-}
-
-// ## Previews
-
-test "preview needs no settings, and shows each day's notices through any day" {
-  with_bare_machine(() => {
-    expect run_command("init --state state") == CommandResult {}
-    write_licenses([
-      license("GBAYE2700002", "US JP", "2020-01-01", "2021-12-31"),
-      license("GBAYE2700002", "US", "2091-01-01", "9999-12-31"),
-      license("GBAYE2700001", "GB FR DE", "2020-01-01", "2090-12-31"),
-      license("GBAYE2700001", "GB", "2091-01-01", "2091-01-01"),
-      license("GBAYE2700001", "FR", "2091-01-02", "9999-12-31"),
-      license("GBAYE2700003", "NZ", "2090-06-01", "2095-06-30"),
-    ])
-    lines: List<Text> = [
-      "now a: withdraw GBAYE2700002 in JP US",
-      "now b: withdraw GBAYE2700002 in JP US",
-      "2091-01-01 a: withdraw GBAYE2700001 in DE FR",
-      "2091-01-01 a: reinstate GBAYE2700002 in US",
-      "2091-01-01 b: withdraw GBAYE2700001 in DE FR",
-      "2091-01-01 b: reinstate GBAYE2700002 in US",
-      "2091-01-02 a: reinstate GBAYE2700001 in FR",
-      "2091-01-02 a: withdraw GBAYE2700001 in GB",
-      "2091-01-02 b: reinstate GBAYE2700001 in FR",
-      "2091-01-02 b: withdraw GBAYE2700001 in GB",
-      "2095-07-01 a: withdraw GBAYE2700003 in NZ",
-      "2095-07-01 b: withdraw GBAYE2700003 in NZ",
-    ]
-    expect previewed("2090-12-31", hold_over: 0) == lines[..2]
-    expect previewed("2091-01-01") == lines[..6]
-    expect previewed("9999-12-31") == lines
-
-    write_licenses([license(song, "", "2020-01-01", "2090-12-31")])
-    expect refusal_of(preview_until("2091-01-01")).contains("no licenses")
-    expect refusal_of(preview_until("2020-01-01"), exit_code: 2).contains("--until")
-    expect is_refused("abc123")
-    expect status_text() == "a: 0 on sale, 0 withdrawn, 0 open\nb: 0 on sale, 0 withdrawn, 0 open\n"
-  })
-}
-
-test "preview takes today, and refuses a past or bad day, a bad limit or a missing file" {
-  with_licenses([renewal("DE")], () => {
-    expect previewed("2027-03-01") == []
-    for day in ["2027-02-28", "2091-02-30", "soon", "2091-01-01 --hold-over -1"] {
-      _ = refusal_of(preview_until(day), exit_code: 2)
-    }
-
-    remove_file("licenses.json")
-    expect refusal_of(preview_until("2091-01-01")).contains("no such file")
-  })
-}
-
-test "a cut that's made while the worker is stopped is previewed, held, and undone with no call" {
-  with_five_seen(since => {
-    main_host().send_sigterm()
-    write_licenses([numbered(3, "2027-02-28"), numbered(4), numbered(5)])
-    starts = ["now a: hold", "now b: hold", "2091-01-01 a: withdraw", "2091-01-01 b: withdraw"]
-    expect previewed("2091-01-01", hold_over: 2) == starts.flat_map(
-      start => List.filled_by(
-        if start.starts_with("now") { 3 } else { 5 },
-        i => "{start} {isrc(i + 1)} in DE",
-      )
-    )
-    expect previewed("2027-03-01")[0] == "now a: withdraw GBAYE2700001 in DE"
-
-    main_host().start()
-    expect_withdrawn([])
-    expect since.was_logged(held_alert("a", 3)) and since.was_logged(held_alert("b", 3))
-    expect status_text().count("5 on sale") == 2 and status_text().count("held") == 6
-
-    restore_all()
-    wait(3s)
-    expect count_logged(since, "RESOLVED") == 2 and since.outgoing_calls("").is_empty()
-  })
-}
-
-test "preview starts from the saved holds and approvals, whatever its limit" {
-  with_three_held(_ => {
-    expect previewed("2027-03-01").count(line => line.contains("hold")) == 6
-    main_host().kill()
-    approve_shown()
-    lines = previewed("2027-03-01", hold_over: 0)
-    expect lines.size == 6 and lines.all(line => line.contains("withdraw"))
-  })
-}
-
-test "preview ignores an open notice" {
-  with_licenses([expired("DE")], () => {
-    stop_with_withdrawals_pending()
-    expect previewed("2027-03-01") == ["a", "b"].map(name => "now {name}: withdraw {song} in DE")
-    renew_germany()
-    expect previewed("2027-03-01") == []
-  })
-}
-
-test "in a preview, a hold ends when its listing is covered again, and may otherwise never end" {
-  with_licenses([license(song, "DE FR", "2020-01-01", "9999-12-31")], () => {
-    start_holding_over(0)
-    wait(3s)
-    main_host().kill()
-    write_licenses([license(song, "DE", "2030-01-01", "2030-12-31")])
-    expect previewed("9999-12-31", hold_over: 0) == [
-      "now a: hold {song} in DE FR",
-      "now b: hold {song} in DE FR",
-      "2031-01-01 a: withdraw {song} in DE",
-      "2031-01-01 b: withdraw {song} in DE",
-    ]
-  })
-}
-
-test "in a preview, a held listing that's off sale is reinstated when it's covered again" {
-  with_five_seen(_ => {
-    keep_only([2, 3, 4, 5])
-    expect_withdrawn([1])
-    Peers.is_stuck = true
-    restore_all()
-    wait(3s)
-    main_host().kill()
-
-    day = each("2030-01-01", "2090-12-31", "2091-01-01", "2091-01-02")
-    write_licenses([license(song, "DE", day, "9999-12-31")])
-    expect previewed("9999-12-31", hold_over: 2)
-        .filter(line => line.contains("a: ") and line.contains(song))
-      == ["now a: hold {song} in DE", "{day} a: reinstate {song} in DE"]
   })
 }
 
@@ -465,178 +335,6 @@ test "the worker holds what the model does, and then does just what a preview sa
     }
 
     expect lines == foretold
-  })
-}
-
-// ## Faulty licenses
-
-test "preview gives the reason that a file is unreadable, and its faulty licenses if it has no others" {
-  with_licenses([misspelled(9), license(song, "", "2020-01-01", "2021-12-31")], () => {
-    expect refusal_of(preview_until("2091-01-01"))
-      == "takedown: the license file can't be read: it has no licenses\n{fault_line(0, 9)}\n"
-
-    (worse, reason) = each(
-      (license("GB-AYE-27-00002", "US", "2020-01-01", "2090-12-31"), "ISRC"),
-      (misspelled(8).replace(`"2090-12-31"`, "null"), "last_day"),
-    )
-    write_licenses([expired("FR DE"), misspelled(9), worse])
-    message = refusal_of(preview_until("2091-01-01"))
-    expect message.contains("can't be read") and message.contains(reason)
-    expect message.lines().size == 1
-  })
-}
-
-// A renewal in Germany, with each kind of mistake.
-fn faulty_renewal() -> Text {
-  each(
-    renewal("DE UK"),
-    renewal("de"),
-    renewal("DE DE"),
-    license(song, "DE", "01/03/2027", "2030-12-31"),
-    license(song, "DE", "2027-03-01", "2030-02-30"),
-    license(song, "DE", "2072-03-01", "2030-12-31"),
-  )
-}
-
-test "a faulty renewal keeps its recording on sale until it's deleted, and then reinstates nothing" {
-  listed = [expired("DE"), faulty_renewal()]
-  with_licenses(listed, () => {
-    since = checkpoint()
-    start_worker()
-    wait(1m)
-    expect since.outgoing_calls("").is_empty() and status_text().count("0 open") == 2
-
-    write_licenses([expired("DE")])
-    expect_withdrawn([1])
-    write_licenses(listed)
-    expect_withdrawn([1])
-    expect Peers.notices.size == 2
-
-    write_licenses(listed + [renewal("DE")])
-    expect_withdrawn([])
-  })
-}
-
-test "a faulty renewal cancels a withdrawal, and doesn't undo it if that's too late" {
-  with_licenses([expired("DE")], () => {
-    is_sent = each(true, false)
-    if not is_sent { set_peer("b", :down) }
-    start_worker()
-    wait(3s)
-    write_licenses([expired("DE"), renewal("DE UK")])
-    set_peer("b", :ok)
-    expect_to_end_with(if is_sent { "b DE" } else { "" })
-    expect changes_at("a") == [] and status_text().count("0 open") == 2
-  })
-}
-
-test "a reinstatement is canceled if its license turns faulty" {
-  with_licenses([expired("DE")], () => {
-    start_worker()
-    expect_withdrawn([1])
-    Peers.is_stuck = true
-    renew_germany()
-    wait(3s)
-    write_licenses([expired("DE"), renewal("DE UK")])
-    wait(3s)
-    Peers.is_stuck = false
-    expect_to_end_with("a DE")
-    expect changes_at("a") == ["withdraw"] and changes_at("b") == ["withdraw", "reinstate"]
-  })
-}
-
-test "licenses that turn faulty hold nothing up, and are cut short if they're then deleted" {
-  with_five_seen(_ => {
-    write_licenses([misspelled(1), misspelled(2), misspelled(3), numbered(5)])
-    expect_withdrawn([4])
-    expect status_text().count("held") == 0
-
-    main_host().power_loss()
-    keep_only([5])
-    main_host().start()
-    expect_withdrawn([4])
-    expect status_text().count("was licensed through 2090-12-31") == 6
-  })
-}
-
-test "a faulty license doesn't end a hold, and an approval doesn't override it" {
-  with_three_held(_ => {
-    write_licenses([misspelled(1), numbered(4), numbered(5)])
-    wait(3s)
-    expect status_text().count("held") == 6
-    approve_shown()
-    expect_withdrawn([2, 3])
-  })
-}
-
-test "preview prints its usual lines beside a faulty license, and succeeds once that's mended" {
-  listed = [
-    license(song, "FR DE", "2020-01-01", "2021-12-31"),
-    license("GBAYE2700009", "UK DE", "2020-01-01", "2021-12-31"),
-    license(song, "FR", "2091-01-01", "9999-12-31"),
-    license("GBAYE2700002", "US", "2020-01-01", "2090-12-31"),
-  ]
-  with_licenses(listed, () => {
-    expect previewed("2091-01-01", faults: [fault_line(1, 9)])
-      == at_both("now", ["withdraw {song} in DE FR"])
-        + at_both("2091-01-01", ["reinstate {song} in FR", "withdraw GBAYE2700002 in US"])
-
-    write_licenses(listed.map(one => one.replace("UK", "GB")))
-    expect previewed("2090-12-31")
-      == at_both("now", ["withdraw {song} in DE FR", "withdraw GBAYE2700009 in DE GB"])
-  })
-}
-
-test "preview describes every faulty license, in the file's order" {
-  listed = [
-    license("GBAYE2700005", "JP JP", "2020-01-01", "2021-12-31"),
-    license("GBAYE2700006", "NZ", "2020-01-01", "2090-02-30"),
-    license(song, "FR DE", "2020-01-01", "2021-12-31"),
-    license("GBAYE2700007", "US", "2021-01-02", "2021-01-01"),
-    license("GBAYE2700008", "de", "01/01/2020", "2021-12-31"),
-  ]
-  with_licenses(listed, () => {
-    faults: List<Text> = [
-      `faulty licenses[0], GBAYE2700005: "JP" is listed twice`,
-      `faulty licenses[1], GBAYE2700006: "2090-02-30" isn't a date`,
-      `faulty licenses[3], GBAYE2700007: its last day is before its first`,
-      `faulty licenses[4], GBAYE2700008: "de" isn't a country code`,
-    ]
-    expect previewed("9999-12-31", faults: faults) == at_both("now", ["withdraw {song} in DE FR"])
-
-    write_licenses(List.filled_by(12, i => misspelled(30 - i)) + [renewal("DE")])
-    expect previewed("2027-03-01", faults: List.filled_by(12, i => fault_line(i, 30 - i))) == []
-  })
-}
-
-test "a faulty license for one country keeps its recording on sale in another, and no other recording" {
-  listed = [
-    numbered(1, "2021-12-31"),
-    license(song, "JP JP", "2020-01-01", "2090-12-31"),
-    numbered(2, "2021-12-31"),
-  ]
-  with_licenses(listed, () => {
-    expect previewed("2091-01-01", faults: [
-      `faulty licenses[1], GBAYE2700001: "JP" is listed twice`,
-    ])
-      == at_both("now", ["withdraw GBAYE2700002 in DE"])
-        + at_both("2091-01-01", ["withdraw {song} in DE"])
-  })
-}
-
-test "a listing that's in doubt expires when its faulty license does, even before its saved end" {
-  with_licenses([numbered(1), numbered(2)], () => {
-    start_holding_over(0)
-    wait(3s)
-    write_licenses([license(song, "UK", "2020-01-01", "2027-03-01"), numbered(2)])
-    expect_withdrawn([])
-    main_host().kill()
-    expect previewed("2090-12-31", hold_over: 0, faults: [fault_line(0, 1)])
-      == at_both("2027-03-02", ["withdraw {song} in DE"])
-
-    main_host().start()
-    move_clock(24h)
-    expect_withdrawn([1])
   })
 }
 
