@@ -1,7 +1,6 @@
 import clock { FakeRandom }
-import codec
 import system { FakeDisk }
-import ./samples { date, file_of, license, song, song_in }
+import ./samples { date, file_of, from_hex, license, saved_a_ledger, song, song_in }
 
 with Fs, Disk, FileInfo, FileControl = FakeDisk.new(), Random = FakeRandom.new()
 
@@ -101,7 +100,7 @@ test "a ledger from the first release, which has no checksum, is still read" {
   hex = "815dae6482fc1d40b04c47424159453237303030303142444582a231d13d0183d85d4e8510a1621f79428a8ee2"
     + "88fb031f6b4690e111fbef86c08c1c1e0040d7b299680682fc1d40b04c47424159453237303030303142465282"
     + "a231d13d01e0"
-  io.save("ledger", codec.from_hex(hex) else panic("not hex"))
+  io.save("ledger", from_hex(hex))
 
   var ledger = load("ledger")
   expect ledger.by_listing.keys() == [song_in("DE"), song_in("FR")]
@@ -112,6 +111,16 @@ test "a ledger from the first release, which has no checksum, is still read" {
   // It has no ends, so nothing in it can be cut short.
   ledger.review_on("2027-03-01", through_march("US"), hold_over: 0)
   expect ledger.held() == "" and ledger.open() == "DE FR"
+}
+
+test "an earlier build's ledger is read as it was meant, and saved as the same bytes" {
+  io.save("ledger", from_hex(saved_a_ledger))
+  var ledger = load("ledger")
+  expect ledger.progress("DE") == :in_doubt and ledger.held() == "US"
+  expect ledger.by_listing[song_in("FR")].standing == :covered(date("2090-12-31"))
+
+  ledger.save("again")
+  expect io.read("again") == from_hex(saved_a_ledger)
 }
 
 test "a ledger that's there but can't be read isn't taken for an empty one" {

@@ -1,13 +1,15 @@
-// Starting the ledgers, showing them, and what happens when one is damaged or lost.
+// Starting the ledgers, showing them, and what happens when one is old, damaged or lost.
 import server/scenarios {
   CommandResult, Peers, check_concurrent, checkpoint, main_host, read_file, read_file_bytes,
   remove_file, run_command, set_disk_fault, set_peer, start_command, wait, write_file,
 }
 import /src/fakes { FakeDistributors }
 import /src/main { with_bare_machine, with_licenses }
-import /src/samples { expired, renewal, song }
+import /src/samples {
+  expired, from_hex, renewal, saved_a_ledger, saved_approvals, saved_b_ledger, song,
+}
 import ./helpers {
-  expect_to_end_with, refusal_of, renew_germany, run_arguments, start_worker, status_text,
+  approval, expect_to_end_with, refusal_of, renew_germany, run_arguments, start_worker, status_text,
   write_licenses,
 }
 
@@ -56,7 +58,33 @@ test "status shows where each distributor stands" {
   })
 }
 
+// ## Files that an earlier build saved
+
+test "an earlier build's ledgers, approvals and approval code still work" {
+  with_bare_machine(() => {
+    write_file("state/a.ledger", from_hex(saved_a_ledger))
+    write_file("state/b.ledger", from_hex(saved_b_ledger))
+    expect status_text().ends_with("approve with d9a5de9122459204\n")
+
+    if each(true, false) {
+      write_file("state/approvals", from_hex(saved_approvals))
+    } else {
+      expect run_command(approval("d9a5de9122459204")) == CommandResult {}
+    }
+
+    expect status_text().count("2 on sale, 0 withdrawn, 1 open") == 2
+    expect status_text().count("held") == 0
+  })
+}
+
 // ## Ledgers that can't be used
+
+test "status names a damaged ledger" {
+  with_licenses([], () => {
+    write_file("state/a.ledger", "rubbish")
+    expect refusal_of("status --state state") == "takedown: \"state/a.ledger\" is damaged\n"
+  })
+}
 
 test "a damaged ledger stops the worker, and is left as it is" {
   with_licenses([], () => {

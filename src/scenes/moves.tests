@@ -1,12 +1,11 @@
 // Each ledger keeps its distributor's address, until `moved` gives it another.
-import codec
 import server/scenarios {
   CommandResult, Peers, check_concurrent, checkpoint, main_host, peer_address, read_file_bytes,
   run_command, set_peer, start_command, wait, write_file,
 }
 import /src/fakes { FakeDistributors }
 import /src/main { with_bare_machine, with_licenses }
-import /src/samples { expired, renewal, song }
+import /src/samples { expired, from_hex, renewal, song }
 import ./helpers {
   expect_to_end_with, moved, refusal_of, renew_germany, run_arguments, start_worker,
   stop_with_withdrawals_pending, withdrawn, write_licenses,
@@ -82,7 +81,7 @@ test "a ledger from the last release keeps its notice, and takes its address bef
   with_licenses([expired("DE")], () => {
     hex = "43524331243a5ae9815dae6282fc1d40b04c47424159453237303030303142444582a231d13d0183d85d4e85"
       + "10a1621f204691015780cbe71fa381de422549259ac08c1c1efdfc0d1c656406"
-    write_file("state/a.ledger", codec.from_hex(hex) else panic("not hex"))
+    write_file("state/a.ledger", from_hex(hex))
     set_peer("a", :stall)
     since = checkpoint()
     start_worker()
@@ -196,7 +195,8 @@ test "a URL that run refuses as a setting makes moved exit with 2 too" {
       "https://a.example/../x",
       "https://ann:pw@a.example",
     )
-    expect not refusal_of(moved("a", url), exit_code: 2).contains("ann:pw")
+    message = refusal_of(moved("a", url), exit_code: 2)
+    expect message.contains("https") and not message.contains("ann:pw")
     expect not refusal_of("DISTRIBUTOR_A_URL={url} {run_arguments}", exit_code: 2)
       .contains("ann:pw")
   })

@@ -2,7 +2,9 @@
 import server/scenarios { CommandResult, Peers, main_host, remove_file, run_command, wait }
 import /src/fakes { FakeDistributors }
 import /src/main { with_bare_machine, with_licenses }
-import /src/samples { expired, fault_line, isrc, license, misspelled, numbered, renewal, song }
+import /src/samples {
+  expired, fault_line, isrc, license, misspelled, numbered, other_song, renewal, song,
+}
 import ./helpers {
   approve_shown, at_both, count_logged, expect_withdrawn, held_alert, is_refused, keep_only,
   preview_until, previewed, refusal_of, renew_germany, restore_all, start_holding_over, status_text,
@@ -57,6 +59,20 @@ test "preview takes today, and refuses a past or bad day, a bad limit or a missi
 
     remove_file("licenses.json")
     expect refusal_of(preview_until("2091-01-01")).contains("no such file")
+  })
+}
+
+test "preview finds a gap on February 29, and none in a year that has no such day" {
+  listed = [
+    license(song, "XK DE", "2020-01-01", "2092-02-28"),
+    license(song, "DE XK", "2092-03-01", "9999-12-31"),
+    license(other_song, "FR", "2100-03-01", "9999-12-31"),
+    license(other_song, "FR", "2020-01-01", "2100-02-28"),
+  ]
+  with_licenses(listed, () => {
+    expect previewed("9999-12-31")
+      == at_both("2092-02-29", ["withdraw {song} in DE XK"])
+        + at_both("2092-03-01", ["reinstate {song} in DE XK"])
   })
 }
 
@@ -147,6 +163,7 @@ test "preview gives the reason that a file is unreadable, and its faulty license
     (worse, reason) = each(
       (license("GB-AYE-27-00002", "US", "2020-01-01", "2090-12-31"), "ISRC"),
       (misspelled(8).replace(`"2090-12-31"`, "null"), "last_day"),
+      (numbered(2).replace(`"last_day"`, `"title":"Song","last_day"`), "isn't allowed"),
     )
     write_licenses([expired("FR DE"), misspelled(9), worse])
     message = refusal_of(preview_until("2091-01-01"))
@@ -207,5 +224,39 @@ test "a faulty license for one country keeps its recording on sale in another, a
     ])
       == at_both("now", ["withdraw GBAYE2700002 in DE"])
         + at_both("2091-01-01", ["withdraw {song} in DE"])
+  })
+}
+
+test "in a preview, a bad first day keeps a listing on sale through its last, and reversed days for ever" {
+  listed = [
+    license(song, "DE FR", "2020-01-01", "2021-12-31"),
+    license(song, "DE", "01/01/2022", "2090-12-31"),
+    license(other_song, "JP US", "2020-01-01", "2021-12-31"),
+    license(other_song, "US", "2021-01-02", "2021-01-01"),
+  ]
+  with_licenses(listed, () => {
+    faults: List<Text> = [
+      `faulty licenses[1], GBAYE2700001: "01/01/2022" isn't a date`,
+      `faulty licenses[3], GBAYE2700002: its last day is before its first`,
+    ]
+    expect previewed("9999-12-31", faults: faults)
+      == at_both("now", ["withdraw {song} in FR", "withdraw {other_song} in JP"])
+        + at_both("2091-01-01", ["withdraw {song} in DE"])
+  })
+}
+
+test "in a preview, a listing that's in doubt stays off sale until it's covered, and then stays on" {
+  listed = [
+    license("GBAYE2700003", "GB US", "2020-01-01", "2021-12-31"),
+    license("GBAYE2700003", "US", "2090-01-01", "soon"),
+    license("GBAYE2700003", "GB US", "2091-01-01", "2091-12-31"),
+  ]
+  with_licenses(listed, () => {
+    expect previewed("9999-12-31", faults: [
+      `faulty licenses[1], GBAYE2700003: "soon" isn't a date`,
+    ])
+      == at_both("now", ["withdraw GBAYE2700003 in GB US"])
+        + at_both("2091-01-01", ["reinstate GBAYE2700003 in GB US"])
+        + at_both("2092-01-01", ["withdraw GBAYE2700003 in GB"])
   })
 }
