@@ -28,7 +28,7 @@ test "each call goes to its own route" {
   expect http.sent[0].body == `{"action":"withdraw","recording":"GBAYE2700001","country":"DE"}`
 }
 
-test "a timeout, an error or a strange reply leaves the request in doubt" {
+test "after a timeout, an error or a strange reply, the request may have arrived" {
   done = pending.replace("pending", "done")
   expect outcome_of_send(web.reply(200, done)) == :answered(:done)
 

@@ -14,8 +14,11 @@ pub type Status = unknown | pending | done | canceled | rejected
 pub type Progress =
   | unsaved  // It can't be sent yet, since a restart would forget it.
   | unsent
-  | in_doubt  // It may have arrived, or may still arrive.
-  | accepted  // The distributor has it, and is working on it.
+  | maybe_sent  // It may have arrived, or may still arrive.
+  | accepted    // The distributor has it, and is working on it.
+
+// Ledgers keep the name that this case was first saved under.
+pub Progress is Bytes { maybe_sent as "in_doubt" }
 
 pub data Notice { id: Uuid, opened: Moment, progress: Progress }
 
@@ -31,7 +34,7 @@ pub Entry is Bytes
 pub type Coverage =
   | covered
   | uncovered
-  | doubtful  // Only a faulty license may cover it, so it's left as it is.
+  | in_doubt  // Only a faulty license may cover it, so it's left as it is.
   | unknown   // The file can't be read.
 
 pub type Call = send | poll | cancel
@@ -48,7 +51,7 @@ pub fn Entry.action(self) -> Action {
 
 // Returns the id of the open notice, if that may have been sent.
 pub spec fn Entry.awaited_id(self) -> Uuid? {
-  if @notice is some(notice) and notice.progress is :in_doubt | :accepted {
+  if @notice is some(notice) and notice.progress is :maybe_sent | :accepted {
     notice.id
   } else {
     none
@@ -73,7 +76,7 @@ pub fn Entry.review(edit self, is_covered: Bool, now: Moment, new_id: fn() -> Uu
   claim @is_on_sale == old @is_on_sale and @standing == old @standing
   claim result == (self != old self)
   claim if old @notice is some(notice) {
-    if notice.progress is :in_doubt | :accepted { @notice == notice }
+    if notice.progress is :maybe_sent | :accepted { @notice == notice }
   }
 
   claim if old @notice is some(notice) {
@@ -110,7 +113,7 @@ pub fn Entry.mark_saved(edit self) {
 // Call this on an entry that was read back from the disk. Its notice may have been sent since.
 pub fn Entry.recover(edit self) {
   if edit @notice is some(notice) and notice.progress is :unsaved | :unsent {
-    notice.progress = :in_doubt
+    notice.progress = :maybe_sent
   }
 }
 
@@ -120,21 +123,21 @@ pub fn Entry.next_call(self, coverage: Coverage) -> Call? {
   claim if @notice is some(notice) and notice.progress is :unsaved { result is none }
 
   // A notice that may be on its way is always followed up.
-  claim if @notice is some(notice) and notice.progress is :in_doubt | :accepted {
+  claim if @notice is some(notice) and notice.progress is :maybe_sent | :accepted {
     result is not none
   }
 
-  // A held or doubtful listing's notice is never sent, and is canceled if it may be on its way.
-  claim if @standing is :held(_) or coverage is :doubtful {
+  // If it's held or in doubt, its notice is never sent, and is canceled if it may be on its way.
+  claim if @standing is :held(_) or coverage is :in_doubt {
     if @awaited_id() is none { result is none } else { result == :cancel }
   }
 
   // Any other that's wanted is sent until the distributor has it, and one that isn't is canceled.
   claim if @notice is some(notice) and coverage is :covered | :uncovered and not @is_held() {
     if (coverage is :covered) != @is_on_sale {
-      (result == :send) == (notice.progress is :unsent | :in_doubt) and result != :cancel
+      (result == :send) == (notice.progress is :unsent | :maybe_sent) and result != :cancel
     } else {
-      (result == :cancel) == (notice.progress is :in_doubt | :accepted)
+      (result == :cancel) == (notice.progress is :maybe_sent | :accepted)
     }
   }
 
@@ -142,19 +145,19 @@ pub fn Entry.next_call(self, coverage: Coverage) -> Call? {
   call_for(notice.progress, @is_held(), @action(), coverage)
 }
 
-// A notice that's in doubt and no longer wanted is canceled, and never sent again to find out,
-// since that could deliver a withdrawal for a renewed recording. If it's too late to cancel, asking
-// again does the work of a poll.
+// A notice that may have been sent and is no longer wanted is canceled, and never sent again to
+// find out, since that could deliver a withdrawal for a renewed recording. If it's too late to
+// cancel, asking again does the work of a poll.
 table call_for(progress: Progress, is_held: Bool, action: Action, coverage: Coverage) -> Call? {
-  :unsaved             | _     | _          | _          => none
-  :unsent or :in_doubt | false | :withdraw  | :uncovered => :send
-  :unsent or :in_doubt | false | :reinstate | :covered   => :send
-  :unsent              | _     | _          | _          => none
-  _                    | true  | _          | _          => :cancel
-  _                    | _     | _          | :doubtful  => :cancel
-  _                    | _     | :withdraw  | :covered   => :cancel
-  _                    | _     | :reinstate | :uncovered => :cancel
-  _                    | _     | _          | _          => :poll
+  :unsaved               | _     | _          | _          => none
+  :unsent or :maybe_sent | false | :withdraw  | :uncovered => :send
+  :unsent or :maybe_sent | false | :reinstate | :covered   => :send
+  :unsent                | _     | _          | _          => none
+  _                      | true  | _          | _          => :cancel
+  _                      | _     | _          | :in_doubt  => :cancel
+  _                      | _     | :withdraw  | :covered   => :cancel
+  _                      | _     | :reinstate | :uncovered => :cancel
+  _                      | _     | _          | _          => :poll
 }
 
 // Takes in the outcome of a call about the open notice.
@@ -164,15 +167,15 @@ pub fn Entry.record(edit self, outcome: Outcome) {
   claim (@notice is none) == (outcome is :answered(:done | :canceled | :rejected))
   claim (@is_on_sale != old @is_on_sale) == (outcome is :answered(:done))
   claim if outcome is :no_answer {
-    @notice is some(notice) and notice.progress is :in_doubt | :accepted
+    @notice is some(notice) and notice.progress is :maybe_sent | :accepted
   }
 
   edit notice = @notice else panic("a notice is open")
   match outcome {
     :not_sent => {}
-    :no_answer => if notice.progress is not :accepted { notice.progress = :in_doubt }
+    :no_answer => if notice.progress is not :accepted { notice.progress = :maybe_sent }
     // An earlier request may still be on its way, so this settles nothing.
-    :answered(:unknown) => notice.progress = :in_doubt
+    :answered(:unknown) => notice.progress = :maybe_sent
     :answered(:pending) => notice.progress = :accepted
     :answered(:canceled | :rejected) => @notice = none
     :answered(:done) => self = Entry { is_on_sale: not @is_on_sale, standing: @standing }

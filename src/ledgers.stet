@@ -76,7 +76,7 @@ pub fn create(path: Path) {
 pub fn load(path: Path) -> Ledger {
   claim if succeeds {
     every _, entry in result.by_listing {
-      if entry.notice is some(notice) { notice.progress is :in_doubt | :accepted }
+      if entry.notice is some(notice) { notice.progress is :maybe_sent | :accepted }
     }
   }
 

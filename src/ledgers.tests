@@ -55,7 +55,7 @@ test "a listing that's newly tracked is saved, though no notice has changed" {
   expect load("ledger").by_listing.keys() == [song_in("DE")]
 }
 
-test "a notice can be sent once it's saved, and comes back in doubt with the same id" {
+test "a notice can be sent once it's saved, and comes back as maybe sent, with the same id" {
   var ledger = new_ledger()
   ledger.review_on("2027-03-01", [license(song, "DE", "2020-01-01", "2020-12-31")])
   expect ledger.save("no/such/folder") fails _
@@ -64,7 +64,7 @@ test "a notice can be sent once it's saved, and comes back in doubt with the sam
   expect ledger.progress("DE") == :unsent
 
   loaded = load("ledger")
-  expect loaded.progress("DE") == :in_doubt
+  expect loaded.progress("DE") == :maybe_sent
   expect loaded.by_listing[song_in("DE")].notice?.id == ledger.by_listing[song_in("DE")].notice?.id
 }
 
@@ -105,7 +105,7 @@ test "a ledger from the first release, which has no checksum, is still read" {
   var ledger = load("ledger")
   expect ledger.by_listing.keys() == [song_in("DE"), song_in("FR")]
   notice = ledger.by_listing[song_in("DE")].notice else panic("no notice")
-  expect "{notice.id}" == "03fb88e2-8e8a-4279-86ef-fb11e190466b" and notice.progress == :in_doubt
+  expect "{notice.id}" == "03fb88e2-8e8a-4279-86ef-fb11e190466b" and notice.progress == :maybe_sent
   expect ledger.by_listing[song_in("FR")] == Entry.new()
 
   // It has no ends, so nothing in it can be cut short.
@@ -116,7 +116,7 @@ test "a ledger from the first release, which has no checksum, is still read" {
 test "an earlier build's ledger is read as it was meant, and saved as the same bytes" {
   io.save("ledger", from_hex(saved_a_ledger))
   var ledger = load("ledger")
-  expect ledger.progress("DE") == :in_doubt and ledger.held() == "US"
+  expect ledger.progress("DE") == :maybe_sent and ledger.held() == "US"
   expect ledger.by_listing[song_in("FR")].standing == :covered(date("2090-12-31"))
 
   ledger.save("again")

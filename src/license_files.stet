@@ -75,7 +75,7 @@ pub fn LicenseFile.coverage(self, listing: Listing, now: Moment) -> Coverage {
   :valid(current) = @reading else return :unknown
   today = time.date(now)
   if current.covers(listing, today) { return :covered }
-  if current.is_in_doubt(listing, today) { :doubtful } else { :uncovered }
+  if current.is_in_doubt(listing, today) { :in_doubt } else { :uncovered }
 }
 
 // Says whether it's covered at this very moment, which is unknown if the file has changed since the
@@ -88,7 +88,7 @@ pub fn LicenseFile.coverage_now(self, listing: Listing) -> Coverage {
     last Clock.now returned now
       and @reading is :valid(current)
       and (result is :covered) == current.covers(listing, time.date(now))
-      and (result is :doubtful) == current.is_in_doubt(listing, time.date(now))
+      and (result is :in_doubt) == current.is_in_doubt(listing, time.date(now))
   }
 
   // A withdrawal needs this answer, so a file with no licenses never causes one.
