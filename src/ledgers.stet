@@ -227,7 +227,7 @@ pub fn Ledger.review(edit self, licenses: Licenses, now: Moment, hold_over: Hold
     is_covered = if licenses.is_in_doubt(listing, today) {
       entry.is_on_sale
     } else {
-      entry.standing is :covered(_)
+      entry.standing is :has_end(_)
     }
 
     prove is_covered == belongs_on_sale(listing, entry, licenses, today)
@@ -242,7 +242,7 @@ fn Ledger.update_standings(edit self, licenses: Licenses, today: Date, hold_over
   claim every listing, entry in @by_listing {
     entry == protocol.with_standing((old self).entry(listing), entry.standing)
       and (licenses.is_in_doubt(listing, today)
-        or (entry.standing is :covered(_)) == licenses.covers(listing, today))
+        or (entry.standing is :has_end(_)) == licenses.covers(listing, today))
   }
 
   claim follows_hold_rules(old @by_listing, @by_listing, licenses, today, hold_over)
@@ -333,10 +333,10 @@ spec fn is_observed(
   after.is_on_sale == before.is_on_sale
     and after.notice == before.notice
     and if licenses.covers(listing, today) {
-      after.standing is :covered(end) and licenses.end_of_cover(listing, today) == end
+      after.standing is :has_end(end) and licenses.end_of_cover(listing, today) == end
     } else if not is_cut_short(listing, before, licenses, today) {
       after.standing == lapsed_standing(listing, before, licenses, today)
-    } else if before.standing is :covered(end) {
+    } else if before.standing is :has_end(end) {
       after.standing == :held(Hold { end, batch })
     } else {
       after.standing == before.standing
@@ -374,10 +374,10 @@ spec fn lapsed_standing(
   licenses: Licenses,
   today: Date,
 ) -> Standing {
-  if entry.standing is :covered(end)
+  if entry.standing is :has_end(end)
       and today <= end
       and licenses.end_of_doubt(listing, today) is some(limit) {
-    :covered(min(end, limit))
+    :has_end(min(end, limit))
   } else {
     :no_end
   }
@@ -402,7 +402,7 @@ spec fn follows_hold_rules(
   every listing, before in was {
     now.get(listing) is some(after)
       and if licenses.covers(listing, today) {
-        after.standing is :covered(end) and licenses.end_of_cover(listing, today) == end
+        after.standing is :has_end(end) and licenses.end_of_cover(listing, today) == end
       } else if is_cut_short(listing, before, licenses, today)
           and (has_older_hold or newly_cut > hold_over) {
             after.is_held()

@@ -117,7 +117,7 @@ test "an earlier build's ledger is read as it was meant, and saved as the same b
   io.save("ledger", from_hex(saved_a_ledger))
   var ledger = load("ledger")
   expect ledger.progress("DE") == :maybe_sent and ledger.held() == "US"
-  expect ledger.by_listing[song_in("FR")].standing == :covered(date("2090-12-31"))
+  expect ledger.by_listing[song_in("FR")].standing == :has_end(date("2090-12-31"))
 
   ledger.save("again")
   expect io.read("again") == from_hex(saved_a_ledger)
@@ -177,6 +177,6 @@ test "an end that has moved is saved, though no notice has changed" {
   for last_day in ["2027-03-31", "2030-12-31", "2027-03-01"] {
     ledger.review_on("2027-03-01", [license(song, "DE", "2020-01-01", last_day)])
     ledger.save("ledger")
-    expect load("ledger").by_listing[song_in("DE")].standing == :covered(date(last_day))
+    expect load("ledger").by_listing[song_in("DE")].standing == :has_end(date(last_day))
   }
 }
