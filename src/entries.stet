@@ -66,13 +66,13 @@ pub fn Entry.set_standing(edit self, standing: Standing) -> Bool {
 }
 
 // A held listing stays as it is, whether or not it's on sale.
-fn Entry.needs_change(self, is_covered: Bool) -> Bool {
-  not @is_held() and is_covered != @is_on_sale
+fn Entry.needs_change(self, belongs_on_sale: Bool) -> Bool {
+  not @is_held() and belongs_on_sale != @is_on_sale
 }
 
 // Opens the notice that the licenses call for, or drops one that they no longer call for and that
 // was never sent. Returns whether anything changed.
-pub fn Entry.review(edit self, is_covered: Bool, now: Moment, new_id: fn() -> Uuid) -> Bool {
+pub fn Entry.review(edit self, belongs_on_sale: Bool, now: Moment, new_id: fn() -> Uuid) -> Bool {
   claim @is_on_sale == old @is_on_sale and @standing == old @standing
   claim result == (self != old self)
   claim if old @notice is some(notice) {
@@ -80,21 +80,21 @@ pub fn Entry.review(edit self, is_covered: Bool, now: Moment, new_id: fn() -> Uu
   }
 
   claim if old @notice is some(notice) {
-    if notice.progress is :unsaved | :unsent and (is_covered == @is_on_sale or @is_held()) {
+    if notice.progress is :unsaved | :unsent and (belongs_on_sale == @is_on_sale or @is_held()) {
       @notice is none
     }
   }
 
-  claim if is_covered != @is_on_sale and not @is_held() { @notice is not none }
+  claim if belongs_on_sale != @is_on_sale and not @is_held() { @notice is not none }
   claim if @notice is some(notice) and notice.progress is :unsaved | :unsent {
-    is_covered != @is_on_sale and not @is_held()
+    belongs_on_sale != @is_on_sale and not @is_held()
   }
 
   claim if @notice is some(notice) and @notice != old @notice {
     old @notice is none and notice.opened == now and notice.progress is :unsaved
   }
 
-  is_needed = @needs_change(is_covered)
+  is_needed = @needs_change(belongs_on_sale)
   match @notice {
     none if is_needed => @notice = Notice { id: new_id(), opened: now, progress: :unsaved }
     some(notice) if not is_needed and notice.progress is :unsaved | :unsent => @notice = none

@@ -155,14 +155,14 @@ pub fn Ledger.review(edit self, licenses: Licenses, now: Moment, hold_over: Hold
     is_review(
       (old self).entry(listing),
       entry,
-      belongs_on_sale(listing, entry, licenses, time.date(now)),
+      licenses.belongs_on_sale(listing, entry.is_on_sale, time.date(now)),
       now,
     )
   }
 
   // No tracked listing is overlooked.
   claim every listing, entry in @by_listing {
-    entry.is_on_sale == belongs_on_sale(listing, entry, licenses, time.date(now))
+    entry.is_on_sale == licenses.belongs_on_sale(listing, entry.is_on_sale, time.date(now))
       or entry.notice is not none
       or entry.is_held()
   }
@@ -180,7 +180,8 @@ pub fn Ledger.review(edit self, licenses: Licenses, now: Moment, hold_over: Hold
 
   // No expiry is delayed: a listing with no end, or past it, gets its withdrawal whatever is held.
   claim every listing, entry in @by_listing {
-    if entry.is_on_sale and not belongs_on_sale(listing, entry, licenses, time.date(now)) {
+    if entry.is_on_sale
+        and not licenses.belongs_on_sale(listing, entry.is_on_sale, time.date(now)) {
       entry.notice is not none
         or ((old self).entry(listing).standing.end() is some(end) and time.date(now) <= end)
     }
@@ -217,22 +218,22 @@ pub fn Ledger.review(edit self, licenses: Licenses, now: Moment, hold_over: Hold
           is_review(
             (old self).entry(other),
             value,
-            belongs_on_sale(other, value, licenses, today),
+            licenses.belongs_on_sale(other, value.is_on_sale, today),
             now,
           )
         }
     }
 
     // A listing that's in doubt is taken to be just as it should be.
-    is_covered = if licenses.is_in_doubt(listing, today) {
+    belongs_on_sale = if licenses.is_in_doubt(listing, today) {
       entry.is_on_sale
     } else {
       entry.standing is :has_end(_)
     }
 
-    prove is_covered == belongs_on_sale(listing, entry, licenses, today)
-    if entry.review(is_covered, now, () => uuid.v4(Random.bytes(16))) { @has_changes = true }
-    prove is_review((old self).entry(listing), entry, is_covered, now)
+    prove belongs_on_sale == licenses.belongs_on_sale(listing, entry.is_on_sale, today)
+    if entry.review(belongs_on_sale, now, () => uuid.v4(Random.bytes(16))) { @has_changes = true }
+    prove is_review((old self).entry(listing), entry, belongs_on_sale, now)
   }
 }
 
@@ -356,10 +357,6 @@ proof fn count_one_more(
     )
 }
 
-spec fn belongs_on_sale(listing: Listing, entry: Entry, licenses: Licenses, today: Date) -> Bool {
-  licenses.covers(listing, today) or (entry.is_on_sale and licenses.is_in_doubt(listing, today))
-}
-
 spec fn is_cut_short(listing: Listing, entry: Entry, licenses: Licenses, today: Date) -> Bool {
   not licenses.covers(listing, today)
     and (entry.is_held() or not licenses.is_in_doubt(listing, today))
@@ -441,10 +438,11 @@ pub fn Ledger.held_batches(self) -> Set<Uuid> {
   batches
 }
 
-spec fn is_review(before: Entry, after: Entry, is_covered: Bool, now: Moment) -> Bool {
+spec fn is_review(before: Entry, after: Entry, belongs_on_sale: Bool, now: Moment) -> Bool {
   opaque
   id = after.notice?.id else Uuid { high: 0, low: 0 }  // Any id will do if none was needed.
-  after == protocol.reviewed(protocol.with_standing(before, after.standing), is_covered, now, id)
+  after
+    == protocol.reviewed(protocol.with_standing(before, after.standing), belongs_on_sale, now, id)
 }
 
 pub fn Ledger.record(edit self, listing: Listing, outcome: Outcome) {

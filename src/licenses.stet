@@ -103,6 +103,11 @@ pub spec fn Licenses.may_cover(self, listing: Listing, day: Date) -> Bool {
     and any fault in faults { fault.may_cover(listing.country, day) }
 }
 
+// A listing belongs on sale if it's covered. One that's in doubt belongs wherever it is.
+pub spec fn Licenses.belongs_on_sale(self, listing: Listing, is_on_sale: Bool, day: Date) -> Bool {
+  @covers(listing, day) or (is_on_sale and @is_in_doubt(listing, day))
+}
+
 // Says whether the listing is licensed on this day, or was before it.
 pub spec fn Licenses.has_begun(self, listing: Listing, day: Date) -> Bool {
   @by_recording.get(listing.recording) is some(licenses) and any license in licenses {

@@ -42,12 +42,12 @@ pub fn Preview.add(
     var is_on_sale = entry.is_on_sale
     while next is some(day) and day <= @until {
       doubt_end = licenses.end_of_doubt(listing, day)
-      is_covered = if doubt_end is none { licenses.covers(listing, day) } else { is_on_sale }
-      if is_covered != is_on_sale {
-        @note(day, distributor, listing, if is_covered { :reinstate } else { :withdraw })
+      belongs_on_sale = if doubt_end is none { licenses.covers(listing, day) } else { is_on_sale }
+      if belongs_on_sale != is_on_sale {
+        @note(day, distributor, listing, if belongs_on_sale { :reinstate } else { :withdraw })
       }
 
-      is_on_sale = is_covered
+      is_on_sale = belongs_on_sale
       next = licenses.next_change(listing, day)
       if doubt_end?.plus_days(1) is some(after) { next = min(after, next else after) }
     }

@@ -81,8 +81,8 @@ pub fn with_standing(take entry: Entry, standing: Standing) -> Entry {
   entry
 }
 
-pub fn reviewed(take entry: Entry, is_covered: Bool, now: Moment, id: Uuid) -> Entry {
-  _ = entry.review(is_covered, now, () => id)
+pub fn reviewed(take entry: Entry, belongs_on_sale: Bool, now: Moment, id: Uuid) -> Entry {
+  _ = entry.review(belongs_on_sale, now, () => id)
   entry
 }
 
@@ -115,10 +115,10 @@ pub fn World.set_standing(edit self, standing: Standing) {
   @entry = with_standing(@entry, standing)
 }
 
-pub fn World.review(edit self, is_covered: Bool, now: Moment, id: Uuid) {
+pub fn World.review(edit self, belongs_on_sale: Bool, now: Moment, id: Uuid) {
   if @used_ids.has(id) { return }  // Random ids never repeat.
   @used_ids.add(id)
-  @entry = reviewed(@entry, is_covered, now, id)
+  @entry = reviewed(@entry, belongs_on_sale, now, id)
 }
 
 // A save that fails may still be read after a restart, and be gone after the next power cut.
@@ -179,8 +179,9 @@ pub fn World.turn_down(edit self, id: Uuid, is_rejected: Bool) {
 
 // ## No dead ends
 
-// Unless it's held, two rounds make a listing match its licenses, if they stay as they are and the
-// distributor settles what it's asked about. `can_cancel` says whether a cancellation is in time.
+// Unless it's held or in doubt, two rounds make a listing match its licenses, if they stay as they
+// are and the distributor settles what it's asked about. `can_cancel` says whether a cancellation
+// is in time.
 pub proof fn two_rounds_suffice(
   entry: Entry,
   is_covered: Bool,
