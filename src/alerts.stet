@@ -143,10 +143,11 @@ pub fn Alerts.rejected(edit self, action: Action, listing: Listing, reason: Str)
 pub fn Alerts.check_canceled(edit self, action: Action, attempt: Attempt) {
   Attempt { listing, call, reply } = attempt
   if call is :cancel and reply.outcome is not :not_sent { @asked_to_cancel.add(listing) }
-  if reply.outcome is not :answered(:done | :canceled | :rejected) { return }
+  :answered(status) = reply.outcome else return
+  if not status.is_settled { return }
 
   was_asked = @asked_to_cancel.swap_remove(listing)
-  if was_asked or reply.outcome is not :answered(:canceled) { return }
+  if was_asked or status is not :canceled { return }
 
   now = Clock.monotonic()
   if @last_cancel_alert.get(listing) is some(last) and now - last < cancel_alert_interval { return }

@@ -8,8 +8,14 @@ import ./holds { Standing }
 
 pub type Action = withdraw | reinstate
 
-// What a distributor says of a notice. All but `pending` and `unknown` are final.
-pub type Status = unknown | pending | done | canceled | rejected
+// What a distributor says of a notice. Once that's settled, it never changes (API.md).
+pub table Status | is_settled: Bool {
+  unknown        | false
+  pending        | false
+  done           | true
+  canceled       | true
+  rejected       | true
+}
 
 pub type Progress =
   | unsaved  // It can't be sent yet, since a restart would forget it.
@@ -41,6 +47,9 @@ pub type Call = send | poll | cancel
 
 // How a call ended. With `no_answer`, the request may have arrived, or may still arrive.
 pub type Outcome = answered(Status) | not_sent | no_answer
+
+// The claims spell this out for themselves, so that they would notice a slip in Status.
+pub spec fn Outcome.settles(self) -> Bool { self is :answered(:done | :canceled | :rejected) }
 
 pub fn Entry.new() -> Entry { Entry {} }
 
@@ -164,7 +173,7 @@ table call_for(progress: Progress, is_held: Bool, action: Action, coverage: Cove
 pub fn Entry.record(edit self, outcome: Outcome) {
   require @notice is not none
   claim @standing == old @standing
-  claim (@notice is none) == (outcome is :answered(:done | :canceled | :rejected))
+  claim (@notice is none) == outcome.settles()
   claim (@is_on_sale != old @is_on_sale) == (outcome is :answered(:done))
   claim if outcome is :no_answer {
     @notice is some(notice) and notice.progress is :maybe_sent | :accepted

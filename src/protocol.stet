@@ -40,9 +40,7 @@ pub type World {
   claim accounts_for(@entry, @sent, @settled, @is_in_stores)
   claim every version in @on_disk { accounts_for(version, @sent, @settled, @is_in_stores) }
   claim every id, _ in @sent { @used_ids.has(id) }
-  claim every id, status in @settled {
-    @used_ids.has(id) and status is :done | :canceled | :rejected
-  }
+  claim every id, status in @settled { @used_ids.has(id) and settles(status) }
   claim every version in @on_disk {
     if version.notice is some(notice) { @used_ids.has(notice.id) }
   }
@@ -55,6 +53,9 @@ pub type World {
       version.is_on_sale == @entry.is_on_sale and is_open(version, notice.id)
     }
   }
+
+// The model has its own reading of API.md, so that it doesn't share a slip in Status.
+fn settles(status: Status) -> Bool { status is :done | :canceled | :rejected }
 
 spec fn is_open(entry: Entry, id: Uuid) -> Bool { entry.notice is some(notice) and notice.id == id }
 
@@ -151,7 +152,7 @@ pub fn World.call(edit self, coverage: Coverage) {
 pub fn World.hear(edit self, outcome: Outcome) {
   notice = @entry.notice else return
   if notice.progress is :unsaved { return }
-  if outcome is :answered(status) and status is :done | :canceled | :rejected {
+  if outcome is :answered(status) and settles(status) {
     if @settled.get(notice.id) != status { return }
   }
 

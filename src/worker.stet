@@ -296,9 +296,7 @@ fn Worker.make_due_calls(edit self) {
   prove every attempt in attempts { make_call returned some(attempt) }
   prove every attempt in attempts {
     (old @ledger.by_listing).get(attempt.listing)?.notice is some(notice)
-      and if attempt.reply.outcome is :answered(:done | :canceled | :rejected) {
-        was_settled(notice.id)
-      }
+      and if attempt.reply.outcome.settles() { was_settled(notice.id) }
   }
 
   for at, attempt in attempts {
@@ -378,9 +376,7 @@ pub fn make_call(
 
 fn Worker.record(edit self, attempt: Attempt) {
   claim was_recorded(attempt)
-  claim @unprinted.size
-    == (old @unprinted).size
-      + Int(attempt.reply.outcome is :answered(:done | :canceled | :rejected))
+  claim @unprinted.size == (old @unprinted).size + Int(attempt.reply.outcome.settles())
   claim every other: Listing {
     @ledger.entry(other)
       == if other == attempt.listing {
@@ -393,7 +389,7 @@ fn Worker.record(edit self, attempt: Attempt) {
   Attempt { listing, reply, .. } = attempt
   action = @ledger.by_listing[listing].action()
   @ledger.record(listing, reply.outcome)
-  if reply.outcome is :answered(status) and status is :done | :canceled | :rejected {
+  if reply.outcome is :answered(status) and status.is_settled {
     @unprinted.push("{Clock.now()} {@distributor.name}: {action} {listing}: {status}")
   }
 
@@ -417,7 +413,7 @@ spec fn was_recorded(attempt: Attempt) -> Bool {
 // Says that the distributor has answered a call about this notice with a final status.
 spec fn was_settled(id: Uuid) -> Bool {
   any make_call(_, _, _, entry) returned some(attempt) {
-    entry.notice?.id == id and attempt.reply.outcome is :answered(:done | :canceled | :rejected)
+    entry.notice?.id == id and attempt.reply.outcome.settles()
   }
 }
 
