@@ -25,6 +25,7 @@ import ./ledgers
 import ./license_files { LicenseFile }
 import ./previews { Preview }
 import ./regular_files
+import ./signs_of_life
 import ./status
 import ./worker { Worker }
 
@@ -43,7 +44,7 @@ claim never uses files except [
   approvals.approve,
   ledgers.create,
   ledgers.Ledger.save,
-  worker.give_sign_of_life,
+  signs_of_life.give,
   io.make_folders,
   io.lock,
 ]
@@ -69,7 +70,7 @@ claim never uses ledgers.Ledger.release except [
 ]
 
 // A sign of life only comes from the loop that does the work.
-claim never uses worker.give_sign_of_life except [Worker.run]
+claim never uses signs_of_life.give except [Worker.run]
 
 // After this long, a stop's signal kills the worker. Nothing else ends a wait for standard error.
 const time_to_stop = 5s

@@ -83,3 +83,13 @@ fn Pacer.record(edit self, attempt: Attempt, now: MonotonicTime) {
 pub fn Pacer.retain(edit self, has_notice: fn(Listing) -> Bool) {
   @paces.retain((listing, _) => has_notice(listing))
 }
+
+// Whether any call of this round has been asked for a pause. The pacer only hears of that once the
+// round is over, which is too late for the calls that are waiting their turn.
+pub shared port Pause = PauseFlag { is_asked, ask }
+
+pub type PauseFlag { is_set: Bool = false }
+
+pub fn PauseFlag.new() -> PauseFlag { PauseFlag {} }
+pub fn PauseFlag.is_asked(self) -> Bool { @is_set }
+pub fn PauseFlag.ask(edit self) { @is_set = true }

@@ -1,9 +1,7 @@
 // The loop that looks after one distributor. The two loops share nothing, so one distributor's
 // trouble can't hold up the other.
 import error
-import file_details
 import io
-import system
 import tasks
 import time
 import uuid { Uuid }
@@ -16,8 +14,9 @@ import ./ledgers { Ledger }
 import ./license_files { LicenseFile }
 import ./listings { Listing }
 import ./outputs
-import ./pacing { Attempt, Pacer }
+import ./pacing { Attempt, Pacer, Pause, PauseFlag }
 import ./protocol
+import ./signs_of_life
 
 const pause_between_rounds = 2s
 const pause_between_tries = 1s  // to print a line
@@ -25,15 +24,6 @@ const max_calls_at_once = 16
 
 // No call starts later than this into a round, so that the licenses are soon read again.
 const round_length = 5s
-
-// Whether any call of this round has been asked for a pause. The pacer only hears of that once the
-// round is over, which is too late for the calls that are waiting their turn.
-shared port Pause = PauseFlag { is_asked, ask }
-
-type PauseFlag { is_set: Bool = false }
-
-fn PauseFlag.is_asked(self) -> Bool { @is_set }
-fn PauseFlag.ask(edit self) { @is_set = true }
 
 pub type Worker {
   distributor: Distributor,
@@ -111,7 +101,7 @@ pub fn Worker.run(edit self, alive_path: Path, approvals_path: Path, hold_over: 
   claim never uses Log except [outputs.log, Http]
 
   // A worker that has an alert waiting doesn't look healthy.
-  claim before give_sign_of_life(_) { last Alerts.catch_up returned true }
+  claim before signs_of_life.give(_) { last Alerts.catch_up returned true }
 
   @save()  // This writes nothing if the caller has already saved.
   loop {
@@ -120,7 +110,7 @@ pub fn Worker.run(edit self, alive_path: Path, approvals_path: Path, hold_over: 
     @plan(approvals_path, hold_over)
     prove has_all_unsettled(@ledger)  // Half a round at a time is a much shorter search.
     if @alerts.catch_up() {
-      give_sign_of_life(alive_path) catch _ {}  // Monitoring will see that the file is stale.
+      signs_of_life.give(alive_path) catch _ {}  // Monitoring will see that the file is stale.
     }
 
     @make_due_calls()
@@ -156,14 +146,6 @@ fn print_line(line: Str, edit alerts: Alerts) -> Bool {
 
   alerts.check_output(none)
   true
-}
-
-// Only the loop itself may call this, since a task of its own would go on while the work was stuck.
-pub fn give_sign_of_life(path: Path) {
-  claim never uses files except [io.open_to_write, file_details.set_metadata]
-
-  file = io.open_to_write(path, durable: false)
-  file_details.set_metadata(file, modified: system.FileTime.of(Clock.now()))
 }
 
 fn Worker.plan(edit self, approvals_path: Path, hold_over: HoldOver) {
@@ -272,7 +254,7 @@ fn Worker.make_due_calls(edit self) {
 
   due = @pacer.choose(@waiting_calls(), Clock.monotonic())
   deadline = Clock.monotonic() + round_length
-  results = with Pause = PauseFlag {} {
+  results = with Pause = PauseFlag.new() {
     tasks.map(due, max_tasks: max_calls_at_once, listing => {
       if Clock.monotonic() >= deadline or Pause.is_asked() or tasks.is_canceled() { return none }
       made = make_call(@distributor, @file, listing, @ledger.by_listing[listing])
