@@ -166,7 +166,9 @@ pub fn Alerts.catch_up(edit self) -> Bool {
   @outbox.waiting.is_empty()
 }
 
-// Each line waits here until it has been written whole.
+// Each line waits here until it has been written whole. Unlike SettledLines, it doesn't make the
+// work wait too, since a full log mustn't stop a takedown. So a restart loses the lines that are
+// left.
 type Outbox { distributor: Text, waiting: Deque<LogLine> = Deque() }
   claim every method {
     every line in old @waiting {

@@ -16,10 +16,10 @@ import ./listings { Listing }
 import ./outputs
 import ./pacing { Attempt, Pacer, Pause, PauseFlag }
 import ./protocol
+import ./settled_lines { SettledLines }
 import ./signs_of_life
 
 const pause_between_rounds = 2s
-const pause_between_tries = 1s  // to print a line
 const max_calls_at_once = 16
 
 // No call starts later than this into a round, so that the licenses are soon read again.
@@ -31,8 +31,8 @@ pub type Worker {
   ledger: Ledger,
   ledger_path: Path,
   alerts: Alerts,
+  lines: SettledLines,
   pacer: Pacer = Pacer.new(),
-  unprinted: List<Text> = [],  // a line for each notice that this round has settled
 }
   claim @ledger.address == @distributor.address()
   claim every method {
@@ -67,7 +67,8 @@ pub fn Worker.load(distributor: Distributor, license_path: Path, ledger_path: Pa
 
   ledger.set_address(address)
   alerts = Alerts.new(distributor.name, ledger)
-  Worker { distributor, file: LicenseFile.new(license_path), ledger, ledger_path, alerts }
+  lines = SettledLines.new(distributor.name)
+  Worker { distributor, file: LicenseFile.new(license_path), ledger, ledger_path, alerts, lines }
 }
 
 pub fn Worker.save(edit self) { @ledger.save(@ledger_path) }
@@ -93,7 +94,7 @@ pub fn Worker.run(edit self, alive_path: Path, approvals_path: Path, hold_over: 
   // No round begins, and so no settled notice is forgotten, until the last round's lines are out.
   claim before Worker.plan(worker, _, _) {
     Worker.make_due_calls never called
-      or (last Worker.print_settled returned true and worker.unprinted.is_empty())
+      or (last SettledLines.print returned true and worker.lines.unprinted.is_empty())
   }
 
   // Every line goes by a way that says if it failed.
@@ -114,38 +115,8 @@ pub fn Worker.run(edit self, alive_path: Path, approvals_path: Path, hold_over: 
     }
 
     @make_due_calls()
-    if not @print_settled() or tasks.sleep(pause_between_rounds) is not :woke { return }
+    if not @lines.print(edit @alerts) or tasks.sleep(pause_between_rounds) is not :woke { return }
   }
-}
-
-// Waits until every line is printed, or returns false if the task is canceled first. Until the next
-// save, their notices are still open on the disk, so a restart would ask again and print them.
-fn Worker.print_settled(edit self) -> Bool {
-  claim if result {
-    every line in old @unprinted { outputs.print(line) returned :done }
-  }
-
-  for line in replace(edit @unprinted, []) {
-    if not print_line(line, edit @alerts) { return false }
-  }
-
-  true
-}
-
-fn print_line(line: Str, edit alerts: Alerts) -> Bool {
-  loop {
-    _ = alerts.catch_up()  // A slow reader can keep the loop here for long, even if no try fails.
-    match outputs.print(line) {
-      :done => break
-      :unread => {}
-      :failed(reason) => alerts.check_output("{reason}")
-    }
-
-    if tasks.sleep(pause_between_tries) is not :woke { return false }
-  }
-
-  alerts.check_output(none)
-  true
 }
 
 fn Worker.plan(edit self, approvals_path: Path, hold_over: HoldOver) {
@@ -358,7 +329,7 @@ pub fn make_call(
 
 fn Worker.record(edit self, attempt: Attempt) {
   claim was_recorded(attempt)
-  claim @unprinted.size == (old @unprinted).size + Int(attempt.reply.outcome.settles())
+  claim @lines.unprinted.size == (old @lines.unprinted).size + Int(attempt.reply.outcome.settles())
   claim every other: Listing {
     @ledger.entry(other)
       == if other == attempt.listing {
@@ -372,7 +343,7 @@ fn Worker.record(edit self, attempt: Attempt) {
   action = @ledger.by_listing[listing].action()
   @ledger.record(listing, reply.outcome)
   if reply.outcome is :answered(status) and status.is_settled {
-    @unprinted.push("{Clock.now()} {@distributor.name}: {action} {listing}: {status}")
+    @lines.add(action, listing, status)
   }
 
   if reply.outcome is :answered(:rejected) { @alerts.rejected(action, listing, reply.detail) }
