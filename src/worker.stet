@@ -1,5 +1,9 @@
-// The loop that looks after one distributor. The two loops share nothing, so one distributor's
-// trouble can't hold up the other.
+// The loop that looks after one distributor. Each round reads the licenses, opens and saves the
+// notices that they call for, makes the calls that are due, and prints what was settled.
+//
+// Each of the two loops has its own ledger, pace and alerts, so one distributor's trouble can't
+// hold up the other. But they share the disk and the standard streams, with outputs.stet's note of
+// a line that broke off. So a hung disk stops both, and so does a standard error that nobody reads.
 import error
 import io
 import tasks
@@ -141,14 +145,14 @@ fn Worker.plan(edit self, approvals_path: Path, hold_over: HoldOver) {
 
   approvals_failure = release_holds(edit @ledger, approvals_path)
   @file.refresh()
-  if @file.reading is :valid(current) { @ledger.review(current, Clock.now(), hold_over) }
-  prove keeps_awaited(old @ledger.by_listing, @ledger.by_listing)
+  if @file.reading is :valid(current) {
+    @ledger.review(current, Clock.now(), hold_over)
 
-  // Until a review, a listing whose notice was rejected has none, though it may still need one.
-  if @file.reading is :valid(_) {
+    // Until a review, a listing whose notice was rejected has none, though it may still need one.
     @pacer.retain(listing => @ledger.by_listing[listing].notice is not none)
   }
 
+  prove keeps_awaited(old @ledger.by_listing, @ledger.by_listing)
   save_failure = @try_save()
   if tasks.is_canceled() { return }  // That fails the file calls, through no fault of the files.
 
