@@ -5,16 +5,11 @@ const reminder_interval = 1h
 type State = quiet | watching(since: MonotonicTime) | raised(last: MonotonicTime)
 
 pub type Alarm { patience: Duration, state: State = :quiet }
-pub type Report = alert | all_clear
 
 pub fn Alarm.new(patience: Duration) -> Alarm { Alarm { patience } }
 
-// Returns what to tell a person now, if anything.
-pub fn Alarm.update(edit self, has_problem: Bool, now: MonotonicTime) -> Report? {
-  if not has_problem {
-    return if replace(edit @state, :quiet) is :raised(_) { :all_clear } else { none }
-  }
-
+// Notes that the problem is there. Returns whether to tell a person now.
+pub fn Alarm.raise(edit self, now: MonotonicTime) -> Bool {
   if @state is :quiet { @state = :watching(now) }
   is_due = match @state {
     :quiet => false
@@ -22,7 +17,9 @@ pub fn Alarm.update(edit self, has_problem: Bool, now: MonotonicTime) -> Report?
     :raised(last) => now - last >= reminder_interval
   }
 
-  if not is_due { return none }
-  @state = :raised(now)
-  :alert
+  if is_due { @state = :raised(now) }
+  is_due
 }
+
+// Notes that the problem isn't there. Returns whether to tell a person that it's over.
+pub fn Alarm.clear(edit self) -> Bool { replace(edit @state, :quiet) is :raised(_) }

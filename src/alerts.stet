@@ -130,7 +130,7 @@ pub fn Alerts.check_holds(edit self, ledger: Ledger) {
 
   // Holds that replace all the earlier ones are news too, so they don't wait for the hour.
   if not @held_batches.has_any(earlier) { @holds = Alarm.new(0s) }
-  if @holds.update(true, Clock.monotonic()) is some(:alert) {
+  if @holds.raise(Clock.monotonic()) {
     @outbox.add("ALERT", "listings cut short, and held for approval: {ledger.hold_count()}")
   }
 }
@@ -177,10 +177,9 @@ type Outbox { distributor: Text, waiting: Deque<LogLine> = Deque() }
   }
 
 fn Outbox.report(edit self, edit alarm: Alarm, problem: LogLine?, all_clear: LogLine) {
-  match alarm.update(problem is not none, Clock.monotonic()) {
-    some(:alert) => @add("ALERT", problem else panic("an alert has a problem"))
-    some(:all_clear) => @add("RESOLVED", all_clear)
-    none => {}
+  match problem {
+    some(message) => if alarm.raise(Clock.monotonic()) { @add("ALERT", message) }
+    none => if alarm.clear() { @add("RESOLVED", all_clear) }
   }
 }
 

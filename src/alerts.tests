@@ -26,7 +26,7 @@ test "one answer in a round shows that the distributor is there" {
   // The 15 minutes begin again.
   _ = tasks.sleep(14m)
   alerts.check_round([attempt_with(:answered(:pending)), attempt_with(:no_answer)], ledger)
-  expect alerts.silence.update(true, Clock.monotonic() + 14m) is none
+  expect not alerts.silence.raise(Clock.monotonic() + 14m)
 
   alerts.check_round([attempt_with(:answered(:pending))], ledger)
   expect alerts.last_failure is none
