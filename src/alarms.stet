@@ -2,7 +2,7 @@
 
 const reminder_interval = 1h
 
-type State = quiet | watching(since: MonotonicTime) | raised(last: MonotonicTime)
+type State = quiet | watching(since: MonotonicTime) | raised(last: MonotonicTime) | has_news
 
 pub type Alarm { patience: Duration, state: State = :quiet }
 
@@ -15,6 +15,7 @@ pub fn Alarm.raise(edit self, now: MonotonicTime) -> Bool {
     :quiet => false
     :watching(since) => now - since >= @patience
     :raised(last) => now - last >= reminder_interval
+    :has_news => true
   }
 
   if is_due { @state = :raised(now) }
@@ -22,4 +23,7 @@ pub fn Alarm.raise(edit self, now: MonotonicTime) -> Bool {
 }
 
 // Notes that the problem isn't there. Returns whether to tell a person that it's over.
-pub fn Alarm.clear(edit self) -> Bool { replace(edit @state, :quiet) is :raised(_) }
+pub fn Alarm.clear(edit self) -> Bool { replace(edit @state, :quiet) is :raised(_) | :has_news }
+
+// Has a person told of whatever is noted next, with no wait.
+pub fn Alarm.hurry(edit self) { @state = :has_news }

@@ -14,3 +14,12 @@ test "brief problems don't add up" {
   expect not alarm.clear()
   expect not alarm.raise(start + 20m)
 }
+
+test "a hurried alarm reports the problem or its end at once, and then waits its hour again" {
+  var alarm = Alarm.new(15m)
+  alarm.hurry()
+  expect alarm.clear()
+
+  alarm.hurry()
+  expect [0m, 59m, 60m].map(after => alarm.raise(start + after)) == [true, false, true]
+}

@@ -27,13 +27,17 @@ pub type Alerts {
   faults: Alarm = Alarm.new(0s),
   last_faults: LogLine? = none,  // what was last said of them
   holds: Alarm = Alarm.new(0s),
-  held_batches: Set<Uuid>,                // as of the last check, or as the last run left them
+  held_batches: Map<Uuid, Int>,           // as of the last check, or as the last run left them
   asked_to_cancel: Set<Listing> = Set(),  // where this run may have asked to cancel the open notice
   last_cancel_alert: Map<Listing, MonotonicTime> = Map(),
 }
 
 pub fn Alerts.new(distributor: Str, ledger: Ledger) -> Alerts {
-  Alerts { outbox: Outbox { distributor }, held_batches: ledger.held_batches() }
+  var alerts = Alerts { outbox: Outbox { distributor }, held_batches: ledger.held_batches() }
+
+  // The last run may have alerted about these, so their end has to be reported too.
+  if not alerts.held_batches.is_empty() { alerts.holds.hurry() }
+  alerts
 }
 
 pub fn Alerts.check_licenses(edit self, reading: Reading) {
@@ -51,7 +55,7 @@ pub fn Alerts.check_faults(edit self, reading: Reading) {
   if problem is none and reading is :unreadable(_) { return }  // They may still be there.
 
   // A line that has changed doesn't wait for the hour.
-  if problem is not none and problem != @last_faults { @faults = Alarm.new(0s) }
+  if problem is not none and problem != @last_faults { @faults.hurry() }
   @outbox.report(edit @faults, problem, "no license is faulty")
   @last_faults = problem
 }
@@ -123,16 +127,17 @@ pub fn Alerts.check_overdue(edit self, ledger: Ledger) {
 
 pub fn Alerts.check_holds(edit self, ledger: Ledger) {
   earlier = replace(edit @held_batches, ledger.held_batches())
-  if @held_batches.is_empty() {
-    if not earlier.is_empty() { @outbox.add("RESOLVED", "no listing is held") }
-    return
-  }
+  count = @held_batches.values().sum()
 
   // Holds that replace all the earlier ones are news too, so they don't wait for the hour.
-  if not @held_batches.has_any(earlier) { @holds = Alarm.new(0s) }
-  if @holds.raise(Clock.monotonic()) {
-    @outbox.add("ALERT", "listings cut short, and held for approval: {ledger.hold_count()}")
+  if count > 0 and not @held_batches.any((batch, _) => earlier.has(batch)) { @holds.hurry() }
+  problem: LogLine? = if count > 0 {
+    "listings cut short, and held for approval: {count}"
+  } else {
+    none
   }
+
+  @outbox.report(edit @holds, problem, "no listing is held")
 }
 
 pub fn Alerts.rejected(edit self, action: Action, listing: Listing, reason: Str) {

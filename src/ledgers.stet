@@ -429,10 +429,11 @@ pub fn Ledger.release(edit self, approved: Set<Uuid>, today: Date) {
 
 pub fn Ledger.hold_count(self) -> Int { @by_listing.count((_, entry) => entry.is_held()) }
 
-pub fn Ledger.held_batches(self) -> Set<Uuid> {
-  var batches = Set<Uuid>()
+// Returns how many listings each batch holds.
+pub fn Ledger.held_batches(self) -> Map<Uuid, Int> {
+  var batches = Map<Uuid, Int>()
   for _, entry in @by_listing {
-    if entry.standing is :held(hold) { batches.add(hold.batch) }
+    if entry.standing is :held(hold) { batches.increment(hold.batch) }
   }
 
   batches
