@@ -6,7 +6,6 @@ import ./drafts { Fault }
 import ./entries { Action }
 import ./ledgers { Ledger }
 import ./license_files { Reading }
-import ./licenses { Refusal }
 import ./listings { Listing }
 import ./outputs
 import ./pacing { Attempt }
@@ -15,18 +14,37 @@ const overdue_after = 24h
 const cancel_alert_interval = 1h
 const max_faults_shown = 10
 
+// The problems that last. Each is reported after its patience, then hourly, and when it's over. An
+// editor may take a moment to write a file, so trouble with one gets 10 seconds.
+pub table Problem | patience: Duration | resolved: LogLine {
+  silence         | 15m                | "no call is waiting for the distributor to come back"
+  overdue         | 0s                 | "no notice is overdue"
+  licenses        | 10s                | "the license file can be read again"
+  save            | 10s                | "notices can be saved again"
+  approvals       | 10s                | "no approval is waiting to be read"
+  output          | 10s                | "standard output can be written again"
+  faults          | 0s                 | "no license is faulty"
+  holds           | 0s                 | "no listing is held"
+}
+
+fn Problem.describe(self, detail: LogLine) -> LogLine {
+  match self {
+    :silence => "the distributor isn't answering. {detail}"
+    :overdue => "notices still open after a day: {detail}"
+    :licenses => "no notices are being sent, since the license file can't be read: {detail}"
+    :save => "new notices are on hold, since they can't be saved: {detail}"
+    :approvals => "the approvals can't be read: {detail}"
+    :output => "work is waiting, since standard output can't be written: {detail}"
+    :faults => "licenses to mend: {detail}"
+    :holds => "listings cut short, and held for approval: {detail}"
+  }
+}
+
 pub type Alerts {
   outbox: Outbox,
-  last_failure: Text? = none,  // why a call failed, if no later round has had an answer
-  silence: Alarm = Alarm.new(15m),
-  overdue: Alarm = Alarm.new(0s),
-  licenses: Alarm = Alarm.new(10s),  // An editor may take a moment to write the file.
-  disk: Alarm = Alarm.new(10s),
-  approvals: Alarm = Alarm.new(10s),
-  output: Alarm = Alarm.new(10s),
-  faults: Alarm = Alarm.new(0s),
-  last_faults: LogLine? = none,  // what was last said of them
-  holds: Alarm = Alarm.new(0s),
+  alarms: Map<Problem, Alarm> = Map.of(Problem.all, one => (one, Alarm.new(one.patience))),
+  last_failure: LogLine? = none,          // how a call failed, if no later round has had an answer
+  last_faults: LogLine? = none,           // what was last said of them
   held_batches: Map<Uuid, Int>,           // as of the last check, or as the last run left them
   asked_to_cancel: Set<Listing> = Set(),  // where this run may have asked to cancel the open notice
   last_cancel_alert: Map<Listing, MonotonicTime> = Map(),
@@ -36,60 +54,43 @@ pub fn Alerts.new(distributor: Str, ledger: Ledger) -> Alerts {
   var alerts = Alerts { outbox: Outbox { distributor }, held_batches: ledger.held_batches() }
 
   // The last run may have alerted about these, so their end has to be reported too.
-  if not alerts.held_batches.is_empty() { alerts.holds.hurry() }
+  if not alerts.held_batches.is_empty() { alerts.alarms[:holds].hurry() }
   alerts
 }
 
-pub fn Alerts.check_licenses(edit self, reading: Reading) {
-  problem: LogLine? = match reading {
-    :valid(_) => none
-    :unreadable(Refusal { why, .. }) =>
-      "no notices are being sent, since the license file can't be read: {why}"
+// Reports the problem or its end, if that's due. `detail` is none if the problem isn't there.
+pub fn Alerts.check(edit self, problem: Problem, detail: LogLine?) {
+  edit alarm = @alarms[problem]
+  if detail is some(known) {
+    if alarm.raise(Clock.monotonic()) { @outbox.add("ALERT", problem.describe(known)) }
+  } else if alarm.clear() {
+    @outbox.add("RESOLVED", problem.resolved)
   }
+}
 
-  @outbox.report(edit @licenses, problem, "the license file can be read again")
+fn Alerts.check_count(edit self, problem: Problem, count: Int) {
+  @check(problem, if count > 0 { "{count}" } else { none })
+}
+
+pub fn Alerts.check_licenses(edit self, reading: Reading) {
+  @check(:licenses, if reading is :unreadable(refusal) { refusal.why } else { none })
 }
 
 pub fn Alerts.check_faults(edit self, reading: Reading) {
-  problem = summarize(reading.faults())
-  if problem is none and reading is :unreadable(_) { return }  // They may still be there.
+  summary = summarize(reading.faults())
+  if summary is none and reading is :unreadable(_) { return }  // They may still be there.
 
   // A line that has changed doesn't wait for the hour.
-  if problem is not none and problem != @last_faults { @faults.hurry() }
-  @outbox.report(edit @faults, problem, "no license is faulty")
-  @last_faults = problem
+  if summary is not none and summary != @last_faults { @alarms[:faults].hurry() }
+  @check(:faults, summary)
+  @last_faults = summary
 }
 
 fn summarize(faults: [Fault]) -> LogLine? {
   if faults.is_empty() { return none }
-  var line: LogLine = "licenses to mend: {faults.size}"
+  var line: LogLine = "{faults.size}"
   for fault in faults.first_items(max_faults_shown) { line.add("; {fault}") }
   line
-}
-
-pub fn Alerts.check_save(edit self, failure: LogLine?) {
-  problem: LogLine? = if failure is some(why) {
-    "new notices are on hold, since they can't be saved: {why}"
-  } else {
-    none
-  }
-
-  @outbox.report(edit @disk, problem, "notices can be saved again")
-}
-
-pub fn Alerts.check_approvals(edit self, failure: LogLine?) {
-  problem: LogLine? = if failure is some(why) { "the approvals can't be read: {why}" } else { none }
-  @outbox.report(edit @approvals, problem, "no approval is waiting to be read")
-}
-
-pub fn Alerts.check_output(edit self, failure: LogLine?) {
-  problem: LogLine? = if failure is some(why) {
-    "work is waiting, since standard output can't be written: {why}"
-  } else {
-    none
-  }
-
-  @outbox.report(edit @output, problem, "standard output can be written again")
 }
 
 // An answer ends a silence, and a failed call begins one. A round can do both, and after a
@@ -98,22 +99,15 @@ pub fn Alerts.check_round(edit self, attempts: [Attempt], ledger: Ledger) {
   has_open_notice = ledger.by_listing.any((_, entry) => entry.notice is not none)
   if not has_open_notice or attempts.any(attempt => attempt.reply.outcome is :answered(_)) {
     @last_failure = none
-    @check_silence()
+    @check(:silence, none)
   }
 
   failed = attempts.last_where(attempt => attempt.reply.outcome is not :answered(_))
-  if failed is some(attempt) { @last_failure = attempt.reply.detail }
-  @check_silence()
-}
-
-fn Alerts.check_silence(edit self) {
-  problem: LogLine? = if @last_failure is some(why) {
-    "the distributor isn't answering. The last call ended with {why}"
-  } else {
-    none
+  if failed is some(attempt) {
+    @last_failure = "The last call ended with {attempt.reply.detail}"
   }
 
-  @outbox.report(edit @silence, problem, "no call is waiting for the distributor to come back")
+  @check(:silence, @last_failure)
 }
 
 pub fn Alerts.check_overdue(edit self, ledger: Ledger) {
@@ -121,8 +115,7 @@ pub fn Alerts.check_overdue(edit self, ledger: Ledger) {
   late = ledger.by_listing.count(
     (_, entry) => entry.notice is some(notice) and now - notice.opened >= overdue_after
   )
-  problem: LogLine? = if late > 0 { "notices still open after a day: {late}" } else { none }
-  @outbox.report(edit @overdue, problem, "no notice is overdue")
+  @check_count(:overdue, late)
 }
 
 pub fn Alerts.check_holds(edit self, ledger: Ledger) {
@@ -130,14 +123,11 @@ pub fn Alerts.check_holds(edit self, ledger: Ledger) {
   count = @held_batches.values().sum()
 
   // Holds that replace all the earlier ones are news too, so they don't wait for the hour.
-  if count > 0 and not @held_batches.any((batch, _) => earlier.has(batch)) { @holds.hurry() }
-  problem: LogLine? = if count > 0 {
-    "listings cut short, and held for approval: {count}"
-  } else {
-    none
+  if count > 0 and not @held_batches.any((batch, _) => earlier.has(batch)) {
+    @alarms[:holds].hurry()
   }
 
-  @outbox.report(edit @holds, problem, "no listing is held")
+  @check_count(:holds, count)
 }
 
 pub fn Alerts.rejected(edit self, action: Action, listing: Listing, reason: Str) {
@@ -180,13 +170,6 @@ type Outbox { distributor: Text, waiting: Deque<LogLine> = Deque() }
       @waiting.any(kept => kept == line) or outputs.log(line) returned true
     }
   }
-
-fn Outbox.report(edit self, edit alarm: Alarm, problem: LogLine?, all_clear: LogLine) {
-  match problem {
-    some(message) => if alarm.raise(Clock.monotonic()) { @add("ALERT", message) }
-    none => if alarm.clear() { @add("RESOLVED", all_clear) }
-  }
-}
 
 fn Outbox.add(edit self, label: LogLine, message: LogLine) {
   @waiting.push_back("{Clock.now()} {label} {system.unquoted_line(@distributor)}: {message}")

@@ -21,12 +21,12 @@ test "one answer in a round shows that the distributor is there" {
 
   alerts.check_round([attempt_with(:no_answer)], ledger)
   alerts.check_round([], ledger)
-  expect alerts.last_failure == "status 500"
+  expect alerts.last_failure == `The last call ended with "status 500"`
 
   // The 15 minutes begin again.
   _ = tasks.sleep(14m)
   alerts.check_round([attempt_with(:answered(:pending)), attempt_with(:no_answer)], ledger)
-  expect not alerts.silence.raise(Clock.monotonic() + 14m)
+  expect not alerts.alarms[:silence].raise(Clock.monotonic() + 14m)
 
   alerts.check_round([attempt_with(:answered(:pending))], ledger)
   expect alerts.last_failure is none

@@ -39,12 +39,12 @@ fn print_line(line: Str, edit alerts: Alerts) -> Bool {
     match outputs.print(line) {
       :done => break
       :unread => {}
-      :failed(reason) => alerts.check_output("{reason}")
+      :failed(reason) => alerts.check(:output, "{reason}")
     }
 
     if tasks.sleep(pause_between_tries) is not :woke { return false }
   }
 
-  alerts.check_output(none)
+  alerts.check(:output, none)
   true
 }

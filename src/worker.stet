@@ -158,8 +158,8 @@ fn Worker.plan(edit self, approvals_path: Path, hold_over: HoldOver) {
 
   @alerts.check_licenses(@file.reading)
   @alerts.check_faults(@file.reading)
-  @alerts.check_save(save_failure)
-  @alerts.check_approvals(approvals_failure)
+  @alerts.check(:save, save_failure)
+  @alerts.check(:approvals, approvals_failure)
   @alerts.check_overdue(@ledger)
   @alerts.check_holds(@ledger)
 }
