@@ -1,6 +1,8 @@
 import system { FakeEnv }
+import uuid { Uuid }
 import web
-import ./distributors { Distributor }
+import ./distributors
+import ./samples { song_in }
 
 fn expect_same_as_run(text: Str) {
   with Env = FakeEnv {
@@ -11,10 +13,7 @@ fn expect_same_as_run(text: Str) {
   }
 }
 
-fn address_for_run() -> Address? {
-  url = from_env("URL")
-  Distributor.new("a", url, web.bearer_from_env("TOKEN", url)).address()
-}
+fn address_for_run() -> Address? { distributors.from_env("a", "URL", "TOKEN").address() }
 
 test "a URL gives the same address as it does in a setting, or is refused by both" {
   hosts = " a.example A.Example a.example. a..b a_b -a.example web.1 *.example ü.example"
@@ -30,4 +29,24 @@ test "a URL gives the same address as it does in a setting, or is refused by bot
       for rest in endings.split(' ') { expect_same_as_run(scheme + host + rest) }
     }
   }
+}
+
+test "however a setting is spelled, each call goes to the address that's saved" {
+  base = each("https://a.example", "https://a.example:8443", "wss://a.example")
+    + each("", "/v2", "//v2", "/api//v2", "/a%2Fb")
+  query = each("", "?key=k")
+  setting = base + query + "/".repeat(each(0..5))
+  var http = web.FakeHttp {}
+  with Env = FakeEnv { vars: Map.of_pairs([("URL", setting), ("TOKEN", "token")]) },
+      Http = edit http {
+    (distributor, id) = (distributors.from_env("a", "URL", "TOKEN"), Uuid { high: 0, low: 1 })
+    _ = distributor.send(id, :withdraw, song_in("DE"))
+    _ = distributor.poll(id)
+    _ = distributor.cancel(id)
+    expect distributor.address() == base.replace("wss", "https") + query
+  }
+
+  notice = "{base.replace("wss", "https")}/notices/00000000-0000-0000-0000-000000000001"
+  expect http.sent.map(request => copy request.url)
+    == [notice + query, notice + query, notice + "/cancel" + query]
 }

@@ -1,5 +1,6 @@
 // The distributors' web service, which API.md describes.
 import json { Json }
+import settings
 import uuid { Uuid }
 import web
 import ./addresses { Address }
@@ -8,6 +9,8 @@ import ./listings { Listing }
 
 const call_timeout = 10s
 const longest_retry_after = 1h
+
+pub type DistributorId = a | b
 
 pub type Distributor { pub readonly name: Text, url: Url, api: web.Client }
   claim @api.retry is none
@@ -19,6 +22,22 @@ pub fn Distributor.new(name: Str, url: Url, take auth: web.Auth?) -> Distributor
   require not url.ends_with("/")
 
   Distributor { name, url, api: web.Client { site: web.site(url), auth, timeout: call_timeout } }
+}
+
+pub fn from_env(name: Str, url_setting: Literal, token_setting: Literal) -> Distributor {
+  url = addresses.from_env(url_setting)
+  Distributor.new(name, url, web.bearer_from_env(token_setting, url))
+}
+
+// Fails if a setting is missing or bad. It calls nobody.
+pub fn both_from_env() -> List<Distributor> {
+  a = from_env("a", "DISTRIBUTOR_A_URL", "DISTRIBUTOR_A_TOKEN")
+  b = from_env("b", "DISTRIBUTOR_B_URL", "DISTRIBUTOR_B_TOKEN")
+  if a.address() == b.address() {
+    fail settings.invalid("DISTRIBUTOR_B_URL", "it's the same address as DISTRIBUTOR_A_URL")
+  }
+
+  [a, b]
 }
 
 pub fn Distributor.address(self) -> Address { Str(@url) }

@@ -11,15 +11,13 @@ import cli
 import client
 import error
 import io
-import settings
 import sockets
 import system
 import tasks
 import time { Date }
-import web
 import ./addresses { Address }
 import ./approvals { HeldListing }
-import ./distributors { Distributor }
+import ./distributors { Distributor, DistributorId }
 import ./holds { HoldOver }
 import ./ledgers
 import ./license_files { LicenseFile }
@@ -74,8 +72,6 @@ claim never uses signs_of_life.give except [Worker.run]
 
 // After this long, a stop's signal kills the worker. Nothing else ends a wait for standard error.
 const time_to_stop = 5s
-
-type DistributorId = a | b
 
 // Withdraws recordings from stores as their licenses expire, and reinstates them after a renewal.
 data Options {
@@ -155,21 +151,6 @@ fn init(state: Path) {
   for path in ledger_paths(state) { ledgers.create(path) }
 }
 
-fn connect_to(name: Str, url_setting: Literal, token_setting: Literal) -> Distributor {
-  url = addresses.from_env(url_setting)
-  Distributor.new(name, url, web.bearer_from_env(token_setting, url))
-}
-
-fn connect() -> List<Distributor> {
-  a = connect_to("a", "DISTRIBUTOR_A_URL", "DISTRIBUTOR_A_TOKEN")
-  b = connect_to("b", "DISTRIBUTOR_B_URL", "DISTRIBUTOR_B_TOKEN")
-  if a.address() == b.address() {
-    fail settings.invalid("DISTRIBUTOR_B_URL", "it's the same address as DISTRIBUTOR_A_URL")
-  }
-
-  [a, b]
-}
-
 fn run_workers(both: [Distributor], license_path: Path, state: Path, hold_over: HoldOver) {
   check_ledgers_exist(state)
   _lock = lock(state)
@@ -194,7 +175,7 @@ fn run_workers(both: [Distributor], license_path: Path, state: Path, hold_over: 
 }
 
 fn run(license_path: Path, state: Path, hold_over: HoldOver) -> u8 {
-  both = connect() catch e { return io.report(2, "takedown: {e}") }
+  both = distributors.both_from_env() catch e { return io.report(2, "takedown: {e}") }
   run_until_stopped(both, license_path, state, hold_over) catch e {
     return io.report(1, "takedown: {e}")
   }

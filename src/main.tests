@@ -1,12 +1,10 @@
 // A scene runs the real main against the fake distributors, on a simulated disk, network and clock.
 // Each begins on 2027-03-01 at 09:00 UTC. This file sets them up, and scenes/ has them by subject.
-import system { FakeEnv }
 import unix { Stderr }
-import uuid { Uuid }
 import server/scenarios { CommandResult, Peers, peer_address, run_command, start_command }
 import ./fake_logs { FakeLogs, Logs, ToError, ToOutput }
 import ./fakes { FakeDistributors }
-import ./samples { renewal, song_in }
+import ./samples { renewal }
 import ./scenes/helpers { refusal_of, run_arguments, write_licenses }
 
 with scenarios, Peers = FakeDistributors {}, Logs = FakeLogs {}
@@ -47,26 +45,6 @@ test "a bad option or setting is exit code 2" {
     setting = each("DISTRIBUTOR_A_URL=nonsense", "DISTRIBUTOR_B_TOKEN=")
     expect start_command("{setting} {run_arguments}").wait_for_exit(1m) == 2
   })
-}
-
-test "however a setting is spelled, each call goes to the address that's saved" {
-  base = each("https://a.example", "https://a.example:8443", "wss://a.example")
-    + each("", "/v2", "//v2", "/api//v2", "/a%2Fb")
-  query = each("", "?key=k")
-  setting = base + query + "/".repeat(each(0..5))
-  var http = web.FakeHttp {}
-  with Env = FakeEnv { vars: Map.of_pairs([("URL", setting), ("TOKEN", "token")]) },
-      Http = edit http {
-    (distributor, id) = (connect_to("a", "URL", "TOKEN"), Uuid { high: 0, low: 1 })
-    _ = distributor.send(id, :withdraw, song_in("DE"))
-    _ = distributor.poll(id)
-    _ = distributor.cancel(id)
-    expect distributor.address() == base.replace("wss", "https") + query
-  }
-
-  notice = "{base.replace("wss", "https")}/notices/00000000-0000-0000-0000-000000000001"
-  expect http.sent.map(request => copy request.url)
-    == [notice + query, notice + query, notice + "/cancel" + query]
 }
 
 test "a limit that isn't a whole number from 0 is exit code 2" {
