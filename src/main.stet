@@ -12,7 +12,6 @@ import client
 import error
 import io
 import sockets
-import system
 import tasks
 import time { Date }
 import ./addresses { Address }
@@ -24,6 +23,7 @@ import ./license_files { LicenseFile }
 import ./previews { Preview }
 import ./regular_files
 import ./signs_of_life
+import ./state_folders { StateFolder }
 import ./status
 import ./worker { Worker }
 
@@ -117,64 +117,35 @@ LookAhead is cli.Cli {
 
 Moved is cli.Cli { distributor as "--distributor", to as "--to URL" }
 
-fn ledger_path(state: Path, distributor: Str) -> Path { "{state}/{distributor}.ledger" }
-
-fn approvals_path(state: Path) -> Path { "{state}/approvals" }
-
-fn ledger_paths(state: Path) -> List<Path> {
-  DistributorId.all.map(id => ledger_path(state, id.name))
-}
-
-// Call this before `lock`, which would make a file in a mistyped folder.
-fn check_ledgers_exist(state: Path) {
-  missing = ledger_paths(state).filter(path => not io.exists(path))
-  if missing.is_empty() { return }
-  names = system.unquoted_line(missing.map(path => "{path.display()}").join(" or "))
-  fail error.other("can't find {names}. Check --state, and only use `init` for a first start")
-}
-
-// The lock is on the folder, since anyone can remove a file in it. Earlier releases only lock the
-// file, so that's taken too. It comes second, so that a command that's refused doesn't make it.
-fn lock(state: Path) -> (io.Lock, io.Lock) {
-  (io.lock("{state}/", 0s), io.lock("{state}/lock", 0s)) catch io.Error { reason: :busy, .. } {
-    fail error.other("another worker is using {state.display()}")
-  }
-}
-
-fn init(state: Path) {
-  for path in ledger_paths(state) {
+fn init(state: StateFolder) {
+  for path in state.ledger_paths() {
     if io.exists(path) { fail error.other("{path.display()} already exists") }
   }
 
-  io.make_folders(state)
-  _lock = lock(state)  // A worker whose files were removed still holds their work.
-  for path in ledger_paths(state) { ledgers.create(path) }
+  state.make()
+  _lock = state.lock()  // A worker whose files were removed still holds their work.
+  for path in state.ledger_paths() { ledgers.create(path) }
 }
 
-fn run_workers(both: [Distributor], license_path: Path, state: Path, hold_over: HoldOver) {
-  check_ledgers_exist(state)
-  _lock = lock(state)
+fn run_workers(both: [Distributor], license_path: Path, state: StateFolder, hold_over: HoldOver) {
+  state.check_ledgers_exist()
+  _lock = state.lock()
 
   // Both ledgers are checked before either is saved, and saved before any call is made.
   var workers = both.map(
-    distributor => Worker.load(distributor, license_path, ledger_path(state, distributor.name))
+    distributor => Worker.load(distributor, license_path, state.ledger_path(distributor.name))
   )
   for edit loaded in workers { loaded.save() }
 
   // The workers report failed calls themselves, and not once for each.
   with Http = client.new_pool(quiet: true) {
-    tasks.each(
-      edit workers,
-      (i, edit saved) => saved.run(
-        "{state}/{both[i].name}.alive",
-        approvals_path(state),
-        hold_over,
-      ),
-    )
+    tasks.each(edit workers, (i, edit saved) => {
+      saved.run(state.alive_path(both[i].name), state.approvals_path(), hold_over)
+    })
   }
 }
 
-fn run(license_path: Path, state: Path, hold_over: HoldOver) -> u8 {
+fn run(license_path: Path, state: StateFolder, hold_over: HoldOver) -> u8 {
   both = distributors.both_from_env() catch e { return io.report(2, "takedown: {e}") }
   run_until_stopped(both, license_path, state, hold_over) catch e {
     return io.report(1, "takedown: {e}")
@@ -184,7 +155,12 @@ fn run(license_path: Path, state: Path, hold_over: HoldOver) -> u8 {
 }
 
 // A stop needs no cleaning up, since each notice was saved before it was sent.
-fn run_until_stopped(both: [Distributor], license_path: Path, state: Path, hold_over: HoldOver) {
+fn run_until_stopped(
+  both: [Distributor],
+  license_path: Path,
+  state: StateFolder,
+  hold_over: HoldOver,
+) {
   until_stopped(() => run_workers(both, license_path, state, hold_over) catch e {
     // A stop also makes the file calls fail.
     if not tasks.is_canceled() { fail e }
@@ -202,15 +178,15 @@ fn until_stopped<E>(work: fn() fails E) {
 }
 
 // Returns a ledger without the holds that have ended since a worker last saved it.
-fn current_ledger(state: Path, id: DistributorId, today: Date) -> ledgers.Ledger {
-  var ledger = ledgers.load(ledger_path(state, id.name))
-  ledger.release(approvals.load(approvals_path(state)), today)
+fn current_ledger(state: StateFolder, id: DistributorId, today: Date) -> ledgers.Ledger {
+  var ledger = ledgers.load(state.ledger_path(id.name))
+  ledger.release(approvals.load(state.approvals_path()), today)
   ledger
 }
 
 // This takes no lock, so it works while a worker is running.
-fn print_status(state: Path) {
-  check_ledgers_exist(state)
+fn print_status(state: StateFolder) {
+  state.check_ledgers_exist()
   today = time.date(Clock.now())
   var held = List<HeldListing>()
   for id in DistributorId.all {
@@ -222,18 +198,18 @@ fn print_status(state: Path) {
   io.write_stdout(status.describe_holds(held))
 }
 
-fn approve(state: Path, code: Str) {
+fn approve(state: StateFolder, code: Str) {
   claim never uses network
   claim never uses files except [files.read, approvals.approve]
 
-  check_ledgers_exist(state)
+  state.check_ledgers_exist()
   today = time.date(Clock.now())
   held =
     DistributorId.all.flat_map(id => approvals.held_in(id.name, current_ledger(state, id, today)))
-  approvals.approve(approvals_path(state), held, code)
+  approvals.approve(state.approvals_path(), held, code)
 }
 
-fn preview(state: Path, options: LookAhead) -> u8 {
+fn preview(state: StateFolder, options: LookAhead) -> u8 {
   claim never uses network
   claim never uses files except [files.read]
 
@@ -250,8 +226,8 @@ fn preview(state: Path, options: LookAhead) -> u8 {
 }
 
 // Returns the exit code, which is 1 for a file that's unreadable or has a faulty license.
-fn print_preview(state: Path, options: LookAhead, now: Moment) -> u8 {
-  check_ledgers_exist(state)
+fn print_preview(state: StateFolder, options: LookAhead, now: Moment) -> u8 {
+  state.check_ledgers_exist()
   var file = LicenseFile.new(options.licenses.path()), both = Preview.new(now, options.until)
   file.refresh()
   match file.reading {
@@ -267,7 +243,7 @@ fn print_preview(state: Path, options: LookAhead, now: Moment) -> u8 {
   if file.reading is :valid(_) and faults.is_empty() { 0 } else { 1 }
 }
 
-fn move(state: Path, id: DistributorId, address: Address) {
+fn move(state: StateFolder, id: DistributorId, address: Address) {
   // What's saved is what was read from that file under the lock, apart from its address.
   claim before ledgers.load(_) { io.lock returned _ }
   claim before ledgers.Ledger.save(saved, to) {
@@ -279,14 +255,14 @@ fn move(state: Path, id: DistributorId, address: Address) {
   claim if succeeds { io.save returned _ }
   claim never uses network
 
-  check_ledgers_exist(state)
-  _lock = lock(state)
+  state.check_ledgers_exist()
+  _lock = state.lock()
   other: DistributorId = if id is :a { :b } else { :a }
-  if ledgers.load(ledger_path(state, other.name)).address == address {
+  if ledgers.load(state.ledger_path(other.name)).address == address {
     fail error.other("{address} is the address of distributor {other.name}")
   }
 
-  path = ledger_path(state, id.name)
+  path = state.ledger_path(id.name)
   var ledger = ledgers.load(path)
   ledger.set_address(address)
   ledger.save(path)
@@ -294,7 +270,7 @@ fn move(state: Path, id: DistributorId, address: Address) {
 
 fn main() -> u8 {
   options = cli.read<Options>("takedown") catch e { return cli.report(e) }
-  state = options.state.path()
+  state = StateFolder.new(options.state.path())
   match options.command {
     :init => init(state) catch e { return io.report(1, "takedown: {e}") }
     :run(Run { licenses, hold_over }) => return run(licenses.path(), state, hold_over)
