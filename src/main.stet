@@ -9,22 +9,20 @@
 // they're renewed.
 import cli
 import client
-import error
 import io
 import sockets
 import tasks
 import time { Date }
-import ./addresses { Address }
-import ./approvals { HeldListing }
+import ./addresses
+import ./approvals
+import ./commands
 import ./distributors { Distributor, DistributorId }
 import ./holds { HoldOver }
 import ./ledgers
 import ./license_files { LicenseFile }
-import ./previews { Preview }
 import ./regular_files
 import ./signs_of_life
 import ./state_folders { StateFolder }
-import ./status
 import ./worker { Worker }
 
 // Every notice goes through the function that checks the licenses first.
@@ -53,18 +51,18 @@ claim never uses io.read except [regular_files.read]
 claim before Worker.run(_, _, _, _) { io.lock returned _ }
 
 // No other command starts an empty ledger.
-claim never uses ledgers.create except [init]
+claim never uses ledgers.create except [commands.init]
 
 // A ledger that has an address only gets another from `moved`.
-claim never uses ledgers.Ledger.set_address except [Worker.load, move]
+claim never uses ledgers.Ledger.set_address except [Worker.load, commands.move]
 
 // Only a person approves a hold.
-claim never uses approvals.approve except [approve]
+claim never uses approvals.approve except [commands.approve]
 
 claim never uses ledgers.Ledger.release except [
   ledgers.Ledger.review,
   worker.release_holds,
-  current_ledger,
+  commands.current_ledger,
 ]
 
 // A sign of life only comes from the loop that does the work.
@@ -117,97 +115,38 @@ LookAhead is cli.Cli {
 
 Moved is cli.Cli { distributor as "--distributor", to as "--to URL" }
 
-fn init(state: StateFolder) {
-  for path in state.ledger_paths() {
-    if io.exists(path) { fail error.other("{path.display()} already exists") }
+fn main() -> u8 {
+  options = cli.read<Options>("takedown") catch e { return cli.report(e) }
+  state = StateFolder.new(options.state.path())
+  {
+    match options.command {
+      :init => commands.init(state)
+      :run(Run { licenses, hold_over }) => {
+        both = distributors.both_from_env() catch e { return report(2, "{e}") }
+
+        // The workers report failed calls themselves, and not once for each.
+        with Http = client.new_pool(quiet: true) {
+          until_stopped(() => commands.run(both, licenses.path(), state, hold_over))
+        }
+      }
+      :status => commands.print_status(state)
+      :approve(Approve { code }) => commands.approve(state, code)
+      :preview(look_ahead) => return preview(state, look_ahead)
+      :moved(Moved { distributor, to }) => {
+        address = addresses.parse(to.setting())
+          else return report(2, "--to has to be a valid https address, or http on this machine")
+        commands.move(state, distributor, address)
+      }
+    }
+
+    0
+  } catch e {
+    report(1, "{e}")
   }
-
-  state.make()
-  _lock = state.lock()  // A worker whose files were removed still holds their work.
-  for path in state.ledger_paths() { ledgers.create(path) }
 }
 
-fn run_workers(both: [Distributor], license_path: Path, state: StateFolder, hold_over: HoldOver) {
-  state.check_ledgers_exist()
-  _lock = state.lock()
-
-  // Both ledgers are checked before either is saved, and saved before any call is made.
-  var workers = both.map(
-    distributor => Worker.load(distributor, license_path, state.ledger_path(distributor.name))
-  )
-  for edit loaded in workers { loaded.save() }
-
-  // The workers report failed calls themselves, and not once for each.
-  with Http = client.new_pool(quiet: true) {
-    tasks.each(edit workers, (i, edit saved) => {
-      saved.run(state.alive_path(both[i].name), state.approvals_path(), hold_over)
-    })
-  }
-}
-
-fn run(license_path: Path, state: StateFolder, hold_over: HoldOver) -> u8 {
-  both = distributors.both_from_env() catch e { return io.report(2, "takedown: {e}") }
-  run_until_stopped(both, license_path, state, hold_over) catch e {
-    return io.report(1, "takedown: {e}")
-  }
-
-  0
-}
-
-// A stop needs no cleaning up, since each notice was saved before it was sent.
-fn run_until_stopped(
-  both: [Distributor],
-  license_path: Path,
-  state: StateFolder,
-  hold_over: HoldOver,
-) {
-  until_stopped(() => run_workers(both, license_path, state, hold_over) catch e {
-    // A stop also makes the file calls fail.
-    if not tasks.is_canceled() { fail e }
-  })
-}
-
-// The outer call sets the time limit. The inner one also hears a signal that was ignored when the
-// program started, as Ctrl-C is after a script's `&`.
-fn until_stopped<E>(work: fn() fails E) {
-  _ = sockets.until_signal([:term, :int], time_to_stop, () => {
-    sockets.receive_signals([:term, :int], signals => {
-      tasks.cancel_when(() => work(), () => { _ = signals.next() })
-    })
-  })
-}
-
-// Returns a ledger without the holds that have ended since a worker last saved it.
-fn current_ledger(state: StateFolder, id: DistributorId, today: Date) -> ledgers.Ledger {
-  var ledger = ledgers.load(state.ledger_path(id.name))
-  ledger.release(approvals.load(state.approvals_path()), today)
-  ledger
-}
-
-// This takes no lock, so it works while a worker is running.
-fn print_status(state: StateFolder) {
-  state.check_ledgers_exist()
-  today = time.date(Clock.now())
-  var held = List<HeldListing>()
-  for id in DistributorId.all {
-    ledger = current_ledger(state, id, today)
-    io.write_stdout(status.describe(id.name, ledger))
-    held.append(approvals.held_in(id.name, ledger))
-  }
-
-  io.write_stdout(status.describe_holds(held))
-}
-
-fn approve(state: StateFolder, code: Str) {
-  claim never uses network
-  claim never uses files except [files.read, approvals.approve]
-
-  state.check_ledgers_exist()
-  today = time.date(Clock.now())
-  held =
-    DistributorId.all.flat_map(id => approvals.held_in(id.name, current_ledger(state, id, today)))
-  approvals.approve(state.approvals_path(), held, code)
-}
+// Writes the reason to standard error, and returns the exit code.
+fn report(code: u8, reason: LogLine) -> u8 { io.report(code, "takedown: {reason}") }
 
 fn preview(state: StateFolder, options: LookAhead) -> u8 {
   claim never uses network
@@ -220,74 +159,36 @@ fn preview(state: StateFolder, options: LookAhead) -> u8 {
     }
   }
 
+  LookAhead { licenses, until, hold_over } = options
   now = Clock.now()
-  if options.until < time.date(now) { return io.report(2, "takedown: --until is in the past") }
-  print_preview(state, options, now) catch e { io.report(1, "takedown: {e}") }
-}
-
-// Returns the exit code, which is 1 for a file that's unreadable or has a faulty license.
-fn print_preview(state: StateFolder, options: LookAhead, now: Moment) -> u8 {
-  state.check_ledgers_exist()
-  var file = LicenseFile.new(options.licenses.path()), both = Preview.new(now, options.until)
-  file.refresh()
-  match file.reading {
-    :unreadable(refusal) => Log.line("takedown: the license file can't be read: {refusal.why}")
-    :valid(licenses) => for id in DistributorId.all {
-      both.add(id.name, current_ledger(state, id, time.date(now)), licenses, options.hold_over)
-    }
+  if until < time.date(now) { return report(2, "--until is in the past") }
+  file = commands.print_preview(state, licenses.path(), now, until, hold_over) catch e {
+    return report(1, "{e}")
   }
 
-  io.write_stdout(both.describe())
-  faults = file.reading.faults()
-  for fault in faults { Log.line("{fault}") }
-  if file.reading is :valid(_) and faults.is_empty() { 0 } else { 1 }
-}
-
-fn move(state: StateFolder, id: DistributorId, address: Address) {
-  // What's saved is what was read from that file under the lock, apart from its address.
-  claim before ledgers.load(_) { io.lock returned _ }
-  claim before ledgers.Ledger.save(saved, to) {
-    saved.address == address and any ledgers.load(from) returned loaded {
-      from == to and loaded.by_listing == saved.by_listing
-    }
+  code: u8 = match file.reading {
+    :valid(current) => if current.faults.is_empty() { 0 } else { 1 }
+    :unreadable(refusal) => report(1, "the license file can't be read: {refusal.why}")
   }
 
-  claim if succeeds { io.save returned _ }
-  claim never uses network
-
-  state.check_ledgers_exist()
-  _lock = state.lock()
-  other: DistributorId = if id is :a { :b } else { :a }
-  if ledgers.load(state.ledger_path(other.name)).address == address {
-    fail error.other("{address} is the address of distributor {other.name}")
-  }
-
-  path = state.ledger_path(id.name)
-  var ledger = ledgers.load(path)
-  ledger.set_address(address)
-  ledger.save(path)
+  for fault in file.reading.faults() { Log.line("{fault}") }
+  code
 }
 
-fn main() -> u8 {
-  options = cli.read<Options>("takedown") catch e { return cli.report(e) }
-  state = StateFolder.new(options.state.path())
-  match options.command {
-    :init => init(state) catch e { return io.report(1, "takedown: {e}") }
-    :run(Run { licenses, hold_over }) => return run(licenses.path(), state, hold_over)
-    :status => print_status(state) catch e { return io.report(1, "takedown: {e}") }
-    :approve(Approve { code }) => approve(state, code) catch e {
-      return io.report(1, "takedown: {e}")
-    }
-    :preview(look_ahead) => return preview(state, look_ahead)
-    :moved(Moved { distributor, to }) => {
-      address = addresses.parse(to.setting()) else return io.report(
-        2,
-        "takedown: --to has to be a valid https address, or http on this machine",
+// Runs the work until Ctrl-C or SIGTERM cancels it. That needs no cleaning up, since each notice
+// was saved before it was sent.
+fn until_stopped<E>(work: fn() fails E) {
+  // The outer call sets the time limit. The inner one also hears a signal that was ignored when the
+  // program started, as Ctrl-C is after a script's `&`.
+  _ = sockets.until_signal([:term, :int], time_to_stop, () => {
+    sockets.receive_signals([:term, :int], signals => {
+      tasks.cancel_when(
+        () => work() catch e {
+          // A stop also makes the file calls fail.
+          if not tasks.is_canceled() { fail e }
+        },
+        () => { _ = signals.next() },
       )
-
-      move(state, distributor, address) catch e { return io.report(1, "takedown: {e}") }
-    }
-  }
-
-  0
+    })
+  })
 }
