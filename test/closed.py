@@ -3,14 +3,11 @@
 import signal
 import subprocess
 
-from fakes import PORT, PROGRAM, Distributor, start, write_licenses
+from fakes import start_distributors
+from helpers import Worker, write_licenses
 
-distributors = [Distributor(PORT), Distributor(PORT + 1)]
+start_distributors()
 write_licenses(1, ["DE"], expired=1)
-subprocess.check_call([PROGRAM, "init", "--state", "state"])
-worker = start(stdout=subprocess.PIPE)
-try:
-    worker.stdout.close()
-    assert worker.wait(60) == -signal.SIGPIPE
-finally:
-    worker.kill()
+with Worker(stdout=subprocess.PIPE) as worker:
+    worker.process.stdout.close()
+    assert worker.process.wait(60) == -signal.SIGPIPE

@@ -1,15 +1,20 @@
-# What the scripts share: two distributors on real sockets, a catalog, a log and the built worker.
-# PROGRAM is its path, and PORT and the port after it are free.
+# Both distributors, on real sockets. PORT and the port after it are free.
 import http.server
 import json
 import os
-import resource
-import subprocess
 import threading
-import time
 
-PROGRAM = os.environ["PROGRAM"]
 PORT = int(os.environ["PORT"])
+SETTINGS = {
+    "DISTRIBUTOR_A_URL": f"http://127.0.0.1:{PORT}",
+    "DISTRIBUTOR_A_TOKEN": "token-a",
+    "DISTRIBUTOR_B_URL": f"http://127.0.0.1:{PORT + 1}",
+    "DISTRIBUTOR_B_TOKEN": "token-b",
+}
+
+
+def start_distributors():
+    return [Distributor(PORT), Distributor(PORT + 1)]
 
 
 class Distributor(http.server.ThreadingHTTPServer):
@@ -60,59 +65,3 @@ class Handler(http.server.BaseHTTPRequestHandler):
 
     def log_message(self, *args):
         pass
-
-
-# A log that can be stopped from growing, by a limit on the size of the worker's files. It starts out
-# larger than a ledger, so those can still be saved.
-class LogFile:
-    EARLIER = "earlier\n" * 100_000
-
-    def __init__(self, path):
-        self.file = open(path, "a")
-        self.file.write(self.EARLIER)
-        self.file.flush()
-
-    def leave_room(self, worker, room):
-        size = os.path.getsize(self.file.name) + room
-        resource.prlimit(worker.pid, resource.RLIMIT_FSIZE, (size, resource.RLIM_INFINITY))
-
-    def let_grow(self, worker):
-        resource.prlimit(worker.pid, resource.RLIMIT_FSIZE, (resource.RLIM_INFINITY, resource.RLIM_INFINITY))
-
-    def text(self):
-        return open(self.file.name).read()[len(self.EARLIER):]
-
-
-def recording(number):
-    return f"GBAYE{number:07}"
-
-
-# `more` has a number and a last day for each further license.
-def write_licenses(recordings, countries, expired, more=()):
-    last_days = [(number, "2000-12-31" if number < expired else "9999-12-31") for number in range(recordings)]
-    licenses = [
-        {"recording": recording(number), "countries": countries, "first_day": "2000-01-01", "last_day": last_day}
-        for number, last_day in [*last_days, *more]
-    ]
-    with open("licenses.new", "w") as file:
-        json.dump({"licenses": licenses}, file)
-    os.rename("licenses.new", "licenses.json")
-
-
-def start(stdout=subprocess.DEVNULL, stderr=None, options=()):
-    settings = {
-        "DISTRIBUTOR_A_URL": f"http://127.0.0.1:{PORT}",
-        "DISTRIBUTOR_A_TOKEN": "token-a",
-        "DISTRIBUTOR_B_URL": f"http://127.0.0.1:{PORT + 1}",
-        "DISTRIBUTOR_B_TOKEN": "token-b",
-    }
-    command = [PROGRAM, "run", "--licenses", "licenses.json", "--state", "state", *options]
-    return subprocess.Popen(command, env={**os.environ, **settings}, stdout=stdout, stderr=stderr)
-
-
-def wait_until(worker, condition, seconds=300):
-    deadline = time.monotonic() + seconds
-    while not condition():
-        assert worker.poll() is None, "the worker has exited"
-        assert time.monotonic() < deadline, "the worker took too long"
-        time.sleep(0.5)
