@@ -43,7 +43,7 @@ test "however its writes fail, and whenever the worker is restarted, each settle
         :restart(stop) => {
           stop_worker(stop)
 
-          // Here a worker can't look at how its file ends, so test/full_output.py tries that.
+          // Here a worker can't look at how its file ends, so test/stdout_full.py tries that.
           Logs.output.text.add("\n")
           set_disk_fault(:ok)
           main_host().start()
